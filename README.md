@@ -1,0 +1,4 @@
+# Field Code Breakline Service
+
+An HTTP service that joins surveyors' coded points into breaklines, and draws contours that
+respect them.

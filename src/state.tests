@@ -1,0 +1,35 @@
+// These tests break each rule in `State.rules` on purpose. The routes never do, so nothing else
+// would notice if a rule were weakened or removed.
+
+// Returns whether the rules let `user_id` make this edit, starting from a State in which Ann has
+// the job "0".
+fn is_allowed(user_id: Str, make_edit: fn(edit State)) -> Bool {
+  var before = State {}
+  add_job(edit before, "ann", 0)
+  var after = copy before, tx = saved_state.fake_tx(user_id, Moment.epoch())
+  make_edit(edit after)
+  saved_state.run_rules(before, after, edit tx)
+  tx.broken_rule is none
+}
+
+fn add_job(edit state: State, owner: Str, number: Int) {
+  state.jobs.put("{number}", Job { name: "Levee", interval: 1, owner })
+}
+
+test "a member can change only their own jobs" {
+  expect is_allowed("ann", state => state.jobs.remove("0"))
+  expect not is_allowed("bo", state => state.jobs.remove("0"))
+  expect not is_allowed("bo", state => add_job(edit state, "ann", 1))
+}
+
+test "a member owns at most 1,000 jobs" {
+  expect is_allowed("ann", state => for i in 1..1_000 { add_job(edit state, "ann", i) })
+  expect not is_allowed("ann", state => for i in 1..1_001 { add_job(edit state, "ann", i) })
+}
+
+test "a removed member's jobs are deleted, and nobody else's are" {
+  var state = State {}, tx = saved_state.fake_tx("ann", Moment.epoch())
+  for i, owner in ["ann", "bo"] { add_job(edit state, owner, i) }
+  state.remove_member(edit tx, "ann")
+  expect state.jobs.all().keys() == ["1"]
+}
