@@ -2,7 +2,8 @@
 import json { Json }
 import server/http { Created, Reply, Request, Response, SignedIn }
 import server/verbs { Verbs }
-import ./state { database, Interval, Job, JobName }
+import ./shots { Interval }
+import ./state { database, Job, JobName }
 
 pub fn add_routes(edit router: http.Router<Text>) { router.write("POST /jobs", create) }
 

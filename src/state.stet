@@ -1,12 +1,9 @@
 // The stored data, and the rules that every change to it follows.
 import server/saved_state { Tx }
 import server/store
+import ./shots { Interval }
 
 pub type JobName = Text where 1 <= it.size <= 200
-
-// The difference in elevation between one contour and the next.
-pub type Length = Decimal(3)
-pub type Interval = Length where 0.001 <= it <= 10_000
 
 pub data Job { name: JobName, interval: Interval, owner: Text }
 

@@ -1,0 +1,74 @@
+// Reads a day's point file, which is CSV with a header row.
+import csv
+import ./shots { Coordinate, Elevation, Length, PointName, Shot }
+
+pub table Column | expected: Str {
+  point          | "a name of 1 to 64 bytes"
+  easting        | "a number from -100000000 to 100000000"
+  northing       | "a number from -100000000 to 100000000"
+  elevation      | "a number from -100000 to 100000"
+  code           | "a field code"
+}
+
+pub type BadFile =
+  | not_csv(csv.ParseError)
+  | bad_header
+  | bad_cell(line: Size, column: Column)
+  | too_many_points(limit: Size)
+
+pub fn BadFile.explanation(self) -> Text {
+  match self {
+    :not_csv(reason) => "{reason}"
+    :bad_header => "the first row must name point, easting, northing, elevation and code, once each"
+    :bad_cell(line, column) => "line {line}: {column.name} must be {column.expected}"
+    :too_many_points(limit) => "the file has more than {limit} points"
+  }
+}
+
+const max_columns = 100
+
+// Returns the file's shots in order. One bad row fails the whole file, since leaving out a point
+// would change its string. A code is kept as it is, even if it's wrong or isn't UTF-8.
+pub fn read(file: [u8], max_points: Size) -> List<Shot> {
+  read_rows(file.utf8_lossy(), max_points) catch csv.ParseError(reason) {
+    fail if reason.kind is :duplicate_column { BadFile.bad_header } else { BadFile.not_csv(reason) }
+  }
+}
+
+fn read_rows(file: Str, max_points: Size) -> List<Shot> {
+  var rows = csv.named_reader(file, ',', max_cells: max_columns)
+  rows.rename_columns(name => name.trim().lower_ascii())
+  for column in Column.all {
+    if not rows.names.any(name => name == column.name) { fail BadFile.bad_header }
+  }
+
+  var shots = List<Shot>()
+  while rows.next() {
+    if shots.size == max_points { fail BadFile.too_many_points(max_points) }
+    shots.push(Shot {
+      name: cell(rows, :point, text => PointName.of(text)),
+      easting: cell(rows, :easting, text => Coordinate.of(try read_length(text))),
+      northing: cell(rows, :northing, text => Coordinate.of(try read_length(text))),
+      elevation: cell(rows, :elevation, text => Elevation.of(try read_length(text))),
+      code: cell(rows, :code, text => some(Text(text))),
+    })
+  }
+
+  shots
+}
+
+fn cell<T: Owned>(rows: csv.Reader, column: Column, convert: fn(Str) -> T?) -> T {
+  text = rows.get(column.name) else panic("the header was checked for every column")
+  convert(text.trim()) else fail BadFile.bad_cell(rows.line, column)
+}
+
+type FineLength = Decimal(4)
+
+// Rounds to the nearest thousandth, with a half going away from zero. No digit after the fourth
+// decimal place can change that.
+fn read_length(text: Str) -> Length? {
+  (whole, after_point) = text.cut('.')
+  fraction = after_point else return Length.read(whole)
+  if not fraction.bytes.all(byte => byte.is_digit()) { return none }
+  Length.from_decimal(try FineLength.read("{whole}.{fraction.first_bytes(4)}"), :half_up)
+}
