@@ -14,6 +14,11 @@ pub fn turn(start: Position, end: Position, point: Position) -> i128 {
   i128(end.x - start.x) * (point.y - start.y) - i128(end.y - start.y) * (point.x - start.x)
 }
 
+// Positive if `a` and `b` are less than a right angle apart, as seen from `corner`.
+pub fn dot(corner: Position, a: Position, b: Position) -> i128 {
+  i128(a.x - corner.x) * (b.x - corner.x) + i128(a.y - corner.y) * (b.y - corner.y)
+}
+
 // An upright rectangle, including its edges.
 pub data Bounds { low: Position, high: Position }
 
