@@ -1,5 +1,5 @@
-// A Delaunay triangulation. It's built inside one huge triangle, the frame, so that every real
-// point has triangles all around it.
+// A Delaunay triangulation that can be made to follow breaklines. It's built inside one huge
+// triangle, the frame, so that every real point has triangles all around it.
 import random
 import ./geometry { Bounds, Position, dot, max_ordinate, turn }
 
@@ -12,12 +12,19 @@ type Half = Size
 
 fn twin(half: Half) -> Half { half ^ 1 }
 
+type Hold = free | boundary | breakline(Size)
+
+// A stretch of a breakline with no vertex between its ends. If the mesh can't follow it,
+// `blocked_by` is the first breakline that it crosses.
+pub data Piece { start: Vertex, end: Vertex, blocked_by: Size? }
+
 pub type Mesh {
   positions: List<Position>,  // The frame's corners come last.
   leaving: List<Half>,  // For each vertex, any half that starts there.
   origin: List<Vertex> = [],  // For each half, where it starts.
   next: List<Half> = [],  // For each half, the one after it, counterclockwise around its triangle.
-  is_fixed: List<Bool> = [],  // For each edge, whether it may never be flipped.
+  holds: List<Hold> = [],  // For each edge, what keeps it from being flipped.
+  blocked: List<Piece> = [],
 }
 
 const frame: [Position; 3] = [
@@ -43,7 +50,7 @@ pub fn Mesh.new(positions: [Position]) -> Mesh {
   sides = List.filled_by(3, i => mesh.add_edge(positions.size + i, positions.size + (i + 1) % 3))
   mesh.link(sides[0], sides[1], sides[2])
   mesh.link(twin(sides[2]), twin(sides[1]), twin(sides[0]))
-  for side in sides { mesh.is_fixed[side / 2] = true }
+  for side in sides { mesh.holds[side / 2] = :boundary }
 
   // The seed is fixed, so that the same points always give the same triangles.
   var rng = random.new(1), start = sides[0]
@@ -52,13 +59,32 @@ pub fn Mesh.new(positions: [Position]) -> Mesh {
     start = mesh.leaving[vertex]
   }
 
+  // A corner of the frame can take a sliver from the edge of the surface, unless that edge is held.
+  hull = convex_hull(positions)
+  for i, vertex in hull {
+    _ = mesh.hold_line(vertex, hull[(i + 1) % hull.size], :boundary)
+  }
+
   mesh
 }
 
-// Returns the corners of each triangle, counterclockwise.
+// Puts edges along a segment of the breakline numbered `breakline`, and returns its pieces in
+// order. It's cut at each vertex that it runs through.
+pub fn Mesh.follow(edit self, start: Vertex, end: Vertex, breakline: Size) -> List<Piece> {
+  @hold_line(start, end, :breakline(breakline))
+}
+
+// Returns the corners of each triangle, counterclockwise. Those that a blocked piece passes through
+// are left out, since they would span a breakline.
 pub fn Mesh.triangles(self) -> List<[Vertex; 3]> {
+  var is_crossed = List.filled(@holds.size, false)
+  for piece in @blocked {
+    for half in @route(piece.start, piece.end).crossed { is_crossed[half / 2] = true }
+  }
+
   var triangles = List<[Vertex; 3]>()
   for half in 0..@origin.size {
+    if [half, @next[half], @previous(half)].any(side => is_crossed[side / 2]) { continue }
     (a, b, c) = (@origin[half], @target(half), @apex(half))
     if a < min(b, c) and max(b, c) < @positions.size - frame.size { triangles.push([a, b, c]) }
   }
@@ -84,6 +110,28 @@ fn insertion_order(positions: [Position], edit rng: random.Rng) -> List<Vertex> 
   order
 }
 
+// Returns the corners of the smallest convex shape around the positions, in order.
+fn convex_hull(positions: [Position]) -> List<Vertex> {
+  var order: List<Vertex> = List.filled_by(positions.size, vertex => vertex), hull = List<Vertex>()
+  order.sort_by(vertex => (positions[vertex].x, positions[vertex].y))
+  for _ in ["lower side", "upper side"] {
+    var side = List<Vertex>()
+    for vertex in order {
+      while side is [.., a, b] and turn(positions[a], positions[b], positions[vertex]) <= 0 {
+        _ = side.pop()
+      }
+
+      side.push(vertex)
+    }
+
+    _ = side.pop()  // The other side starts there.
+    hull.append(side)
+    order.reverse()
+  }
+
+  hull
+}
+
 fn Mesh.target(self, half: Half) -> Vertex { @origin[twin(half)] }
 fn Mesh.previous(self, half: Half) -> Half { @next[@next[half]] }
 
@@ -94,7 +142,7 @@ fn Mesh.add_edge(edit self, start: Vertex, end: Vertex) -> Half {
   half = @origin.size
   @origin.extend([start, end])
   @next.extend([twin(half), half])
-  @is_fixed.push(false)
+  @holds.push(:free)
   half
 }
 
@@ -136,7 +184,7 @@ fn Mesh.insert(edit self, vertex: Vertex, holder: Half) {
 
 fn Mesh.restore_delaunay(edit self, take suspects: List<Half>) {
   while suspects.pop() is some(half) {
-    if not @is_fixed[half / 2] and @is_better_flipped(half) { suspects.extend(@flip(half)) }
+    if @holds[half / 2] is :free and @is_better_flipped(half) { suspects.extend(@flip(half)) }
   }
 }
 
@@ -160,4 +208,79 @@ fn Mesh.flip(edit self, half: Half) -> [Half; 4] {
   @link(half, around[1], around[2])
   @link(other, around[3], around[0])
   around
+}
+
+fn Mesh.hold_line(edit self, start: Vertex, end: Vertex, hold: Hold) -> List<Piece> {
+  var pieces = List<Piece>(), at = start
+  while at != end {
+    route = @route(at, end)
+    blockers = route.crossed.filter_map(half => match @holds[half / 2] {
+      :free => none
+      :breakline(number) => some(number)
+      :boundary => panic("a line between two vertices stays inside their hull")
+    })
+
+    piece = Piece { start: at, end: route.reached, blocked_by: blockers.first() }
+    if blockers.is_empty() { @hold_piece(piece, route.crossed, hold) } else { @blocked.push(piece) }
+    pieces.push(piece)
+    at = piece.end
+  }
+
+  pieces
+}
+
+// The way from one vertex straight toward another, as far as the first vertex on it.
+data Route { crossed: List<Half>, reached: Vertex }
+
+fn Mesh.route(self, start: Vertex, end: Vertex) -> Route {
+  first = @half_facing(start, end)
+  if @side(start, end, @target(first)) == 0 {
+    return Route { crossed: [], reached: @target(first) }
+  }
+
+  // Each of these runs from the right of the line to its left.
+  var half = @next[first], crossed = List<Half>()
+  loop {
+    crossed.push(half)
+    ahead = @apex(twin(half))
+    side = @side(start, end, ahead)
+    if side == 0 { return Route { crossed, reached: ahead } }
+    half = if side > 0 { @next[twin(half)] } else { @previous(twin(half)) }
+  }
+}
+
+// Returns the half from `start` that points straight at `end`, or else whose triangle opens toward
+// it.
+fn Mesh.half_facing(self, start: Vertex, end: Vertex) -> Half {
+  var half = @leaving[start]
+  while not (@side(start, end, @target(half)) <= 0 < @side(start, end, @apex(half))) {
+    half = twin(@previous(half))
+  }
+
+  half
+}
+
+// 1 if the vertex is to the left of the line from `start` to `end`, -1 if to its right, or else 0.
+fn Mesh.side(self, start: Vertex, end: Vertex, vertex: Vertex) -> Int {
+  Int(turn(@positions[start], @positions[end], @positions[vertex]).sign())
+}
+
+// Whether the line from `start` to `end` passes between the two vertices.
+fn Mesh.separates(self, start: Vertex, end: Vertex, a: Vertex, b: Vertex) -> Bool {
+  @side(start, end, a) * @side(start, end, b) < 0
+}
+
+// Flips the crossed edges until none crosses the piece, which is then an edge itself. One of them
+// can always be flipped (Sloan, 1993).
+fn Mesh.hold_piece(edit self, piece: Piece, crossed: [Half], hold: Hold) {
+  var waiting = Deque<Half>(), suspects = copy crossed
+  for half in crossed { waiting.push_back(half) }
+  while waiting.pop_front() is some(half) {
+    is_convex = @separates(@apex(half), @apex(twin(half)), @origin[half], @target(half))
+    if is_convex { suspects.extend(@flip(half)) }
+    if @separates(piece.start, piece.end, @origin[half], @target(half)) { waiting.push_back(half) }
+  }
+
+  @holds[@half_facing(piece.start, piece.end) / 2] = hold
+  @restore_delaunay(suspects)
 }
