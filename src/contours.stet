@@ -1,5 +1,5 @@
 // Draws contours through triangles.
-import ./geometry { Ordinate, Position }
+import ./geometry { Ordinate, Position, Segment }
 
 // An elevation, and the step between contours, in thousandths.
 pub type Height = Int where -100_000_000 <= it <= 100_000_000
@@ -9,6 +9,14 @@ pub data Node { position: Position, height: Height }
 
 // Its corners go counterclockwise.
 pub data Triangle { a: Node, b: Node, c: Node }
+
+pub fn Triangle.edges(self) -> List<Segment> {
+  [
+    Segment { start: @a.position, end: @b.position },
+    Segment { start: @b.position, end: @c.position },
+    Segment { start: @c.position, end: @a.position },
+  ]
+}
 
 // A triangle's side that a contour passes through, from its lower end.
 data Slope { low: Node, high: Node }

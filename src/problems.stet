@@ -7,8 +7,19 @@ import ./strings { Missing }
 pub type Problem =
   | bad_code(BadCode)
   | unclosed_string(UnclosedString)
+  | conflicting_elevation(ConflictingElevation)
+  | crossing_breaklines(CrossingBreaklines)
 
 pub Problem is Json { tag = :member("kind") }
 
 pub data BadCode { day: Date, point: Text, code: Text, error: CodeError }
 pub data UnclosedString { day: Date, line: Text, missing: Missing, points: List<Text> }
+
+// A point that's at the same position as an earlier one, whose elevation is used in its place.
+pub data ConflictingElevation { day: Date, point: Text, used: PointId }
+
+// The breakline's segment between two points crosses another breakline, or another part of itself.
+pub data CrossingBreaklines { day: Date, line: Text, from: PointId, to: PointId, crosses: LineId }
+
+pub data PointId { day: Date, point: Text }
+pub data LineId { day: Date, line: Text }

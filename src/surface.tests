@@ -1,0 +1,77 @@
+import ./problems { UnclosedString }
+import ./samples { day_of, january, ridge }
+
+fn has_edge(surface: Surface, start: Position, end: Position) -> Bool {
+  surface.triangles.any(triangle => triangle.edges().has(Segment { start, end }))
+}
+
+fn is_ridge_spanned(surface: Surface) -> Bool {
+  has_edge(surface, Position { x: 50_000, y: -4_000 }, Position { x: 50_000, y: 4_000 })
+}
+
+fn names(breakline: Breakline) -> Text { breakline.points.map(point => point.point).join(" ") }
+
+test "a closed string is a breakline, which the triangles follow" {
+  surface = build([day_of(4, ridge)])
+  expect surface.breaklines.map(breakline => names(breakline)) == ["1 4"]
+  expect surface.triangles.size == 2 and not is_ridge_spanned(surface)
+  expect surface.problems.is_empty()
+}
+
+test "the points of a bad code and an unclosed string are still spot heights" {
+  surface = build([day_of(4, ridge.replace("END", "EDN"))])
+  expect surface.breaklines.is_empty()
+  expect surface.triangles.size == 2 and is_ridge_spanned(surface)
+  expect surface.problems is [:bad_code(_), :unclosed_string(_)]
+}
+
+test "a string isn't joined to another day's" {
+  surface = build([day_of(4, "1,0,0,1,TOB1 ST"), day_of(5, "2,9,9,1,TOB1 END")])
+  expect surface.breaklines.is_empty()
+  expect surface.problems == [
+    :unclosed_string(UnclosedString {
+      day: january(4),
+      line: "TOB1",
+      missing: :end,
+      points: ["1"],
+    }),
+    :unclosed_string(UnclosedString {
+      day: january(5),
+      line: "TOB1",
+      missing: :start,
+      points: ["2"],
+    }),
+  ]
+}
+
+test "a point that's exactly on a breakline becomes part of it" {
+  surface = build([day_of(4, ridge), day_of(5, "5,30,0,12,GS")])
+  expect names(surface.breaklines[0]) == "1 5 4"
+}
+
+test "a position that's shot twice is only reported if the elevations differ" {
+  surface = build([day_of(4, ridge), day_of(5, "5,0,0,12,GS\n6,50,4,10.001,GS")])
+  used = PointId { day: january(4), point: "3" }
+  expect surface.problems
+    == [:conflicting_elevation(ConflictingElevation { day: january(5), point: "6", used })]
+  expect surface.triangles == build([day_of(4, ridge)]).triangles
+}
+
+test "a string may end where it started" {
+  surface = build([day_of(4, "1,0,0,1,BRK1 ST\n2,9,0,1,BRK1\n3,0,9,1,BRK1\n4,0,0,1,BRK1 END")])
+  expect names(surface.breaklines[0]) == "1 2 3 1" and surface.problems.is_empty()
+}
+
+test "breaklines that cross are both kept, and are reported" {
+  surface = build([day_of(4, ridge), day_of(5, "5,50,-4,10,TOE2 ST\n6,50,4,10,TOE2 END")])
+  expect surface.breaklines.size == 2 and surface.triangles.is_empty()
+  expect surface.problems == [
+    :crossing_breaklines(CrossingBreaklines {
+      day: january(5),
+      line: "TOE2",
+      from: PointId { day: january(4), point: "2" },
+      to: PointId { day: january(4), point: "3" },
+      crosses: LineId { day: january(4), line: "TOB1" },
+    }),
+  ]
+}
