@@ -9,6 +9,8 @@ pub type Problem =
   | unclosed_string(UnclosedString)
   | conflicting_elevation(ConflictingElevation)
   | crossing_breaklines(CrossingBreaklines)
+  | no_triangles
+  | too_many_contours(TooManyContours)
 
 pub Problem is Json { tag = :member("kind") }
 
@@ -20,6 +22,9 @@ pub data ConflictingElevation { day: Date, point: Text, used: PointId }
 
 // The breakline's segment between two points crosses another breakline, or another part of itself.
 pub data CrossingBreaklines { day: Date, line: Text, from: PointId, to: PointId, crosses: LineId }
+
+// No contours were drawn. The usual cause is one wild elevation, or too small an interval.
+pub data TooManyContours { segments: Int, limit: Int }
 
 pub data PointId { day: Date, point: Text }
 pub data LineId { day: Date, line: Text }
