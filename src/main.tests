@@ -1,7 +1,11 @@
 // These tests run the real server on a simulated network, disk and clock.
+import json
 import server/access_test { Customer }
 import server/request_search
-import server/scenarios { TestClient, anonymous, as_user, day, kill, start, wait }
+import server/scenarios {
+  Reply, TestClient, anonymous, as_user, day, kill, power_loss, start, wait,
+}
+import ./samples { ridge }
 
 fn with_server(scenario: fn()) { scenarios.run(main, scenario) }
 
@@ -33,8 +37,46 @@ test "a job needs an interval of at least a thousandth" with scenarios {
   })
 }
 
+// Returns the job's path.
+fn new_job(client: TestClient, name: Str = "Levee") -> Text {
+  "/jobs/"
+    + client.post("/jobs", json.object().put("name", name).put("interval", 1).finish())
+      .text_at("id")
+}
+
+fn upload(client: TestClient, job: Str, date: Int, rows: Str) -> Reply {
+  client.put("{job}/days/{samples.january(date)}", samples.file(rows), :text)
+}
+
+test "a day's file is kept as it was sent, until it's replaced" with scenarios {
+  with_server(() => {
+    ann = sign_up("ann")
+    job = new_job(ann)
+    expect upload(ann, job, 4, ridge).int_at("points") == 4
+    power_loss()
+    start([])
+    expect ann.get("{job}/days/2027-01-04").body == samples.file(ridge)
+    expect ann.get("{job}/days/2027-01-05").status() == 404
+
+    expect upload(ann, job, 4, "1,0,0,0,GS").status() == 202
+    expect ann.get("{job}/days/2027-01-04").body == samples.file("1,0,0,0,GS")
+  })
+}
+
+test "a bad file is refused with its line, and replaces nothing" with scenarios {
+  with_server(() => {
+    ann = sign_up("ann")
+    job = new_job(ann)
+    _ = upload(ann, job, 4, ridge)
+    refusal = upload(ann, job, 4, "1,0,0,0,GS\n2,0,0,high,GS")
+    expect refusal.status() == 400 and refusal.text_at("message").starts_with("line 3: elevation")
+    expect ann.get("{job}/days/2027-01-04").body == samples.file(ridge)
+  })
+}
+
 fn set_up_customer(name: Str) -> Customer {
   (owner, spare) = (sign_up(name), log_in(name))
+  _ = upload(owner, new_job(owner, "{name}'s levee"), 4, "{ridge}\n{name}-point,9,9,9,{name}-code")
   Customer { people: [owner], leavers: [(spare, spare.new_request("POST", "/logout", ""))] }
 }
 

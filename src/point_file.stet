@@ -1,8 +1,9 @@
 // Reads a day's point file, which is CSV with a header row.
 import csv
+import error
 import ./shots { Coordinate, Elevation, Length, PointName, Shot }
 
-pub table Column | expected: Str {
+pub table Column | expected: Literal {
   point          | "a name of 1 to 64 bytes"
   easting        | "a number from -100000000 to 100000000"
   northing       | "a number from -100000000 to 100000000"
@@ -16,11 +17,11 @@ pub type BadFile =
   | bad_cell(line: Size, column: Column)
   | too_many_points(limit: Size)
 
-pub fn BadFile.explanation(self) -> Text {
+pub fn BadFile.explanation(self) -> error.Sentence {
   match self {
-    :not_csv(reason) => "{reason}"
+    :not_csv(reason) => "line {reason.line}: {reason.kind.message()}"
     :bad_header => "the first row must name point, easting, northing, elevation and code, once each"
-    :bad_cell(line, column) => "line {line}: {column.name} must be {column.expected}"
+    :bad_cell(line, column) => "line {line}: {column} must be {column.expected}"
     :too_many_points(limit) => "the file has more than {limit} points"
   }
 }

@@ -2,7 +2,7 @@ const header = "point,easting,northing,elevation,code\n"
 const bad_header = "the first row must name point, easting, northing, elevation and code, once each"
 
 fn refusal(text: Str, max_points: Size = 10) -> Text {
-  _ = read(text, max_points) catch e { return e.explanation() }
+  _ = read(text, max_points) catch e { return error.bad_request(e.explanation()).public_message() }
   "accepted"
 }
 

@@ -1,7 +1,9 @@
 // The stored data, and the rules that every change to it follows.
+import time { Date }
+import server/attachments { File }
 import server/saved_state { Tx }
 import server/store
-import ./shots { Interval }
+import ./shots { Interval, Shot }
 
 pub type JobName = Text where 1 <= it.size <= 200
 
@@ -13,28 +15,75 @@ pub JobIndexes is store.Indexes<Text, Job> {
   fn add_keys(edit self, _id: Text, job: Job) { @owner.add(job.owner) }
 }
 
-pub type State { pub jobs: store.Table<Text, Job, store.InMemory, JobIndexes> = store.Table() }
+// A day's point file, as it was sent.
+pub data Upload { file: File, points: Size }
+
+// Both of a day's tables are keyed by its job and its date.
+pub type State {
+  pub jobs: store.Table<Text, Job, store.InMemory, JobIndexes> = store.Table(),
+  pub readonly uploads: store.Table<(Text, Date), Upload> = store.Table(),
+  pub readonly shots: store.Table<(Text, Date), List<Shot>, store.OnDisk> = store.Table(),
+}
+
 pub State is store.Tables
 
 pub const database = saved_state.Database<State>.new()
 
-// Deletes a removed member's jobs. The library calls it as that member.
-pub fn State.remove_member(edit self, edit tx: Tx, _member_id: Str) {
-  State { jobs: _ } = self  // A new table won't compile until it's listed here.
-  for id in @jobs.all_with_key(it => it.owner, tx.user_id).keys() { @jobs.remove(id) }
+// Adds a day to a job, or replaces the one with that date.
+pub fn State.put_day(edit self, id: Str, date: Date, file: File, shots: [Shot]) {
+  @uploads.put((id, date), Upload { file, points: shots.size })
+  @shots.put((id, date), copy shots)
+}
+
+pub fn State.remove_job(edit self, id: Str) {
+  State { jobs: _, uploads: _, shots: _ } = self  // A new table won't compile until it's listed.
+  @jobs.remove(id)
+  for key in @uploads.all().under(id).keys() {
+    @uploads.remove(key)
+    @shots.remove(key)
+  }
+}
+
+// Deletes one of a removed member's jobs, or returns false if none is left. The library calls it as
+// that member.
+pub fn State.remove_member(edit self, edit tx: Tx, _member_id: Str) -> Bool {
+  owned = @jobs.all_with_key(it => it.owner, tx.user_id).limit(1).keys()
+  for id in owned { @remove_job(id) }
+  not owned.is_empty()
 }
 
 const max_jobs_per_owner = 1_000
+const max_days_per_job = 1_000
+pub const max_points_per_job = 200_000
+
+fn State.is_small_enough(self, id: Str) -> Bool {
+  @uploads.count_under(id) <= max_days_per_job
+    and @uploads.all().under(id).values().sum(upload => upload.points) <= max_points_per_job
+}
 
 pub State is saved_state.Stored {
   keeps_members = true
+  keeps_files = true
 
   fn rules(before: State, after: State, edit tx: Tx) {
-    State { jobs } = after  // A new table won't compile until it's listed here.
+    // A new table won't compile until it's listed here. `shots` only changes along with `uploads`.
+    State { jobs, uploads, shots: _ } = after
 
     only_own_jobs = jobs.all_old_rows(before.jobs, job => job.owner == tx.user_id)
       and jobs.all_new_values(before.jobs, job => job.owner, owner => owner == tx.user_id)
     tx.guard_rule("a member can change only their own jobs", only_own_jobs)
+
+    only_own_days = uploads.all_changes(before.uploads, ((id, _), _, _) => {
+      before.jobs.get(id) is some(job) and job.owner == tx.user_id
+    })
+
+    tx.guard_rule("a member can change only their own jobs' days", only_own_days)
+
+    tx.guard_rule(
+      "a job has at most 1,000 days and 200,000 points",
+      uploads.all_changes(before.uploads, ((id, _), _, _) => after.is_small_enough(id)),
+      message: "A job may have at most 1,000 days and 200,000 points.",
+    )
 
     within_limit = jobs.all_new_values(
       before.jobs,

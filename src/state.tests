@@ -1,5 +1,6 @@
 // These tests break each rule in `State.rules` on purpose. The routes never do, so nothing else
 // would notice if a rule were weakened or removed.
+import ./samples { january }
 
 // Returns whether the rules let `user_id` make this edit, starting from a State in which Ann has
 // the job "0".
@@ -27,9 +28,33 @@ test "a member owns at most 1,000 jobs" {
   expect not is_allowed("ann", state => for i in 1..1_001 { add_job(edit state, "ann", i) })
 }
 
+fn add_day(edit state: State, id: Str, days_later: Int, points: Size) {
+  date = january(1).plus_days(days_later) else panic("that's a date")
+  state.put_day(id, date, attachments.fake_file(), [])
+  _ = state.uploads.update((id, date), upload => { upload.points = points })
+}
+
+test "a member can change only their own jobs' days" {
+  expect is_allowed("ann", state => add_day(edit state, "0", 0, 1))
+  expect not is_allowed("bo", state => add_day(edit state, "0", 0, 1))
+  expect not is_allowed("ann", state => add_day(edit state, "no such job", 0, 1))
+}
+
+test "a job has at most 1,000 days and 200,000 points" {
+  expect is_allowed("ann", state => for i in 0..1_000 { add_day(edit state, "0", i, 200) })
+  expect not is_allowed("ann", state => for i in 0..1_001 { add_day(edit state, "0", i, 0) })
+  expect not is_allowed("ann", state => for i in 0..2 { add_day(edit state, "0", i, 100_000 + i) })
+}
+
 test "a removed member's jobs are deleted, and nobody else's are" {
   var state = State {}, tx = saved_state.fake_tx("ann", Moment.epoch())
-  for i, owner in ["ann", "bo"] { add_job(edit state, owner, i) }
-  state.remove_member(edit tx, "ann")
+  for i, owner in ["ann", "bo", "ann"] {
+    add_job(edit state, owner, i)
+    add_day(edit state, "{i}", 0, 0)
+  }
+
+  while state.remove_member(edit tx, "ann") {}
   expect state.jobs.all().keys() == ["1"]
+  expect state.uploads.all().keys() == [("1", january(1))]
+  expect state.shots.all().keys() == [("1", january(1))]
 }
