@@ -4,10 +4,11 @@ import json { Json }
 import streams
 import time { Date }
 import server/attachments
-import server/http { Request, Response, SignedIn }
+import server/http { Accepted, Request, SignedIn }
 import server/verbs { Verbs }
 import ./access
 import ./point_file
+import ./regeneration
 import ./state { database, max_points_per_job, Upload }
 
 const max_file_bytes = 16 << 20
@@ -20,7 +21,7 @@ pub fn add_routes(edit router: http.Router<Text>) {
   router.stream("GET /jobs/:id/days/:date", download)
 }
 
-data Receipt is Json { date: Date, points: Int }
+data Receipt is Json { date: Date, points: Int, revision: Int }
 
 fn upload(
   caller: SignedIn<Text>,
@@ -28,14 +29,14 @@ fn upload(
   id: Str,
   date: Date,
   body: http.Body,
-) -> Response {
+) -> Accepted<Receipt> {
   owner = access.job(database.state(), caller.id, id).owner
   shots = request.compute(() => point_file.read(body.bytes, max_points_per_job) catch reason {
     fail error.bad_request(reason.explanation(), code: "bad_file")
   })
 
   var sent: Size = 0
-  attachments.create(
+  revision = attachments.create(
     caller,
     owner,
     database.upload_folder(),
@@ -45,9 +46,12 @@ fn upload(
     (state, tx, file) => {
       _ = access.job(state, tx.user_id, id)  // It may have gone while the file was being saved.
       state.put_day(id, date, file, shots)
-      http.json_of(202, Receipt { date, points: shots.size })
+      access.job(state, tx.user_id, id).revision
     },
   )
+
+  regeneration.request(id)
+  Accepted(Receipt { date, points: shots.size, revision })
 }
 
 fn download(caller: SignedIn<Text>, edit out: http.Stream, request: Request, id: Str, date: Date) {

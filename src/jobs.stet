@@ -2,15 +2,39 @@
 import json { Json }
 import server/http { Created, Reply, Request, Response, SignedIn }
 import server/verbs { Verbs }
+import ./access
 import ./shots { Interval }
-import ./state { database, Job, JobName }
+import ./state { database, Failure, Job, JobName }
 
-pub fn add_routes(edit router: http.Router<Text>) { router.write("POST /jobs", create) }
+pub fn add_routes(edit router: http.Router<Text>) {
+  router.write("POST /jobs", create)
+  router.read("GET /jobs/:id", show)
+}
 
-data JobSummary is Json { id: Text, name: Text, interval: Interval }
+type Status = empty | pending | ready | failed
+
+data JobSummary is Json {
+  id: Text,
+  name: Text,
+  interval: Interval,
+  revision: Int,
+  status: Status,
+  failure: Failure?,
+}
 
 fn summary(id: Str, job: Job) -> JobSummary {
-  JobSummary { id, name: job.name, interval: job.interval }
+  (status, failure): (Status, Failure?) = match job.results {
+    :empty => (:empty, none)
+    :pending => (:pending, none)
+    :ready(_) => (:ready, none)
+    :failed(reason) => (:failed, reason)
+  }
+
+  JobSummary { id, name: job.name, interval: job.interval, revision: job.revision, status, failure }
+}
+
+fn show(caller: SignedIn<Text>, id: Str) -> JobSummary {
+  summary(id, access.job(database.state(), caller.id, id))
 }
 
 data NewJob is Json { name: JobName, interval: Interval }

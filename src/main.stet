@@ -10,15 +10,20 @@ import server/http
 import server/members
 import server/saved_state
 import server/saved_state_disk
+import server/work_queue
 import ./accounts
 import ./days
 import ./jobs
+import ./regeneration { Regenerations }
+import ./results
 import ./state { database }
 
 fn add_routes(edit router: http.Router<Text>) {
   accounts.add_routes(edit router)
   jobs.add_routes(edit router)
   days.add_routes(edit router)
+  results.add_routes(edit router)
+  regeneration.add_workers(edit router)
   router.health("/healthz", () => true)
 }
 
@@ -39,7 +44,8 @@ fn main() {
 
   // Check the settings first, since opening the data may upgrade it, and that can't be undone.
   http_config.validate(host)
-  with saved_state.Store = saved_state_disk.open(database) {
+  with saved_state.Store = saved_state_disk.open(database),
+      Regenerations = work_queue.new(regeneration.queue_capacity) {
     cores.each(config.core_count(port), _ => {
       http.serve(
         host,

@@ -3,7 +3,7 @@ import json
 import server/access_test { Customer }
 import server/request_search
 import server/scenarios {
-  Reply, TestClient, anonymous, as_user, day, kill, power_loss, start, wait,
+  Reply, TestClient, anonymous, as_user, becomes_true, day, kill, power_loss, start, wait,
 }
 import ./samples { ridge }
 
@@ -74,9 +74,44 @@ test "a bad file is refused with its line, and replaces nothing" with scenarios 
   })
 }
 
+// Waits for less time than there is between sweeps.
+fn is_soon_ready(client: TestClient, job: Str) -> Bool {
+  becomes_true(20s, () => client.get(job).text_at("status") == "ready")
+}
+
+test "a corrected day regenerates its job" with scenarios {
+  with_server(() => {
+    ann = sign_up("ann")
+    job = new_job(ann)
+    expect ann.get("{job}/contours").text_at("error") == "empty"
+
+    _ = upload(ann, job, 4, ridge.replace("END", "EDN"))
+    expect is_soon_ready(ann, job)
+    expect ann.get("{job}/breaklines").body == `{"revision":1,"breaklines":[]}`
+    expect ann.get("{job}/problems").body
+      == `{"revision":1,"problems":[`
+        + `{"kind":"bad_code","day":"2027-01-04","point":"4","code":"TOB1 EDN","error":"unknown_marker"},`
+        + `{"kind":"unclosed_string","day":"2027-01-04","line":"TOB1","missing":"end","points":["1"]}]}`
+
+    // With no breakline, this contour cuts straight through the ridge.
+    expect ann.get("{job}/contours").contains("[[75.000,2.000],[75.000,-2.000]]")
+
+    expect upload(ann, job, 4, ridge).int_at("revision") == 2
+    expect is_soon_ready(ann, job)
+    expect ann.get("{job}/problems").body == `{"revision":2,"problems":[]}`
+    expect ann.get("{job}/breaklines").body
+      == `{"revision":2,"breaklines":[{"day":"2027-01-04","line":"TOB1","points":[`
+        + `{"day":"2027-01-04","point":"1","easting":0.000,"northing":0.000,"elevation":12.000},`
+        + `{"day":"2027-01-04","point":"4","easting":100.000,"northing":0.000,"elevation":12.000}]}]}`
+    expect ann.get("{job}/contours").int_at("contours.size") == 4
+  })
+}
+
 fn set_up_customer(name: Str) -> Customer {
   (owner, spare) = (sign_up(name), log_in(name))
-  _ = upload(owner, new_job(owner, "{name}'s levee"), 4, "{ridge}\n{name}-point,9,9,9,{name}-code")
+  job = new_job(owner, "{name}'s levee")
+  _ = upload(owner, job, 4, "{ridge}\n{name}-point,9,9,9,{name}-code")
+  expect is_soon_ready(owner, job)
   Customer { people: [owner], leavers: [(spare, spare.new_request("POST", "/logout", ""))] }
 }
 

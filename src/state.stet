@@ -7,12 +7,33 @@ import ./shots { Interval, Shot }
 
 pub type JobName = Text where 1 <= it.size <= 200
 
-pub data Job { name: JobName, interval: Interval, owner: Text }
+// The JSON that a job's surveyors get back. It can be large, so it's kept in files.
+pub data Documents { contours: File, breaklines: File, problems: File }
 
-pub data JobIndexes { owner: store.Index<Text> }
+pub type Failure = too_complex | over_quota | internal_error
+pub type Results = empty | pending | ready(Documents) | failed(Failure)
+
+// `revision` counts the changes to what the results are made from.
+pub data Job {
+  name: JobName,
+  interval: Interval,
+  owner: Text,
+  revision: Int = 0,
+  results: Results = :empty,
+}
+
+fn Job.discard_results(edit self) {
+  @revision += 1
+  @results = :pending
+}
+
+pub data JobIndexes { owner: store.Index<Text>, pending: store.Index<Text> }
 
 pub JobIndexes is store.Indexes<Text, Job> {
-  fn add_keys(edit self, _id: Text, job: Job) { @owner.add(job.owner) }
+  fn add_keys(edit self, id: Text, job: Job) {
+    @owner.add(job.owner)
+    if job.results is :pending { @pending.add(id) }
+  }
 }
 
 // A day's point file, as it was sent.
@@ -33,6 +54,14 @@ pub const database = saved_state.Database<State>.new()
 pub fn State.put_day(edit self, id: Str, date: Date, file: File, shots: [Shot]) {
   @uploads.put((id, date), Upload { file, points: shots.size })
   @shots.put((id, date), copy shots)
+  _ = @jobs.update(id, job => job.discard_results())
+}
+
+// Saves the results of regenerating that revision, unless the job has changed or gone since.
+pub fn State.finish(edit self, id: Str, revision: Int, results: Results) {
+  _ = @jobs.update(id, job => if job.revision == revision and job.results is :pending {
+    job.results = results
+  })
 }
 
 pub fn State.remove_job(edit self, id: Str) {
@@ -61,6 +90,22 @@ fn State.is_small_enough(self, id: Str) -> Bool {
     and @uploads.all().under(id).values().sum(upload => upload.points) <= max_points_per_job
 }
 
+fn may_change(user_id: Str, old_job: Job?, new_job: Job?) -> Bool {
+  match (old_job, new_job) {
+    // Regeneration has no user, and only fills in the results.
+    (some(was), some(job)) if user_id == "" => was.results is :pending
+      and job == Job { ..was, results: job.results }
+    _ => (old_job is none or old_job?.owner == user_id)
+      and (new_job is none or new_job?.owner == user_id)
+  }
+}
+
+// Whether the job is gone, or waits for results of a new revision.
+fn is_reopened(old_job: Job?, new_job: Job?) -> Bool {
+  (some(was), some(job)) = (old_job, new_job) else return true
+  job.revision > was.revision and job.results is :pending
+}
+
 pub State is saved_state.Stored {
   keeps_members = true
   keeps_files = true
@@ -69,8 +114,10 @@ pub State is saved_state.Stored {
     // A new table won't compile until it's listed here. `shots` only changes along with `uploads`.
     State { jobs, uploads, shots: _ } = after
 
-    only_own_jobs = jobs.all_old_rows(before.jobs, job => job.owner == tx.user_id)
-      and jobs.all_new_values(before.jobs, job => job.owner, owner => owner == tx.user_id)
+    only_own_jobs = jobs.all_changes(
+      before.jobs,
+      (_, old_job, new_job) => may_change(tx.user_id, old_job, new_job),
+    )
     tx.guard_rule("a member can change only their own jobs", only_own_jobs)
 
     only_own_days = uploads.all_changes(before.uploads, ((id, _), _, _) => {
@@ -78,6 +125,12 @@ pub State is saved_state.Stored {
     })
 
     tx.guard_rule("a member can change only their own jobs' days", only_own_days)
+
+    never_stale = uploads.all_changes(
+      before.uploads,
+      ((id, _), _, _) => is_reopened(before.jobs.get(id), jobs.get(id)),
+    )
+    tx.guard_rule("a change to a job's days discards its results", never_stale)
 
     tx.guard_rule(
       "a job has at most 1,000 days and 200,000 points",

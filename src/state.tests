@@ -40,6 +40,31 @@ test "a member can change only their own jobs' days" {
   expect not is_allowed("ann", state => add_day(edit state, "no such job", 0, 1))
 }
 
+test "a change to a job's days discards its results" {
+  expect not is_allowed("ann", state => {
+    add_day(edit state, "0", 0, 1)
+    add_job(edit state, "ann", 0)
+  })
+}
+
+test "results are only saved for the job's latest revision" {
+  var state = State {}
+  add_job(edit state, "ann", 0)
+  for day in 0..2 { add_day(edit state, "0", day, 1) }
+  state.finish("0", 1, :failed(:too_complex))
+  expect state.jobs.get("0")?.results is some(:pending)
+  state.finish("0", 2, :failed(:too_complex))
+  expect state.jobs.get("0")?.results is some(:failed(_))
+}
+
+test "regeneration can only fill in a pending job's results" {
+  job = Job { name: "Levee", interval: 1, owner: "ann", results: :pending }
+  done = Job { ..job, results: :failed(:too_complex) }
+  expect may_change("", job, done)
+  expect not may_change("", done, job) and not may_change("", job, none)
+  expect not may_change("", job, Job { ..done, interval: 2 })
+}
+
 test "a job has at most 1,000 days and 200,000 points" {
   expect is_allowed("ann", state => for i in 0..1_000 { add_day(edit state, "0", i, 200) })
   expect not is_allowed("ann", state => for i in 0..1_001 { add_day(edit state, "0", i, 0) })

@@ -1,0 +1,129 @@
+// Regenerates jobs in the background. The queue is only in memory. What's saved is that a job is
+// pending, so a sweep can queue whatever a restart, a full queue or a failed save has left undone.
+import cores
+import error
+import json { Json }
+import logging
+import tasks
+import server/attachments
+import server/http
+import server/rules
+import server/store
+import server/work_queue
+import ./linework { Day }
+import ./problems { Problem }
+import ./report { Contour }
+import ./state { database, Documents, Failure, Job, State }
+import ./surface { Breakline }
+
+// It holds jobs' ids.
+pub locked port Regenerations = work_queue.Queue<Text, ()>
+
+pub const queue_capacity = 10_000
+const worker_count = 2
+const sweep_period = 1m
+const limits = tasks.Limits { cpu: :total(2m), memory: 1 << 30 }
+
+pub fn add_workers(edit router: http.Router<Text>) {
+  router.background(
+    () => tasks.each_index(worker_count, _ => work_queue.worker(Regenerations, regenerate))
+  )
+  router.background(
+    () => loop {
+      sweep()
+      if tasks.sleep(sweep_period) is not :woke { return }
+    }
+  )
+}
+
+// Call this once a change that leaves the job pending has been saved.
+pub fn request(id: Str) {
+  work_queue.add(Regenerations, Text(id)) catch e { log_postponed(id, e) }
+}
+
+fn sweep() {
+  pending = database.state().jobs.all_by(it => it.pending).keys()
+  tasks.each_index(pending.size, max_tasks: worker_count, at => {
+    work_queue.call(Regenerations, pending[at]) catch e {
+      if not tasks.is_canceled() { log_postponed(pending[at], e) }
+    }
+  })
+}
+
+fn log_postponed(id: Str, reason: error.Error) {
+  logging.warn("regeneration is left to the next sweep", [("job", "{id}"), ("reason", "{reason}")])
+}
+
+// A job and its days, as they were at one moment.
+data Snapshot { job: Job, days: List<Day> }
+
+fn pending_snapshot(state: State, id: Str) -> Snapshot? {
+  job = try state.jobs.get(id)
+  if job.results is not :pending { return none }
+  Snapshot {
+    job,
+    days: state.shots.all().under(id).to_list().map((((_, date), shots)) => Day { date, shots }),
+  }
+}
+
+fn regenerate(id: Text) {
+  snapshot = store.read_state(database.state(), state => pending_snapshot(state, id)) else return
+  rendered = tasks.isolated(
+    limits: limits,
+    () => cores.compute(() => render(snapshot)),
+  ) catch tasks.StopReport(stop) {
+    failure = lasting_failure(stop) else fail error.new(503, "regeneration was interrupted")
+    return give_up(id, snapshot.job, failure)
+  }
+
+  save(id, snapshot.job, rendered else return) catch error.Error { status: 403, .. } {
+    give_up(id, snapshot.job, :over_quota)
+  }
+}
+
+// Returns none if the job isn't to blame, so that another try may work.
+fn lasting_failure(stop: tasks.StopReport) -> Failure? {
+  match stop.reason {
+    :memory if stop.out_of_shared_memory => none
+    :canceled | :shutdown => none
+    :cpu | :memory => :too_complex
+    :panic => :internal_error
+  }
+}
+
+data ContoursDocument is Json { revision: Int, contours: List<Contour> }
+data BreaklinesDocument is Json { revision: Int, breaklines: List<Breakline> }
+data ProblemsDocument is Json { revision: Int, problems: List<Problem> }
+
+data Rendered { contours: Text, breaklines: Text, problems: Text }
+
+fn render(snapshot: Snapshot) -> Rendered {
+  generated = report.generate(snapshot.days, snapshot.job.interval)
+  revision = snapshot.job.revision
+  Rendered {
+    contours: json.encode(ContoursDocument { revision, contours: generated.contours }),
+    breaklines: json.encode(BreaklinesDocument { revision, breaklines: generated.breaklines }),
+    problems: json.encode(ProblemsDocument { revision, problems: generated.problems }),
+  }
+}
+
+fn save(id: Str, job: Job, rendered: Rendered) {
+  contents = [rendered.contours.bytes, rendered.breaklines.bytes, rendered.problems.bytes]
+  attachments.create_many(
+    rules.no_caller(),
+    job.owner,
+    database.upload_folder(),
+    contents,
+    database,
+    (state, _, files) => {
+      documents = Documents { contours: files[0], breaklines: files[1], problems: files[2] }
+      state.finish(id, job.revision, :ready(documents))
+    },
+  )
+}
+
+// Another try would end the same way, so there's none until the job changes.
+fn give_up(id: Str, job: Job, failure: Failure) {
+  logging.error("regeneration failed", [("job", "{id}"), ("failure", "{failure}")])
+  database.change(rules.no_caller(), (state, _) => state.finish(id, job.revision, :failed(failure)))
+}
