@@ -1,9 +1,11 @@
 // These tests run the real server on a simulated network, disk and clock.
 import json
+import tasks
 import server/access_test { Customer }
 import server/request_search
 import server/scenarios {
-  Reply, TestClient, anonymous, as_user, becomes_true, day, kill, power_loss, start, wait,
+  Reply, TestClient, anonymous, as_user, becomes_true, day, kill, power_loss, send_sigterm,
+  set_disk_fault, start, wait,
 }
 import ./samples { ridge }
 
@@ -104,6 +106,98 @@ test "a corrected day regenerates its job" with scenarios {
         + `{"day":"2027-01-04","point":"1","easting":0.000,"northing":0.000,"elevation":12.000},`
         + `{"day":"2027-01-04","point":"4","easting":100.000,"northing":0.000,"elevation":12.000}]}]}`
     expect ann.get("{job}/contours").int_at("contours.size") == 4
+  })
+}
+
+// The same ridge, with its string on another line, so that results show which file they came from.
+fn ridge_on(line: Int) -> Text { ridge.replace("TOB1", "TOB{line}") }
+
+// Expects the job's results to come, after a sweep if need be, and to be those of the stored file.
+fn expect_results_of_stored_day(client: TestClient, job: Str) {
+  expect becomes_true(90s, () => client.get(job).text_at("status") == "ready")
+  breaklines = client.get("{job}/breaklines")
+  expect breaklines.int_at("revision") == client.get(job).int_at("revision")
+  expect client.get("{job}/days/2027-01-04").body
+    .contains("{breaklines.text_at("breaklines.0.line")} ST")
+}
+
+// The slow disk holds the job in the middle of its regeneration, while its results are being saved.
+fn begin_slow_regeneration(client: TestClient, job: Str, line: Int) {
+  set_disk_fault(:slow(1s))
+  expect upload(client, job, 4, ridge_on(line)).status() == 202
+  wait(100ms)
+  expect client.get(job).text_at("status") == "pending"
+}
+
+test "old results aren't given out while a job is being regenerated" with scenarios {
+  with_server(() => {
+    ann = sign_up("ann")
+    job = new_job(ann)
+    _ = upload(ann, job, 4, ridge_on(1))
+    expect is_soon_ready(ann, job)
+
+    begin_slow_regeneration(ann, job, 2)
+    for document in ["contours", "breaklines", "problems"] {
+      reply = ann.get("{job}/{document}")
+      expect reply.status() == 409 and reply.text_at("error") == "pending"
+    }
+
+    expect upload(ann, job, 4, ridge_on(3)).status() == 202
+    expect_results_of_stored_day(ann, job)
+  })
+}
+
+test "a regeneration that's cut off by a stop is done at the next start" with scenarios {
+  with_server(() => {
+    ann = sign_up("ann")
+    job = new_job(ann)
+    begin_slow_regeneration(ann, job, 1)
+    match each(0..3) {
+      0 => send_sigterm()
+      1 => kill()
+      else => power_loss()
+    }
+
+    set_disk_fault(:ok)
+    start([])
+    expect is_soon_ready(ann, job)
+    expect_results_of_stored_day(ann, job)
+  })
+}
+
+test "when uploads race, the results are those of the file that's kept" with scenarios {
+  with_server(() => {
+    ann = sign_up("ann")
+    job = new_job(ann)
+    replies = simulate(only: [], () => {
+      sent = tasks.map_index(3, line => upload(ann, job, 4, ridge_on(line)))
+      wait(1s)
+      sent
+    })
+
+    last =
+      replies.find_where(reply => reply.int_at("revision") == 3) else panic("each has a revision")
+    expect ann.get("{job}/days/2027-01-04").body == samples.file(ridge_on(last))
+    expect_results_of_stored_day(ann, job)
+  })
+}
+
+test "whatever fails, an accepted upload is kept and its job is regenerated" with scenarios {
+  with_server(() => {
+    ann = sign_up("ann")
+    job = new_job(ann)
+    _ = upload(ann, job, 4, ridge_on(1))
+    reply = simulate(() => {
+      sent = upload(ann, job, 4, ridge_on(2))
+      wait(1s)
+      sent
+    })
+
+    if reply.end is :status(202) {
+      expect ann.get("{job}/days/2027-01-04").body == samples.file(ridge_on(2))
+    }
+
+    expect_results_of_stored_day(ann, job)
   })
 }
 
