@@ -1,12 +1,14 @@
 // The routes for each day's point file.
 import error
 import json { Json }
+import logging
 import streams
 import time { Date }
 import server/attachments
 import server/http { Accepted, Request, SignedIn }
 import server/verbs { Verbs }
 import ./access
+import ./linework { Day, Linework }
 import ./point_file
 import ./regeneration
 import ./state { database, max_points_per_job, Upload }
@@ -31,9 +33,7 @@ fn upload(
   body: http.Body,
 ) -> Accepted<Receipt> {
   owner = access.job(database.state(), caller.id, id).owner
-  shots = request.compute(() => point_file.read(body.bytes, max_points_per_job) catch reason {
-    fail error.bad_request(reason.explanation(), code: "bad_file")
-  })
+  (day, found) = request.compute(() => read_day(date, body.bytes))
 
   var sent: Size = 0
   revision = attachments.create(
@@ -45,13 +45,55 @@ fn upload(
     database,
     (state, tx, file) => {
       _ = access.job(state, tx.user_id, id)  // It may have gone while the file was being saved.
-      state.put_day(id, date, file, shots)
+      state.put_day(id, date, file, day.shots)
       access.job(state, tx.user_id, id).revision
     },
   )
 
   regeneration.request(id)
-  Accepted(Receipt { date, points: shots.size, revision })
+  log_code_problems(id, found)
+  Accepted(Receipt { date, points: day.shots.size, revision })
+}
+
+fn read_day(date: Date, file: [u8]) -> (Day, Linework) {
+  shots = point_file.read(file, max_points_per_job) catch reason {
+    fail error.bad_request(reason.explanation(), code: "bad_file")
+  }
+
+  day = Day { date, shots }
+  (day, day.linework())
+}
+
+// One upload in the wrong code list mustn't flood the log. The job's problems list them all.
+const max_logged_of_each = 100
+
+fn log_code_problems(id: Str, found: Linework) {
+  for bad in found.bad_codes.first_items(max_logged_of_each) {
+    logging.warn("bad code", [
+      ("job", "{id}"),
+      ("day", "{bad.day}"),
+      ("point", "{bad.point}"),
+      ("error", "{bad.error}"),
+    ])
+  }
+
+  for string in found.unclosed.first_items(max_logged_of_each) {
+    logging.warn("unclosed string", [
+      ("job", "{id}"),
+      ("day", "{string.day}"),
+      ("point", "{string.points[0]}"),
+      ("line", "{string.line}"),
+      ("missing", "{string.missing}"),
+    ])
+  }
+
+  if max(found.bad_codes.size, found.unclosed.size) > max_logged_of_each {
+    logging.warn("too many problems to log each one", [
+      ("job", "{id}"),
+      ("bad_codes", "{found.bad_codes.size}"),
+      ("unclosed_strings", "{found.unclosed.size}"),
+    ])
+  }
 }
 
 fn download(caller: SignedIn<Text>, edit out: http.Stream, request: Request, id: Str, date: Date) {

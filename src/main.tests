@@ -4,8 +4,8 @@ import tasks
 import server/access_test { Customer }
 import server/request_search
 import server/scenarios {
-  Reply, TestClient, anonymous, as_user, becomes_true, day, kill, power_loss, send_sigterm,
-  set_disk_fault, start, wait,
+  Reply, TestClient, anonymous, as_user, becomes_true, checkpoint, day, kill, power_loss,
+  send_sigterm, set_disk_fault, start, wait,
 }
 import ./samples { ridge }
 
@@ -106,6 +106,31 @@ test "a corrected day regenerates its job" with scenarios {
         + `{"day":"2027-01-04","point":"1","easting":0.000,"northing":0.000,"elevation":12.000},`
         + `{"day":"2027-01-04","point":"4","easting":100.000,"northing":0.000,"elevation":12.000}]}]}`
     expect ann.get("{job}/contours").int_at("contours.size") == 4
+  })
+}
+
+test "bad codes and unclosed strings are logged with their job and point" with scenarios {
+  with_server(() => {
+    ann = sign_up("ann")
+    job = new_job(ann)
+    (since, id) = (checkpoint(), job.trim_prefix("/jobs/"))
+    _ = upload(ann, job, 4, ridge.replace("END", "EDN"))
+    fields = "job=\"{id}\" day=\"2027-01-04\""
+    expect since.was_logged("bad code {fields} point=\"4\" error=unknown_marker")
+    expect since.was_logged("unclosed string {fields} point=\"1\" line=\"TOB1\" missing=end")
+  })
+}
+
+test "the log gets only the first of many bad codes, and the problems have them all"
+    with scenarios {
+  with_server(() => {
+    ann = sign_up("ann")
+    (job, since) = (new_job(ann), checkpoint())
+    _ = upload(ann, job, 4, ridge + "\n5,9,9,9,TREE".repeat(101))
+    expect is_soon_ready(ann, job)
+    expect since.log_lines().count(line => line.contains("bad code")) == 100
+    expect since.was_logged("bad_codes=101")
+    expect ann.get("{job}/problems").int_at("problems.size") == 101
   })
 }
 
