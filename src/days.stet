@@ -5,7 +5,7 @@ import logging
 import streams
 import time { Date }
 import server/attachments
-import server/http { Accepted, Request, SignedIn }
+import server/http { Accepted, Request, Response, SignedIn }
 import server/verbs { Verbs }
 import ./access
 import ./linework { Day, Linework }
@@ -21,6 +21,8 @@ pub fn add_routes(edit router: http.Router<Text>) {
   })
 
   router.stream("GET /jobs/:id/days/:date", download)
+  router.read("GET /jobs/:id/days", list)
+  router.write("DELETE /jobs/:id/days/:date", delete)
 }
 
 data Receipt is Json { date: Date, points: Int, revision: Int }
@@ -103,4 +105,27 @@ fn download(caller: SignedIn<Text>, edit out: http.Stream, request: Request, id:
   })
 
   attachments.send(request, database.upload_folder(), file, "text/csv", "{date}.csv", edit out)
+}
+
+data DaySummary is Json { date: Date, points: Int }
+data DayList is Json { days: List<DaySummary> }
+
+fn list(caller: SignedIn<Text>, request: Request, id: Str) -> DayList {
+  database.read(request, state => {
+    _ = access.job(state, caller.id, id)
+    rows = state.uploads.all().under(id).to_list()
+    DayList { days: rows.map((((_, date), stored)) => DaySummary { date, points: stored.points }) }
+  })
+}
+
+fn delete(caller: SignedIn<Text>, request: Request, id: Str, date: Date) -> Response {
+  response = database.write(request, caller, (state, tx) => {
+    _ = access.job(state, tx.user_id, id)
+    if not state.uploads.has((id, date)) { fail error.not_found() }
+    state.remove_day(id, date)
+    http.empty(204)
+  })
+
+  regeneration.request(id)
+  response
 }

@@ -3,12 +3,16 @@ import json { Json }
 import server/http { Created, Reply, Request, Response, SignedIn }
 import server/verbs { Verbs }
 import ./access
+import ./regeneration
 import ./shots { Interval }
 import ./state { database, Failure, Job, JobName }
 
 pub fn add_routes(edit router: http.Router<Text>) {
   router.write("POST /jobs", create)
   router.read("GET /jobs/:id", show)
+  router.read("GET /jobs", list)
+  router.write("PATCH /jobs/:id", change)
+  router.write("DELETE /jobs/:id", delete)
 }
 
 type Status = empty | pending | ready | failed
@@ -45,5 +49,42 @@ fn create(caller: SignedIn<Text>, request: Request, new: NewJob) -> Response {
     job = Job { name: new.name, interval: new.interval, owner: tx.user_id }
     state.jobs.insert(id, job)
     Created(summary(id, job)).respond()
+  })
+}
+
+type PageSize = Int where 1 <= it <= 200
+data Wanted is http.Query { from: Text = "", limit: PageSize = 50 }
+
+data JobList { jobs: List<JobSummary>, next: Text? }
+JobList is Json { writes_null = true }
+
+fn list(caller: SignedIn<Text>, request: Request, wanted: Wanted) -> JobList {
+  database.read(request, state => {
+    rows = state.jobs.all_with_key(it => it.owner, caller.id)
+    page = rows.page(wanted.from, wanted.limit, (id, job) => summary(id, job))
+    JobList { jobs: page.items, next: page.next }
+  })
+}
+
+data Changes is Json { name: JobName?, interval: Interval? }
+
+fn change(caller: SignedIn<Text>, request: Request, id: Str, changes: Changes) -> Response {
+  response = database.write(request, caller, (state, tx) => {
+    var job = access.job(state, tx.user_id, id)
+    if changes.name is some(name) { job.name = name }
+    if changes.interval is some(interval) { job.set_interval(interval) }
+    state.jobs.put(id, job)
+    http.json_of(200, summary(id, job))
+  })
+
+  if changes.interval is not none { regeneration.request(id) }
+  response
+}
+
+fn delete(caller: SignedIn<Text>, request: Request, id: Str) -> Response {
+  database.write(request, caller, (state, tx) => {
+    _ = access.job(state, tx.user_id, id)
+    state.remove_job(id)
+    http.empty(204)
   })
 }

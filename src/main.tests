@@ -4,8 +4,8 @@ import tasks
 import server/access_test { Customer }
 import server/request_search
 import server/scenarios {
-  Reply, TestClient, anonymous, as_user, becomes_true, checkpoint, day, kill, power_loss,
-  send_sigterm, set_disk_fault, start, wait,
+  Reply, TestClient, anonymous, as_user, becomes_true, checkpoint, count_files_containing, day,
+  kill, power_loss, send_sigterm, set_disk_fault, start, wait,
 }
 import ./samples { ridge }
 
@@ -109,6 +109,37 @@ test "a corrected day regenerates its job" with scenarios {
   })
 }
 
+test "a new interval regenerates the job, and a new name doesn't" with scenarios {
+  with_server(() => {
+    ann = sign_up("ann")
+    job = new_job(ann)
+    _ = upload(ann, job, 4, ridge)
+    expect ann.patch(job, `{"name":"Dike","interval":1}`).int_at("revision") == 1
+    expect ann.patch(job, `{"interval":0.25}`).text_at("status") == "pending"
+    expect is_soon_ready(ann, job)
+    expect ann.get("{job}/contours").contains(`{"elevation":10.250,`)
+    expect ann.get("/jobs").text_at("jobs.0.name") == "Dike"
+  })
+}
+
+test "a job is made from all of its days, in order of date, until one is deleted" with scenarios {
+  with_server(() => {
+    ann = sign_up("ann")
+    job = new_job(ann)
+    _ = upload(ann, job, 5, "9,0,0,99,GS")
+    _ = upload(ann, job, 4, ridge)
+    expect ann.get("{job}/days").body
+      == `{"days":[{"date":"2027-01-04","points":4},{"date":"2027-01-05","points":1}]}`
+    expect is_soon_ready(ann, job)
+    expect ann.get("{job}/problems").text_at("problems.0.point") == "9"
+
+    expect ann.delete("{job}/days/2027-01-05").status() == 204
+    expect ann.delete("{job}/days/2027-01-05").status() == 404
+    expect is_soon_ready(ann, job)
+    expect ann.get("{job}/problems").body == `{"revision":3,"problems":[]}`
+  })
+}
+
 test "bad codes and unclosed strings are logged with their job and point" with scenarios {
   with_server(() => {
     ann = sign_up("ann")
@@ -169,6 +200,20 @@ test "old results aren't given out while a job is being regenerated" with scenar
 
     expect upload(ann, job, 4, ridge_on(3)).status() == 202
     expect_results_of_stored_day(ann, job)
+  })
+}
+
+test "a job that's deleted while it's being regenerated leaves nothing behind" with scenarios {
+  with_server(() => {
+    ann = sign_up("ann")
+    job = new_job(ann)
+    begin_slow_regeneration(ann, job, 77)
+    expect count_files_containing("TOB77") > 0
+    expect ann.delete(job).status() == 204
+    set_disk_fault(:ok)
+    wait(2 * day)
+    expect ann.get(job).status() == 404 and ann.get("/jobs").int_at("jobs.size") == 0
+    expect count_files_containing("TOB77") == 0
   })
 }
 

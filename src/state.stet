@@ -27,6 +27,12 @@ fn Job.discard_results(edit self) {
   @results = :pending
 }
 
+pub fn Job.set_interval(edit self, interval: Interval) {
+  if interval == @interval { return }
+  @interval = interval
+  if @results is not :empty { @discard_results() }
+}
+
 pub data JobIndexes { owner: store.Index<Text>, pending: store.Index<Text> }
 
 pub JobIndexes is store.Indexes<Text, Job> {
@@ -54,6 +60,12 @@ pub const database = saved_state.Database<State>.new()
 pub fn State.put_day(edit self, id: Str, date: Date, file: File, shots: [Shot]) {
   @uploads.put((id, date), Upload { file, points: shots.size })
   @shots.put((id, date), copy shots)
+  _ = @jobs.update(id, job => job.discard_results())
+}
+
+pub fn State.remove_day(edit self, id: Str, date: Date) {
+  @uploads.remove((id, date))
+  @shots.remove((id, date))
   _ = @jobs.update(id, job => job.discard_results())
 }
 
@@ -131,6 +143,14 @@ pub State is saved_state.Stored {
       ((id, _), _, _) => is_reopened(before.jobs.get(id), jobs.get(id)),
     )
     tx.guard_rule("a change to a job's days discards its results", never_stale)
+
+    interval_is_followed = jobs.all_changes(before.jobs, (_, old_job, new_job) => {
+      old_job?.interval == new_job?.interval
+        or new_job?.results is some(:empty)
+        or is_reopened(old_job, new_job)
+    })
+
+    tx.guard_rule("a new interval discards a job's results", interval_is_followed)
 
     tx.guard_rule(
       "a job has at most 1,000 days and 200,000 points",

@@ -47,6 +47,14 @@ test "a change to a job's days discards its results" {
   })
 }
 
+test "a new interval discards a job's results" {
+  expect not is_allowed("ann", state => {
+    _ = state.jobs.update("0", job => {
+      job = Job { ..job, interval: 2, results: :failed(:too_complex) }
+    })
+  })
+}
+
 test "results are only saved for the job's latest revision" {
   var state = State {}
   add_job(edit state, "ann", 0)
