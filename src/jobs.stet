@@ -60,7 +60,7 @@ JobList is Json { writes_null = true }
 
 fn list(caller: SignedIn<Text>, request: Request, wanted: Wanted) -> JobList {
   database.read(request, state => {
-    rows = state.jobs.all_with_key(it => it.owner, caller.id)
+    rows = state.jobs.all_with_key(it => it.surveyor, caller.id)
     page = rows.page(wanted.from, wanted.limit, (id, job) => summary(id, job))
     JobList { jobs: page.items, next: page.next }
   })
@@ -83,7 +83,7 @@ fn change(caller: SignedIn<Text>, request: Request, id: Str, changes: Changes) -
 
 fn delete(caller: SignedIn<Text>, request: Request, id: Str) -> Response {
   database.write(request, caller, (state, tx) => {
-    _ = access.job(state, tx.user_id, id)
+    _ = access.owned_job(state, tx.user_id, id)
     state.remove_job(id)
     http.empty(204)
   })

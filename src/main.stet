@@ -12,6 +12,7 @@ import server/saved_state
 import server/saved_state_disk
 import server/work_queue
 import ./accounts
+import ./crew
 import ./days
 import ./jobs
 import ./regeneration { Regenerations }
@@ -21,6 +22,7 @@ import ./state { database }
 fn add_routes(edit router: http.Router<Text>) {
   accounts.add_routes(edit router)
   jobs.add_routes(edit router)
+  crew.add_routes(edit router)
   days.add_routes(edit router)
   results.add_routes(edit router)
   regeneration.add_workers(edit router)

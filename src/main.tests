@@ -15,11 +15,6 @@ fn sign_up(name: Str) -> TestClient {
   as_user(name).with_login(anonymous().post("/join", "name={name}&password={name}+password", :form))
 }
 
-fn log_in(name: Str) -> TestClient {
-  as_user(name)
-    .with_login(anonymous().post("/login", "name={name}&password={name}+password", :form))
-}
-
 test "a job is made once for each idempotency key, even across a crash" with scenarios {
   with_server(() => {
     ann = sign_up("ann").with_header("idempotency-key", "k")
@@ -271,18 +266,66 @@ test "whatever fails, an accepted upload is kept and its job is regenerated" wit
   })
 }
 
+test "a job's other surveyors can work on it, until they're taken off it" with scenarios {
+  with_server(() => {
+    (ann, bo) = (sign_up("ann"), sign_up("bo"))
+    job = new_job(ann)
+    _ = upload(ann, job, 4, ridge)
+    expect ann.put("{job}/surveyors/nobody", "").status() == 404
+    expect ann.put("{job}/surveyors/bo", "").status() == 204
+    expect bo.get("/jobs").int_at("jobs.size") == 1
+    expect upload(bo, job, 5, "5,9,9,9,GS").status() == 202
+    expect is_soon_ready(bo, job) and bo.get("{job}/contours").status() == 200
+    expect bo.delete(job).status() == 403 and bo.delete("{job}/surveyors/ann").status() == 403
+    expect ann.delete("{job}/surveyors/ann").status() == 409
+
+    expect (if each(false, true) { ann } else { bo }).delete("{job}/surveyors/bo").status() == 204
+    for path in ["", "/contours", "/breaklines", "/problems", "/days", "/days/2027-01-05"] {
+      expect bo.get("{job}{path}").status() == 404
+    }
+
+    expect upload(bo, job, 5, ridge).status() == 404
+  })
+}
+
+test "a member who deletes their account takes their own jobs, and leaves others'" with scenarios {
+  with_server(() => {
+    (ann, bo) = (sign_up("ann"), sign_up("bo"))
+    (anns, bos) = (new_job(ann), new_job(bo))
+    _ = ann.put("{anns}/surveyors/bo", "")
+    _ = bo.put("{bos}/surveyors/ann", "")
+    for job in [anns, bos] { _ = upload(bo, job, 4, ridge) }
+    expect bo.delete("/me").status() == 204
+    expect becomes_true(1m, () => ann.get(bos).status() == 404)
+    expect ann.get("{anns}/surveyors").body == `{"surveyors":[{"name":"ann","is_owner":true}]}`
+    expect ann.get("{anns}/days/2027-01-04").status() == 200
+  })
+}
+
+// A customer is a job's owner and their crew.
 fn set_up_customer(name: Str) -> Customer {
-  (owner, spare) = (sign_up(name), log_in(name))
+  (owner, helper, leaver) = (sign_up(name), sign_up("{name}_helper"), sign_up("{name}_leaver"))
   job = new_job(owner, "{name}'s levee")
-  _ = upload(owner, job, 4, "{ridge}\n{name}-point,9,9,9,{name}-code")
+  for role in ["helper", "leaver"] {
+    expect owner.put("{job}/surveyors/{name}_{role}", "").status() == 204
+  }
+
+  _ = upload(owner, job, 4, "{ridge}\n{name}-point,30,0,12,{name}-code")
   expect is_soon_ready(owner, job)
-  Customer { people: [owner], leavers: [(spare, spare.new_request("POST", "/logout", ""))] }
+  Customer {
+    people: [owner, helper],
+    leavers: [(leaver, owner.new_request("DELETE", "{job}/surveyors/{name}_leaver", ""))],
+  }
 }
 
 // This finds each route by itself, and fails if one customer can see or change another's data.
 test "each route keeps customers apart" with scenarios {
   set_time_limit(5m)
-  access_test.run(with_server, set_up_customer)
+
+  // An owner may name any member, which shows them the owner's job and nothing of theirs.
+  access_test.run(with_server, set_up_customer, [
+    :shared_input("PUT /jobs/:id/surveyors/:name", "name"),
+  ])
 }
 
 // This sends thousands of generated requests, and fails if one breaks a rule in state.stet, causes

@@ -18,8 +18,19 @@ pub data Job {
   name: JobName,
   interval: Interval,
   owner: Text,
+  crew: List<Text> = [],  // The ids of its other surveyors.
   revision: Int = 0,
   results: Results = :empty,
+}
+
+pub fn Job.surveyors(self) -> List<Text> { [@owner] + @crew }
+
+pub fn Job.has_surveyor(self, member: Str) -> Bool {
+  @owner == member or @crew.any(each => each == member)
+}
+
+pub fn Job.without(self, member: Str) -> Job {
+  Job { ..self, crew: @crew.filter(each => each != member) }
 }
 
 fn Job.discard_results(edit self) {
@@ -33,11 +44,16 @@ pub fn Job.set_interval(edit self, interval: Interval) {
   if @results is not :empty { @discard_results() }
 }
 
-pub data JobIndexes { owner: store.Index<Text>, pending: store.Index<Text> }
+pub data JobIndexes {
+  owner: store.Index<Text>,
+  surveyor: store.Index<Text>,
+  pending: store.Index<Text>,
+}
 
 pub JobIndexes is store.Indexes<Text, Job> {
   fn add_keys(edit self, id: Text, job: Job) {
     @owner.add(job.owner)
+    for member in job.surveyors() { @surveyor.add(member) }
     if job.results is :pending { @pending.add(id) }
   }
 }
@@ -85,14 +101,18 @@ pub fn State.remove_job(edit self, id: Str) {
   }
 }
 
-// Deletes one of a removed member's jobs, or returns false if none is left. The library calls it as
-// that member.
+// Takes a removed member off one job, and deletes it if it's theirs. Returns false if none is left.
+// The library calls it as that member.
 pub fn State.remove_member(edit self, edit tx: Tx, _member_id: Str) -> Bool {
-  owned = @jobs.all_with_key(it => it.owner, tx.user_id).limit(1).keys()
-  for id in owned { @remove_job(id) }
-  not owned.is_empty()
+  next = @jobs.all_with_key(it => it.surveyor, tx.user_id).limit(1).to_list()
+  for (id, job) in next {
+    if job.owner == tx.user_id { @remove_job(id) } else { @jobs.put(id, job.without(tx.user_id)) }
+  }
+
+  not next.is_empty()
 }
 
+pub const max_crew = 100
 const max_jobs_per_owner = 1_000
 const max_days_per_job = 1_000
 pub const max_points_per_job = 200_000
@@ -103,13 +123,16 @@ fn State.is_small_enough(self, id: Str) -> Bool {
 }
 
 fn may_change(user_id: Str, old_job: Job?, new_job: Job?) -> Bool {
-  match (old_job, new_job) {
-    // Regeneration has no user, and only fills in the results.
-    (some(was), some(job)) if user_id == "" => was.results is :pending
-      and job == Job { ..was, results: job.results }
-    _ => (old_job is none or old_job?.owner == user_id)
-      and (new_job is none or new_job?.owner == user_id)
+  (some(was), some(job)) = (old_job, new_job) else return (old_job else new_job)?.owner == user_id
+
+  // Regeneration has no user, and only fills in the results.
+  if user_id == "" {
+    return was.results is :pending and job == Job { ..was, results: job.results }
   }
+
+  may_set_crew =
+    user_id == was.owner or job.crew == was.crew or job.crew == was.without(user_id).crew
+  was.has_surveyor(user_id) and job.owner == was.owner and may_set_crew
 }
 
 // Whether the job is gone, or waits for results of a new revision.
@@ -133,7 +156,7 @@ pub State is saved_state.Stored {
     tx.guard_rule("a member can change only their own jobs", only_own_jobs)
 
     only_own_days = uploads.all_changes(before.uploads, ((id, _), _, _) => {
-      before.jobs.get(id) is some(job) and job.owner == tx.user_id
+      before.jobs.get(id) is some(job) and job.has_surveyor(tx.user_id)
     })
 
     tx.guard_rule("a member can change only their own jobs' days", only_own_days)

@@ -23,6 +23,16 @@ test "a member can change only their own jobs" {
   expect not is_allowed("bo", state => add_job(edit state, "ann", 1))
 }
 
+test "a job's crew may change it or leave it, but can't delete it, take it or choose its crew" {
+  job = Job { name: "Levee", interval: 1, owner: "ann", crew: ["bo", "cy"] }
+  expect may_change("bo", job, Job { ..job, name: "Dike" })
+    and may_change("bo", job, job.without("bo"))
+  expect may_change("ann", job, job.without("cy"))
+  expect not may_change("bo", job, none) and not may_change("bo", job, Job { ..job, owner: "bo" })
+  expect not may_change("bo", job, job.without("cy"))
+  expect not may_change("di", job, Job { ..job, name: "Dike" })
+}
+
 test "a member owns at most 1,000 jobs" {
   expect is_allowed("ann", state => for i in 1..1_000 { add_job(edit state, "ann", i) })
   expect not is_allowed("ann", state => for i in 1..1_001 { add_job(edit state, "ann", i) })
