@@ -1,0 +1,104 @@
+#!/usr/bin/env python3
+"""Runs the largest job through the built server, and stops the server while it regenerates."""
+import json
+import os
+import random
+import subprocess
+import time
+import urllib.error
+import urllib.request
+
+MAX_POINTS = 200_000
+MAX_FILE_BYTES = 16 << 20
+HEADER = "point,easting,northing,elevation,code\n"
+ROWS, COLUMNS = 400, 500
+EAST, NORTH = 500_000, 6_200_000
+token = None
+
+
+def start():
+    server = subprocess.Popen([os.environ["PROGRAM"]], stdout=subprocess.PIPE)
+    assert server.stdout.readline(), "the server didn't start"
+    return server
+
+
+def call(method, path, body=None):
+    headers = {"content-type": "application/json" if isinstance(body, dict) else "text/csv"}
+    if token:
+        headers["authorization"] = f"Bearer {token}"
+    text = json.dumps(body) if isinstance(body, dict) else body
+    request = urllib.request.Request(
+        os.environ["URL"] + path, text and text.encode(), headers, method=method
+    )
+    try:
+        with urllib.request.urlopen(request, timeout=120) as reply:
+            return reply.status, reply.read()
+    except urllib.error.HTTPError as refusal:
+        return refusal.code, refusal.read()
+
+
+def get(path):
+    status, body = call("GET", path)
+    assert status == 200, (path, status, body)
+    return json.loads(body)
+
+
+def wait_until_ready(job):
+    deadline = time.monotonic() + 180
+    while get(job)["status"] == "pending" and time.monotonic() < deadline:
+        time.sleep(0.1)
+    assert get(job)["status"] == "ready", get(job)
+
+
+def elevation(easting, northing):
+    """The ground is one plane, so a contour's elevation is known whatever the triangles are."""
+    return (easting - EAST) * 0.1 + (northing - NORTH) * 0.2
+
+
+def largest_file():
+    """Rows of scattered points. Every other row is a string, and the last string has no end."""
+    rng, lines = random.Random(1), []
+    for row in range(ROWS):
+        for column in range(COLUMNS):
+            easting = EAST + column + rng.randrange(90) / 100
+            northing = NORTH + row + rng.randrange(90) / 100
+            marker = {0: " ST", COLUMNS - 1: " END" if row < ROWS - 1 else ""}.get(column, "")
+            code = f"TOB{row}{marker}" if row % 2 else "GS"
+            height = elevation(easting, northing)
+            lines.append(f"{row}-{column},{easting:.2f},{northing:.2f},{height:.3f},{code}")
+    text = HEADER + "\n".join(lines)
+    assert len(lines) == MAX_POINTS
+    return text.ljust(MAX_FILE_BYTES)
+
+
+server = start()
+try:
+    login = {"name": "ann", "password": "a long password"}
+    token = json.loads(call("POST", "/join", login)[1])["token"]
+    job = "/jobs/" + json.loads(call("POST", "/jobs", {"name": "Levee", "interval": 0.08})[1])["id"]
+    file = largest_file()
+    assert call("PUT", f"{job}/days/2027-01-04", file)[0] == 202
+
+    assert get(job)["status"] == "pending"
+    server.terminate()
+    assert server.wait(30) == 0, "the server didn't stop cleanly"
+    server = start()
+    wait_until_ready(job)
+
+    assert call("PUT", f"{job}/days/2027-01-05", HEADER + "1,0,0,0,GS")[0] == 409
+    assert call("GET", f"{job}/days/2027-01-04") == (200, file.encode())
+    assert len(get(f"{job}/breaklines")["breaklines"]) == ROWS // 2 - 1
+    [problem] = get(f"{job}/problems")["problems"]
+    assert (problem["line"], problem["missing"]) == (f"TOB{ROWS - 1}", "end")
+
+    # On a plane, each level is one unbroken line.
+    contours = get(f"{job}/contours")["contours"]
+    levels = [round(contour["elevation"] * 1000) for contour in contours]
+    assert len(levels) > 1600 and levels == list(range(levels[0], levels[-1] + 1, 80))
+    for contour in contours:
+        for point in contour["points"]:
+            assert abs(elevation(*point) - contour["elevation"]) < 0.0002, (point, contour["elevation"])
+
+    assert call("DELETE", job)[0] == 204
+finally:
+    server.kill()
