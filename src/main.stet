@@ -4,6 +4,7 @@
 import cores
 import settings
 import system
+import server/attachments
 import server/auth
 import server/config
 import server/http
@@ -39,6 +40,10 @@ fn main() {
   host = settings.host("HOST") else "127.0.0.1"
   port = settings.port("PORT") else 8080
 
+  // Each owner's point files and results count against this.
+  quota = settings.size("QUOTA", :binary, min: 1, max: 1 << 50, unit: 1) else (1 << 30)
+  options = saved_state.Options { files: attachments.Options { max_bytes_per_owner: quota } }
+
   http_config = http.Config {
     max_body: 65_536,
     logged_params: ["id"],  // The log shows each write's :id, so it mustn't be a secret.
@@ -46,7 +51,7 @@ fn main() {
 
   // Check the settings first, since opening the data may upgrade it, and that can't be undone.
   http_config.validate(host)
-  with saved_state.Store = saved_state_disk.open(database),
+  with saved_state.Store = saved_state_disk.open(database, options),
       Regenerations = work_queue.new(regeneration.queue_capacity) {
     cores.each(config.core_count(port), _ => {
       http.serve(

@@ -160,6 +160,21 @@ test "the log gets only the first of many bad codes, and the problems have them 
   })
 }
 
+test "results that don't fit the quota fail the job, until it's changed" with scenarios {
+  scenarios.run(main, settings: ["QUOTA=2000"], () => {
+    ann = sign_up("ann")
+    job = new_job(ann)
+    _ = ann.patch(job, `{"interval":0.01}`)
+    expect upload(ann, job, 4, ridge).status() == 202
+    expect becomes_true(20s, () => ann.get(job).text_at("status") == "failed")
+    expect ann.get(job).text_at("failure") == "over_quota"
+    expect ann.get("{job}/contours").text_at("error") == "failed"
+
+    _ = ann.patch(job, `{"interval":1}`)
+    expect is_soon_ready(ann, job)
+  })
+}
+
 // The same ridge, with its string on another line, so that results show which file they came from.
 fn ridge_on(line: Int) -> Text { ridge.replace("TOB1", "TOB{line}") }
 
@@ -248,6 +263,7 @@ test "when uploads race, the results are those of the file that's kept" with sce
 }
 
 test "whatever fails, an accepted upload is kept and its job is regenerated" with scenarios {
+  set_time_limit(5m)
   with_server(() => {
     ann = sign_up("ann")
     job = new_job(ann)

@@ -43,11 +43,11 @@ def get(path):
     return json.loads(body)
 
 
-def wait_until_ready(job):
+def wait_for(job, status):
     deadline = time.monotonic() + 180
     while get(job)["status"] == "pending" and time.monotonic() < deadline:
         time.sleep(0.1)
-    assert get(job)["status"] == "ready", get(job)
+    assert get(job)["status"] == status, get(job)
 
 
 def elevation(easting, northing):
@@ -71,6 +71,12 @@ def largest_file():
     return text.ljust(MAX_FILE_BYTES)
 
 
+def overlapping_file():
+    """Each of 50,000 strings runs through 100,000 points, which is too much for any memory."""
+    spots = [f"1,{easting},0,0,GS" for easting in range(100_000)]
+    return HEADER + "\n".join(spots + ["2,0,0,0,TOB1 ST", "3,99999,0,0,TOB1 END"] * 50_000)
+
+
 server = start()
 try:
     login = {"name": "ann", "password": "a long password"}
@@ -83,7 +89,7 @@ try:
     server.terminate()
     assert server.wait(30) == 0, "the server didn't stop cleanly"
     server = start()
-    wait_until_ready(job)
+    wait_for(job, "ready")
 
     assert call("PUT", f"{job}/days/2027-01-05", HEADER + "1,0,0,0,GS")[0] == 409
     assert call("GET", f"{job}/days/2027-01-04") == (200, file.encode())
@@ -99,6 +105,9 @@ try:
         for point in contour["points"]:
             assert abs(elevation(*point) - contour["elevation"]) < 0.0002, (point, contour["elevation"])
 
+    assert call("PUT", f"{job}/days/2027-01-04", overlapping_file())[0] == 202
+    wait_for(job, "failed")
+    assert get(job)["failure"] == "too_complex"
     assert call("DELETE", job)[0] == 204
 finally:
     server.kill()
