@@ -16,3 +16,32 @@
 5. An upload that was accepted is kept, and its job is regenerated, even if the server stops.
 6. I'm never given results that are older than my job's latest upload.
 7. Only a job's surveyors can see it or change it.
+
+## Other rules
+- Lengths are rounded to a thousandth, with a half going away from zero. Coordinates may be up to
+  ±100,000,000, elevations ±100,000, an interval 0.001 to 10,000, and a line number 0 to 999,999.
+- A row with a bad name or number refuses the whole file with 400, and the old day stays. A bad code
+  never does. Other columns are ignored, and point names needn't be unique.
+- A point with a bad code, or in an unclosed string, is still a spot height. A string carries on
+  past a bad code without that point.
+- A second start on a line leaves the open string unclosed, and begins a new one.
+- Days are taken in order of date, and points in the order of their file. Where two shots or two
+  breaklines disagree, the earlier is followed.
+- A point that's exactly on a breakline becomes one of its points. To make a loop, end a string on
+  the position where it started.
+- A segment that crosses several breaklines is reported once, with the first that it meets.
+- The surface reaches the convex hull of the points. Contours are at multiples of the interval, with
+  the higher ground on their left, and a loop ends where it starts.
+- A point that's exactly at a contour's level counts as above it. So a lone summit or a flat floor
+  at that level has no contour, and a ridge at that level has one along each side.
+- Every upload makes a new revision, even if it repeats a file or an idempotency key.
+- A file may have 16 MiB, and a job 200,000 points, 1,000 days and 100 surveyors besides its owner.
+  A member may own 1,000 jobs.
+- A job fails as `too_complex` if it takes over 2 minutes of CPU time or 1 GiB, as `over_quota` if
+  its results don't fit its owner's quota, and as `internal_error` at a bug. It's tried again when a
+  day or its interval changes.
+- A regeneration that was interrupted is tried again at the next start, and about once a minute.
+- The log gets an upload's first 100 bad codes and first 100 unclosed strings, and a count if there
+  are more. An unclosed string is logged with its first point.
+- Anyone who can reach the server may sign up. A job's surveyors may change it or leave it, and only
+  its owner may delete it or choose its surveyors. Deleting an account deletes the jobs that it owns.

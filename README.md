@@ -1,4 +1,96 @@
 # Field Code Breakline Service
 
-An HTTP service that joins surveyors' coded points into breaklines, and draws contours that
-respect them.
+An HTTP service for land surveyors. Upload each day's coded points to a job, and it joins them into
+breaklines, triangulates the surface so that no triangle spans one, and draws contours. You get back
+the contours, the breaklines and a list of problems. Upload a corrected day, and the job is
+regenerated.
+
+## Running it
+
+    stet build
+    tmp/main
+
+It listens on `HOST` (127.0.0.1) and `PORT` (8080), and keeps its data in `DATA` (data/). `QUOTA`
+(1GiB) limits the files and results of each owner's jobs. Give it about 3 GiB of memory.
+
+```sh
+url=http://127.0.0.1:8080
+field() { python3 -c "import json, sys; print(json.load(sys.stdin)['$1'])"; }
+token=$(curl -s $url/join --json '{"name": "ann", "password": "a long password"}' | field token)
+api() { curl -s -H "Authorization: Bearer $token" "$@"; }
+
+job=$url/jobs/$(api $url/jobs --json '{"name": "Levee", "interval": 0.5}' | field id)
+api -X PUT $job/days/2027-01-04 --data-binary @- <<CSV
+point,easting,northing,elevation,code
+1,0,0,12,TOB1 ST
+2,50,-4,10,GS
+3,50,4,10,TOE1 ST
+4,100,0,12,TOB1 END
+CSV
+
+while [ "$(api $job | field status)" = pending ]; do sleep 1; done
+api $job/contours
+api $job/breaklines
+api $job/problems   # TOE1 was started and never ended.
+```
+
+## Point files and codes
+
+A day's file is CSV, whose first row names the columns `point`, `easting`, `northing`, `elevation`
+and `code` in any order. Use one unit for every length, including the job's interval.
+
+A code is `GS` for a ground shot, or else a feature, a line number and perhaps a marker: `TOB1 ST`
+starts a string, `TOB1` continues it, and `TOB1 END` ends it. Case doesn't matter, and lines may be
+shot in any mix. The features are `TOB` (top of bank), `TOE`, `EOR` (edge of road), `CL`
+(centerline), `KERB`, `DITCH`, `WALL` and `BRK` (any other break).
+
+## Routes
+
+| Route | What it does |
+|-|-|
+| `POST /join`, `/login`, `/logout`, `DELETE /me` | Accounts. Send the `token` as a bearer token |
+| `POST /jobs`, `PATCH /jobs/:id` | Makes or changes a job, from its `name` and `interval` |
+| `GET /jobs`, `GET` or `DELETE /jobs/:id` | A job's `status` is `empty`, `pending`, `ready` or `failed`. Pass the list's `next` as `?from=` |
+| `PUT`, `GET` or `DELETE /jobs/:id/days/:date` | A day's point file. `GET /jobs/:id/days` lists them |
+| `GET /jobs/:id/contours` | Each has an `elevation`, and `points` as `[easting, northing]` |
+| `GET /jobs/:id/breaklines` | Each has its `day`, its `line` and its `points` |
+| `GET /jobs/:id/problems` | Each has a `kind`, as below |
+| `PUT` or `DELETE /jobs/:id/surveyors/:name` | The owner adds or removes a surveyor. `GET /jobs/:id/surveyors` lists them |
+| `GET /healthz` | Whether the server is up |
+
+The contours, breaklines and problems get 409 unless the job is `ready`.
+
+| Problem | Meaning |
+|-|-|
+| `bad_code` | Its `error` is `empty`, `unknown_feature`, `missing_line_number`, `bad_line_number`, `ground_shot_on_line`, `unknown_marker` or `text_after_marker` |
+| `unclosed_string` | The string is `missing` its `start`, its `end` or its `start_and_end`, so it isn't a breakline |
+| `crossing_breaklines` | A segment crosses a breakline, so the contours have a gap along it |
+| `conflicting_elevation` | A position was shot again with another elevation. The first is used |
+| `no_triangles` | There's no surface, as when all the points are in one line |
+| `too_many_contours` | The contours would have over 2,000,000 segments, so none were drawn |
+
+## How sure it is
+
+**Proved**
+- Parsing a code never fails: any text gives a code or a named error. Which one is only tested.
+- Every point that's coded for a line is in a string with both a start and an end, or is named in a
+  report of an unclosed string. No string mixes two lines, or has a start or an end inside it. That
+  closed strings then become breaklines, and reports reach the job's problems, is only tested.
+- A triangle is cut at exactly the levels that are above its lowest vertex and not above its
+  highest. The cut's ends are on sides of that triangle that straddle the level, rounded to the
+  nearest thousandth. Joining the cuts into contour lines is only tested.
+- Looking up a job succeeds only for one of its surveyors. That each route looks it up is only tested.
+
+**Checked at run time**
+- No triangle edge crosses a breakline, except at a shared endpoint. The triangulation isn't proved,
+  so every regeneration checks this, and fails rather than give a bad surface. The check is proved
+  to agree with trying every edge against every segment. Whether one pair crosses is only tested.
+- Every change to the data is checked: only a job's surveyors can change it, and a change to its
+  days or its interval discards its results.
+
+**Only tested**
+- The triangles are Delaunay apart from the breaklines, and only a crossing leaves a gap.
+- Point files are read correctly, and results are written correctly.
+- An accepted upload is kept and its job is regenerated, through races, shutdowns, crashes and a
+  failing disk.
+- The built server handles a job of the largest size, which takes it a few seconds.
