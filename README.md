@@ -76,9 +76,9 @@ The contours, breaklines and problems get 409 unless the job is `ready`.
 - Every point that's coded for a line is in a string with both a start and an end, or is named in a
   report of an unclosed string. No string mixes two lines, or has a start or an end inside it. That
   closed strings then become breaklines, and reports reach the job's problems, is only tested.
-- A triangle is cut at exactly the levels that are above its lowest vertex and not above its
-  highest. The cut's ends are on sides of that triangle that straddle the level, rounded to the
-  nearest thousandth. Joining the cuts into contour lines is only tested.
+- A triangle's levels are exactly those above its lowest vertex and not above its highest. Its
+  segment at a level has both ends on sides of it that straddle the level, rounded to the nearest
+  thousandth. Collecting those segments and joining them into contour lines is only tested.
 - Looking up a job succeeds only for one of its surveyors. That each route looks it up is only tested.
 
 **Checked at run time**

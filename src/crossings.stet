@@ -44,6 +44,9 @@ fn are_clear_by_halves(edges: [Segment], breaks: [Segment]) -> Bool {
     every other in breaks { not crosses(edge, other) }
   }
 
+  claim terminates
+  decreases breaks.size
+
   if edges.is_empty() or breaks.size <= 4 {
     return edges.all(edge => breaks.all(other => not crosses(edge, other)))
   }
@@ -59,6 +62,8 @@ fn are_clear_by_halves(edges: [Segment], breaks: [Segment]) -> Bool {
   }
 
   half = breaks.size / 2
+
+  // allow(deep-input): each level halves the breaks.
   are_clear_by_halves(near, breaks[..half]) and are_clear_by_halves(near, breaks[half..])
 }
 
