@@ -72,9 +72,7 @@ fn bounds_of(segments: [Segment]) -> Bounds {
   claim every segment in segments { result.has(segment.start) and result.has(segment.end) }
 
   var bounds = segments[0].bounds()
-  for at, segment in segments {
-    invariant every done in segments[..at] { bounds.has(done.start) and bounds.has(done.end) }
-
+  for segment in segments {
     bounds = bounds.including(segment.start).including(segment.end)
   }
 

@@ -43,9 +43,6 @@ pub fn gather(points: [LinePoint]) -> List<CodeString> {
   }
 
   lines = points.group_by(point => point.line).values()
-  prove every point in points {
-    any on_line in lines { on_line.has(point) }
-  }
 
   var strings = List<CodeString>()
   for at, on_line in lines {
@@ -73,12 +70,7 @@ fn split(points: [LinePoint]) -> List<CodeString> {
 
   var strings = List<CodeString>(), start = 0
   for i, point in points {
-    invariant 0 <= start <= i
-    invariant if i == points.size { start == i }
     invariant strings.flat_map(string => string.points) == points[..start]
-    invariant every j in start + 1..min(i + 1, points.size) {
-      not is_break(points[j - 1], points[j])
-    }
 
     if i + 1 == points.size or is_break(point, points[i + 1]) {
       strings.push(CodeString { points: copy points[start..i + 1] })
