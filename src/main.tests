@@ -104,6 +104,105 @@ test "a corrected day regenerates its job" with scenarios {
   })
 }
 
+// The ridge, with that text for point 3's code.
+fn ridge_with_code(code: Str) -> Text { ridge.replace("3,50,4,10,GS", "3,50,4,10,{code}") }
+
+test "a code with an inch mark is a bad code, and its day is kept" with scenarios {
+  with_server(() => {
+    ann = sign_up("ann")
+    (job, plain_job, rows) = (new_job(ann), new_job(ann), ridge_with_code(`TREE 12"`))
+    receipt = upload(ann, job, 4, rows)
+    expect receipt.status() == 202 and receipt.int_at("points") == 4
+    _ = upload(ann, plain_job, 4, ridge)
+    expect is_soon_ready(ann, job) and is_soon_ready(ann, plain_job)
+
+    if each(false, true) {
+      refusal = upload(ann, job, 4, rows.replace("-4,10", `-4,10"`))
+      expect refusal.status() == 400
+      expect refusal.text_at("message")
+        == "line 3: elevation must be a number from -100000 to 100000"
+    }
+
+    expect ann.get("{job}/problems").body
+      == `{"revision":1,"problems":[`
+        + `{"kind":"bad_code","day":"2027-01-04","point":"3","code":"TREE 12\"","error":"unknown_feature"}]}`
+    expect ann.get("{job}/breaklines").body
+      == `{"revision":1,"breaklines":[{"day":"2027-01-04","line":"TOB1","points":[`
+        + `{"day":"2027-01-04","point":"1","easting":0.000,"northing":0.000,"elevation":12.000},`
+        + `{"day":"2027-01-04","point":"4","easting":100.000,"northing":0.000,"elevation":12.000}]}]}`
+    expect ann.get("{job}/contours").body == ann.get("{plain_job}/contours").body
+    expect ann.get("{job}/days/2027-01-04").body == samples.file(rows)
+  })
+}
+
+test "inch marks on two rows don't pair up" with scenarios {
+  with_server(() => {
+    ann = sign_up("ann")
+    job = new_job(ann)
+    rows = ridge.replace("-4,10,GS", `-4,10,PIPE 18" RCP`).replace("END", `END"`)
+    receipt = upload(ann, job, 4, rows)
+    expect receipt.status() == 202 and receipt.int_at("points") == 4
+    expect is_soon_ready(ann, job)
+    expect ann.get("{job}/breaklines").body == `{"revision":1,"breaklines":[]}`
+    expect ann.get("{job}/problems").body
+      == `{"revision":1,"problems":[`
+        + `{"kind":"bad_code","day":"2027-01-04","point":"2","code":"PIPE 18\" RCP","error":"unknown_feature"},`
+        + `{"kind":"bad_code","day":"2027-01-04","point":"4","code":"TOB1 END\"","error":"unknown_marker"},`
+        + `{"kind":"unclosed_string","day":"2027-01-04","line":"TOB1","missing":"end","points":["1"]}]}`
+  })
+}
+
+test "an inch mark in another column is ignored" with scenarios {
+  with_server(() => {
+    ann = sign_up("ann")
+    job = new_job(ann)
+    file = """
+      point,easting,northing,elevation,code,note
+      1,0,0,12,TOB1 ST,
+      2,50,-4,10,GS,12" oak
+      3,50,4,10,GS,
+      4,100,0,12,TOB1 END,
+      """
+    receipt = ann.put("{job}/days/2027-01-04", file, :text)
+    expect receipt.status() == 202 and receipt.int_at("points") == 4
+    expect is_soon_ready(ann, job)
+    expect ann.get("{job}/breaklines").int_at("breaklines.size") == 1
+    expect ann.get("{job}/problems").body == `{"revision":1,"problems":[]}`
+  })
+}
+
+test "a quoted code may hold a comma and a doubled quote" with scenarios {
+  with_server(() => {
+    ann = sign_up("ann")
+    job = new_job(ann)
+    expect upload(ann, job, 4, ridge_with_code(`"TREE 12"", oak"`)).status() == 202
+    expect is_soon_ready(ann, job)
+    problems = ann.get("{job}/problems")
+    expect problems.int_at("problems.size") == 1
+    expect problems.text_at("problems.0.code") == `TREE 12", oak`
+  })
+}
+
+test "a file is refused if it's a guess where a cell ends, and the old day stays" with scenarios {
+  with_server(() => {
+    ann = sign_up("ann")
+    job = new_job(ann)
+    _ = upload(ann, job, 4, ridge)
+    (rows, message) = each(
+      (ridge.replace("-4,10,GS", `-4,10,"GS`), "line 3: a quote isn't closed"),
+      (
+        ridge_with_code(`TREE 12", oak`),
+        "line 4: a row has a different number of cells than the header",
+      ),
+      (ridge_with_code(`"TREE" 12`), "line 4: there's text after a cell's closing quote"),
+    )
+
+    refusal = upload(ann, job, 4, rows)
+    expect refusal.status() == 400 and refusal.text_at("message") == message
+    expect ann.get("{job}/days/2027-01-04").body == samples.file(ridge)
+  })
+}
+
 test "a new interval regenerates the job, and a new name doesn't" with scenarios {
   with_server(() => {
     ann = sign_up("ann")
