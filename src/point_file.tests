@@ -34,6 +34,74 @@ test "a row that's cut short fails the file" {
   expect read("{header}1,0,0", 10) fails :not_csv(csv.ParseError { line: 2, .. })
 }
 
+// What a cell is made of: everything that means something in CSV, and some things that don't.
+table Piece | text: Str {
+  quote     | "\""
+  comma     | ","
+  line_feed | "\n"
+  cr        | "\r"
+  space     | " "
+  tab       | "\t"
+  backslash | "\\"
+  letter    | "a"
+  accent    | "é"
+  bom       | "\u{feff}"
+}
+
+type Pieces = List<Piece> where it.size <= 8
+data TypedCell { pieces: Pieces, is_quoted: Bool }
+
+fn TypedCell.text(self) -> Text { @pieces.map(piece => piece.text).join("") }
+
+// A cell has to be put in quotes only if it would otherwise be unclear where it ends.
+fn TypedCell.written(self) -> Text {
+  is_unclear = @pieces.first() == some(:quote) or @pieces.any(it => it is :comma | :line_feed | :cr)
+  if @is_quoted or is_unclear { "\"{@text().replace("\"", "\"\"")}\"" } else { @text() }
+}
+
+fn TypedCell.made_not_blank(self) -> TypedCell {
+  TypedCell { ..self, pieces: @pieces.first_items(3) + [Piece.letter] + @pieces.last_items(3) }
+}
+
+data TypedRow { code: TypedCell, name: TypedCell, note: TypedCell, ends_in_crlf: Bool }
+
+test "every row is a point, with its name and code as they were typed" (
+  rows: List<TypedRow>,
+  heading: TypedCell,
+  has_bom: Bool,
+  has_last_ending: Bool,
+) {
+  var file = Text(if has_bom { "\u{feff}" } else { "" }), expected = List<Shot>()
+  file.add("{heading.made_not_blank().written()},easting,northing,elevation,point,code")
+  for row in rows {
+    name = row.name.made_not_blank()
+    file.add(if row.ends_in_crlf { "\r\n" } else { "\n" })
+    file.add("{row.note.written()},1,2,3,{name.written()},{row.code.written()}")
+    expected.push(Shot {
+      name: name.text().trim(),
+      easting: 1,
+      northing: 2,
+      elevation: 3,
+      code: row.code.text().trim(),
+    })
+  }
+
+  if has_last_ending { file.add("\n") }
+  expect read(file, rows.size) == expected
+}
+
+test "no short code refuses a day, or takes in the next row" {
+  for first in Piece.all {
+    for second in Piece.all {
+      for third in Piece.all {
+        code = TypedCell { pieces: [first, second, third], is_quoted: false }
+        shots = read("{header}1,0,0,0,{code.written()}\n2,0,0,0,{code.written()}", 10)
+        expect shots.size == 2 and shots.all(shot => shot.code == code.text().trim())
+      }
+    }
+  }
+}
+
 test read_length {
   "12"                        => some(12)
   "+1.5"                      => some(1.5)
