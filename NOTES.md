@@ -1,6 +1,10 @@
 # Notes
 
 ## Open questions
+- **Should a quoted cell be allowed to span lines?** It is, since such files have always been
+  accepted (rule 10). But if one line has the code `"GS` by mistake, and the next quote in the file
+  ends a later code, such as `TREE 12"`, those lines are read as one row. Its bad code shows the
+  lines that it took in, but they aren't points. Refusing a line break in a code would catch that.
 - **Which codes do the crews use?** SPEC.md names no code list, so there's a small fixed one. Any
   other feature is reported as a bad code, so that a typing slip can't pass as a spot height.
 - **May a string run on into the next day?** It's taken that it may not. Otherwise a string whose
@@ -16,12 +20,17 @@
 5. An upload that was accepted is kept, and its job is regenerated, even if the server stops.
 6. I'm never given results that are older than my job's latest upload.
 7. Only a job's surveyors can see it or change it.
+8. No code refuses a day, unless it leaves it unclear where its cell ends.
+9. Every row of an accepted file is counted as a point, with its code as I typed it.
+10. A file that an earlier version accepted gives the same results as before.
 
 ## Other rules
 - Lengths are rounded to a thousandth, with a half going away from zero. Coordinates may be up to
   ±100,000,000, elevations ±100,000, an interval 0.001 to 10,000, and a line number 0 to 999,999.
-- A row with a bad name or number refuses the whole file with 400, and the old day stays. A bad code
-  never does. Other columns are ignored, and point names needn't be unique.
+- A row with a bad name or number refuses the whole file with 400, and the old day stays. A number
+  with an inch mark is bad. Other columns are ignored, and point names needn't be unique.
+- Spaces around a cell's text are dropped. A cell that begins with a space isn't a quoted one, so
+  the code in `…, "GS"` keeps its quotes, and is a bad code.
 - A point with a bad code, or in an unclosed string, is still a spot height. A string carries on
   past a bad code without that point.
 - A second start on a line leaves the open string unclosed, and begins a new one.

@@ -39,6 +39,14 @@ api $job/problems   # TOE1 was started and never ended.
 A day's file is CSV, whose first row names the columns `point`, `easting`, `northing`, `elevation`
 and `code` in any order. Use one unit for every length, including the job's interval.
 
+A double quote is an ordinary character, as in `TREE 12"`, unless it's the very first in its cell.
+Then the cell runs to its closing quote, even on a later line, and a quote inside it is doubled. So
+write a cell that has a comma as `"TREE 12"", oak"`.
+
+A bad code doesn't refuse a file, unless it would be a guess where a cell ends. A file gets 400 with
+its line, and the old day stays, if it has an opening quote that's never closed, text after a closing
+quote, a row with too many or too few cells, or a CR outside quotes that has no LF after it.
+
 A code is `GS` for a ground shot, or else a feature, a line number and perhaps a marker: `TOB1 ST`
 starts a string, `TOB1` continues it, and `TOB1 END` ends it. Case doesn't matter, and lines may be
 shot in any mix. The features are `TOB` (top of bank), `TOE`, `EOR` (edge of road), `CL`
@@ -90,7 +98,9 @@ The contours, breaklines and problems get 409 unless the job is `ready`.
 
 **Only tested**
 - The triangles are Delaunay apart from the breaklines, and only a crossing leaves a gap.
-- Point files are read correctly, and results are written correctly.
+- Point files are read correctly: every row is a point with its code as typed, and no code refuses a
+  day unless it's unclear where its cell ends.
+- Results are written correctly.
 - An accepted upload is kept and its job is regenerated, through races, shutdowns, crashes and a
   failing disk.
 - The built server handles a job of the largest size, which takes it a few seconds.

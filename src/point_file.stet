@@ -31,9 +31,47 @@ const max_columns = 100
 // Returns the file's shots in order. One bad row fails the whole file, since leaving out a point
 // would change its string. A code is kept as it is, even if it's wrong or isn't UTF-8.
 pub fn read(file: [u8], max_points: Size) -> List<Shot> {
-  read_rows(file.utf8_lossy(), max_points) catch csv.ParseError(reason) {
+  read_rows(to_strict_csv(file.utf8_lossy()), max_points) catch csv.ParseError(reason) {
     fail if reason.kind is :duplicate_column { BadFile.bad_header } else { BadFile.not_csv(reason) }
   }
+}
+
+const byte_order_mark = "\u{feff}"
+
+// A quote is an ordinary character, such as an inch mark, unless its cell begins with one. The CSV
+// reader refuses such a cell, so this puts it in quotes. Nothing else changes, and no line moves.
+// csv.repair won't do, since it still refuses a quote that has only spaces before it in its cell.
+fn to_strict_csv(file: Str) -> Text {
+  if not file.has('"') { return file }
+
+  var strict = Text(), copied = 0
+  var start = if file.starts_with(byte_order_mark) { byte_order_mark.size } else { 0 }
+  while start < file.size {
+    end = start + first_cell_size(file[start..])
+    written = file[start..end]
+    if written.has('"') and not written.starts_with(`"`) {
+      strict.add(file[copied..start])
+      strict.add("\"{written.replace(`"`, `""`)}\"")
+      copied = end
+    }
+
+    start = end + 1
+  }
+
+  strict.add(file[copied..])
+  strict
+}
+
+// A cell ends at the first comma or line break, apart from those inside a quoted cell's quotes.
+fn first_cell_size(text: Str) -> Size {
+  is_quoted = text.starts_with(`"`)
+  var is_between_quotes = false
+  for at, byte in text.bytes {
+    if is_quoted and byte == '"' { is_between_quotes = not is_between_quotes }
+    if not is_between_quotes and byte is ',' | '\r' | '\n' { return at }
+  }
+
+  text.size
 }
 
 fn read_rows(file: Str, max_points: Size) -> List<Shot> {

@@ -27,6 +27,9 @@ test refusal {
   "{header}1,100000000.001,0,0,GS"           => "line 2: easting must be a number from -100000000 to 100000000"
   "{header}1,0,NaN,0,GS"                     => "line 2: northing must be a number from -100000000 to 100000000"
   "{header}1,0,0,,GS"                        => "line 2: elevation must be a number from -100000 to 100000"
+  "{header}1,0\",0,0,GS"                     => "line 2: easting must be a number from -100000000 to 100000000"
+  "{header}1,0,0,0,1\"\n2,0,0,0,\"GS"        => "line 3: a quote isn't closed"
+  "{header}1,0,0,0,1\"\rGS"                  => "line 2: a CR isn't followed by an LF"
   "{header}1,0,0,0,GS\n2,0,0,0,GS", 1        => "the file has more than 1 points"
 }
 
@@ -71,7 +74,9 @@ test "every row is a point, with its name and code as they were typed" (
   has_bom: Bool,
   has_last_ending: Bool,
 ) {
-  var file = Text(if has_bom { "\u{feff}" } else { "" }), expected = List<Shot>()
+  // A U+FEFF at the very start is the file's byte-order mark, so a heading's has to follow one.
+  needs_bom = heading.made_not_blank().written().starts_with("\u{feff}")
+  var file = Text(if has_bom or needs_bom { "\u{feff}" } else { "" }), expected = List<Shot>()
   file.add("{heading.made_not_blank().written()},easting,northing,elevation,point,code")
   for row in rows {
     name = row.name.made_not_blank()
@@ -100,6 +105,30 @@ test "no short code refuses a day, or takes in the next row" {
       }
     }
   }
+}
+
+// What the CSV reader makes of a text: its rows with their lines, up to any that it refuses.
+fn strict_reading(text: Str) -> (List<(Size, List<Text>)>, csv.ParseError?) {
+  var reader = csv.reader(text, ','), rows = List<(Size, List<Text>)>()
+  while (reader.next() catch reason { return (rows, reason) }) {
+    rows.push((reader.line, reader.row))
+  }
+
+  (rows, none)
+}
+
+test "a quote in an unquoted cell is never refused, and all else is read as strict CSV" (
+  pieces: List<Piece>,
+) {
+  text = pieces.map(piece => piece.text).join("")
+  (strict, lenient) = (strict_reading(text), strict_reading(to_strict_csv(text)))
+  expect lenient.1?.kind != some(:bare_quote)
+  if strict.1?.kind != some(:bare_quote) { expect lenient == strict }
+}
+
+test "a quote after a space is ordinary, and one that begins a cell runs on to the next quote" {
+  expect read("{header}1,0,0,0, \"GS\n2,0,0,0,12\"", 10).map(shot => shot.code) == [`"GS`, `12"`]
+  expect read("{header}1,0,0,0,\"GS\n2,0,0,0,12\"", 10).map(shot => shot.code) == ["GS\n2,0,0,0,12"]
 }
 
 test read_length {
