@@ -5,12 +5,6 @@
   accepted (rule 10). But if one line has the code `"GS` by mistake, and the next quote in the file
   ends a later code, such as `TREE 12"`, those lines are read as one row. Its bad code shows the
   lines that it took in, but they aren't points. Refusing a line break in a code would catch that.
-- **Which codes do the crews use?** SPEC.md names no code list, so there's a small fixed one. Any
-  other feature is reported as a bad code, so that a typing slip can't pass as a spot height.
-- **May a string run on into the next day?** It's taken that it may not. Otherwise a string whose
-  end was forgotten could be joined to another day's string of the same number.
-- **What should happen where two breaklines cross?** No triangulation of the surveyed points can
-  follow both. The crossing is reported, and the surface has a gap there.
 
 ## Rules that must always hold
 1. Any code text gives a feature, a line number and a marker, or else a named error.
@@ -31,6 +25,11 @@
   with an inch mark is bad. Other columns are ignored, and point names needn't be unique.
 - Spaces around a cell's text are dropped. A cell that begins with a space isn't a quoted one, so
   the code in `…, "GS"` keeps its quotes, and is a bad code.
+- The list of features is fixed. Any other feature is a bad code, so that a typing slip can't pass
+  as a spot height.
+- A string doesn't run on into the next day, so one whose end was forgotten can't be joined to
+  another day's.
+- Where two breaklines cross, the crossing is reported, and the surface has a gap there.
 - A point with a bad code, or in an unclosed string, is still a spot height. A string carries on
   past a bad code without that point.
 - A second start on a line leaves the open string unclosed, and begins a new one.
