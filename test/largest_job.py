@@ -27,9 +27,8 @@ def call(method, path, body=None):
     if token:
         headers["authorization"] = f"Bearer {token}"
     text = json.dumps(body) if isinstance(body, dict) else body
-    request = urllib.request.Request(
-        os.environ["URL"] + path, text and text.encode(), headers, method=method
-    )
+    sent = text.encode() if isinstance(text, str) else text
+    request = urllib.request.Request(os.environ["URL"] + path, sent, headers, method=method)
     try:
         with urllib.request.urlopen(request, timeout=120) as reply:
             return reply.status, reply.read()
@@ -77,6 +76,14 @@ def overlapping_file():
     return HEADER + "\n".join(spots + ["2,0,0,0,TOB1 ST", "3,99999,0,0,TOB1 END"] * 50_000)
 
 
+def file_filled_with_codes(points, byte):
+    """The largest file with that many points, whose codes are an inch mark amid runs of one byte."""
+    starts = [f"{at},{at % COLUMNS},{at // COLUMNS},0,".encode() for at in range(points)]
+    room = (MAX_FILE_BYTES - len(HEADER) - sum(map(len, starts))) // points - len('T"\n')
+    code = b"T" + byte * (room // 2) + b'"' + byte * (room // 2)
+    return HEADER.encode() + b"".join(row + code + b"\n" for row in starts), code
+
+
 server = start()
 try:
     login = {"name": "ann", "password": "a long password"}
@@ -104,6 +111,18 @@ try:
     for contour in contours:
         for point in contour["points"]:
             assert abs(elevation(*point) - contour["elevation"]) < 0.0002, (point, contour["elevation"])
+
+    # No code refuses a day. These grow the most: a quote as it's read, a byte that isn't UTF-8 as
+    # it's replaced, and a control character as it's written in JSON.
+    for points in [1, MAX_POINTS]:
+        for byte in [b'"', b"\xb0", b"\x01"]:
+            file, code = file_filled_with_codes(points, byte)
+            status, reply = call("PUT", f"{job}/days/2027-01-04", file)
+            assert status == 202, (points, byte, status, reply)
+            wait_for(job, "ready")
+            problems = get(f"{job}/problems")["problems"]
+            codes = [problem["code"] for problem in problems if problem["kind"] == "bad_code"]
+            assert codes == [code.decode(errors="replace")] * points, (points, byte)
 
     assert call("PUT", f"{job}/days/2027-01-04", overlapping_file())[0] == 202
     wait_for(job, "failed")
