@@ -15,10 +15,19 @@ import ./state { database, max_points_per_job, Upload }
 
 const max_file_bytes = 16 << 20
 
+// A code's bytes that aren't UTF-8 are each replaced by three, and saving a day copies its codes
+// several times. The default of 256 MiB would refuse the largest file of them.
+const upload_memory = 512 << 20
+
 pub fn add_routes(edit router: http.Router<Text>) {
-  router.with(http.Options { max_body: max_file_bytes, time_limit: 2m, cpu: 10s }, group => {
-    group.write("PUT /jobs/:id/days/:date", upload)
-  })
+  limits = http.Options {
+    max_body: max_file_bytes,
+    memory: upload_memory,
+    time_limit: 2m,
+    cpu: 10s,
+  }
+
+  router.with(limits, group => group.write("PUT /jobs/:id/days/:date", upload))
 
   router.stream("GET /jobs/:id/days/:date", download)
   router.read("GET /jobs/:id/days", list)
