@@ -99,7 +99,7 @@ The contours, breaklines and problems get 409 unless the job is `ready`.
 **Only tested**
 - The triangles are Delaunay apart from the breaklines, and only a crossing leaves a gap.
 - Point files are read correctly: every row is a point with its code as typed, and no code refuses a
-  day unless it's unclear where its cell ends.
+  day unless it's unclear where its cell ends. A file that's strict CSV is read just as CSV says.
 - Results are written correctly.
 - An accepted upload is kept and its job is regenerated, through races, shutdowns, crashes and a
   failing disk.
