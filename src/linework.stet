@@ -1,9 +1,9 @@
 // Turns a day's codes into the strings that become breaklines, and reports the rest.
 import time { Date }
-import ./codes
+import ./codes { Line }
 import ./problems { BadCode, UnclosedString }
 import ./shots { Shot }
-import ./strings { CodeString, LinePoint, Missing }
+import ./strings { CodeString, LinePoint }
 
 pub data Day { date: Date, shots: List<Shot> }
 
@@ -14,35 +14,48 @@ pub data Linework {
 }
 
 pub fn Day.linework(self) -> Linework {
-  // Each shot that's coded for a line is in a closed string, or is reported in an unclosed one.
-  claim every at, shot in @shots {
-    if codes.parse(shot.code) is :on_line(line, marker) {
-      @accounts_for(result, LinePoint { shot: at, line, marker })
-    }
+  // Each closed string is kept, and each of the others has a report of its own.
+  claim result.closed == @strings().filter(string => string.missing() is none)
+  claim result.unclosed == @strings().filter_map(string => @report(string))
+
+  all = @strings()
+  Linework {
+    closed: all.filter(string => string.missing() is none),
+    unclosed: all.filter_map(string => @report(string)),
+    bad_codes: @bad_codes(),
   }
-
-  claim every string in result.closed { string.missing() is none }
-
-  all = strings.gather(@line_points())
-  var found = Linework { closed: [], unclosed: [], bad_codes: @bad_codes() }
-  for at, string in all {
-    invariant every done in all[..at] {
-      every point in done.points { @accounts_for(found, point) }
-    }
-
-    match string.missing() {
-      none => found.closed.push(string)
-      some(missing) => found.unclosed.push(@report(string, missing))
-    }
-  }
-
-  found
 }
 
-spec fn Day.accounts_for(self, found: Linework, point: LinePoint) -> Bool {
-  (any string in found.closed { string.points.has(point) })
-    or (point.shot < @shots.size
-      and any report in found.unclosed { report.points.has(@shots[point.shot].name) })
+// All of the day's strings, closed or not. A point is known by its place among the shots, since
+// names needn't be unique.
+pub fn Day.strings(self) -> List<CodeString> {
+  // Their points are just the shots that are coded for a line.
+  claim every at, shot in @shots {
+    if codes.parse(shot.code) is :on_line(line, marker) {
+      any string in result { string.points.has(LinePoint { shot: at, line, marker }) }
+    }
+  }
+
+  claim every string in result {
+    every point in string.points { @has_coded(point) }
+  }
+
+  // Each comes once, in the order that it was shot, and a line is only cut at a marker.
+  claim every line: Line { is_in_shot_order(strings.points_on(line, result)) }
+  claim strings.are_cut_at_markers(result)
+
+  strings.gather(@line_points())
+}
+
+spec fn Day.has_coded(self, point: LinePoint) -> Bool {
+  point.shot < @shots.size
+    and codes.parse(@shots[point.shot].code) == :on_line(point.line, point.marker)
+}
+
+spec fn is_in_shot_order(points: [LinePoint]) -> Bool {
+  every j in 0..points.size {
+    every i in 0..j { points[i].shot < points[j].shot }
+  }
 }
 
 fn Day.line_points(self) -> List<LinePoint> {
@@ -52,8 +65,14 @@ fn Day.line_points(self) -> List<LinePoint> {
     }
   }
 
+  claim every point in result { @has_coded(point) }
+  claim is_in_shot_order(result)
+
   var points = List<LinePoint>()
   for at, shot in @shots {
+    invariant every point in points { point.shot < at and @has_coded(point) }
+    invariant is_in_shot_order(points)
+
     if codes.parse(shot.code) is :on_line(line, marker) {
       points.push(LinePoint { shot: at, line, marker })
     }
@@ -62,15 +81,20 @@ fn Day.line_points(self) -> List<LinePoint> {
   points
 }
 
-fn Day.report(self, string: CodeString, missing: Missing) -> UnclosedString {
-  claim every point in string.points {
-    point.shot < @shots.size and result.points.has(@shots[point.shot].name)
+// Returns none if the string is closed.
+pub fn Day.report(self, string: CodeString) -> UnclosedString? {
+  claim result?.missing == string.missing()
+  claim if result is some(report) {
+    report.day == @date
+      and report.line == string.line().name()
+      and report.points.size == string.points.size
+      and every i, point in string.points { report.points[i] == @shots[point.shot].name }
   }
 
   UnclosedString {
     day: @date,
     line: string.line().name(),
-    missing,
+    missing: try string.missing(),
     points: string.points.map(point => @shots[point.shot].name),
   }
 }

@@ -24,3 +24,19 @@ test "a mistyped end is a bad code, and leaves its string apart from the next" {
   expect found.unclosed.map(string => string.points) == [["P0"]]
   expect found.closed.map(string => string.points.map(point => point.shot)) == [[2, 3]]
 }
+
+test "unclosed strings each get a report, even if their points have the same name" {
+  shots = ["TOB1 ST", "TOE1 END", "TOB1 ST", "TOB1 ST", "TOB1 END"][..].map(code => Shot {
+    name: "P",
+    easting: 0,
+    northing: 0,
+    elevation: 0,
+    code,
+  })
+
+  expect Day { date: monday, shots }.linework().unclosed == [
+    UnclosedString { day: monday, line: "TOB1", missing: :end, points: ["P"] },
+    UnclosedString { day: monday, line: "TOB1", missing: :end, points: ["P"] },
+    UnclosedString { day: monday, line: "TOE1", missing: :start, points: ["P"] },
+  ]
+}

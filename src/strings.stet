@@ -10,7 +10,9 @@ pub type CodeString { pub readonly points: List<LinePoint> }
   claim @points.size > 0
   // Two strings are never joined: a string is on one line, and no start or end is inside it.
   claim every point in @points { point.line == @points[0].line }
-  claim every i in 1..@points.size { not is_break(@points[i - 1], @points[i]) }
+  claim every i in 1..@points.size {
+    @points[i - 1].marker is not some(:end) and @points[i].marker is not some(:start)
+  }
 
 // Whether one string stops between these two neighbors on a line, and another begins.
 fn is_break(earlier: LinePoint, later: LinePoint) -> Bool {
@@ -26,6 +28,8 @@ pub type Missing = start | end | start_and_end
 pub fn CodeString.missing(self) -> Missing? {
   claim (result is none)
     == (@points[0].marker is some(:start) and @points[@points.size - 1].marker is some(:end))
+  claim (result is none | some(:end)) == (@points[0].marker is some(:start))
+  claim (result is none | some(:start)) == (@points[@points.size - 1].marker is some(:end))
 
   match (@points[0].marker, @points[@points.size - 1].marker) {
     (some(:start), some(:end)) => none
@@ -35,12 +39,43 @@ pub fn CodeString.missing(self) -> Missing? {
   }
 }
 
+// The points of those strings that are on the line, one string after another.
+pub spec fn points_on(line: Line, strings: [CodeString]) -> [LinePoint] {
+  strings.flat_map(string => string.points).filter(point => point.line == line)
+}
+
+// Whether one string of a line only gives way to another at a marker.
+pub spec fn are_cut_at_markers(strings: [CodeString]) -> Bool {
+  every j in 0..strings.size {
+    every i in 0..j {
+      if strings[i].line() == strings[j].line() { is_cut_between(strings[j - 1], strings[j]) }
+    }
+  }
+}
+
+spec fn is_cut_between(earlier: CodeString, later: CodeString) -> Bool {
+  earlier.line() == later.line()
+    and (earlier.points[earlier.points.size - 1].marker is some(:end)
+      or later.points[0].marker is some(:start))
+}
+
 // Returns each line's strings, with the lines in the order that they were first shot.
 pub fn gather(points: [LinePoint]) -> List<CodeString> {
   // No point is dropped.
   claim every point in points {
     any string in result { string.points.has(point) }
   }
+
+  // Nor is one made up, repeated or moved.
+  claim every string in result {
+    every point in string.points { points.has(point) }
+  }
+
+  claim every line: Line {
+    points_on(line, result) == points.filter(point => point.line == line)
+  }
+
+  claim are_cut_at_markers(result)
 
   lines = points.group_by(point => point.line).values()
 
@@ -52,21 +87,49 @@ pub fn gather(points: [LinePoint]) -> List<CodeString> {
       }
     }
 
-    strings.append(split(on_line))
+    invariant every string in strings {
+      every point in string.points { points.has(point) }
+    }
+
+    invariant every string in strings {
+      any done in lines[..at] { done[0].line == string.line() }
+    }
+
+    invariant every line: Line {
+      points_on(line, strings)
+        == if lines[..at].any(done => done[0].line == line) {
+          points.filter(point => point.line == line)
+        } else {
+          []
+        }
+    }
+
+    invariant are_cut_at_markers(strings)
+
+    next = split(on_line)
+    prove every string in strings { string.line() != on_line[0].line }
+    proof another_line_keeps_cuts(strings, next, on_line[0].line)
+    strings.append(next)
   }
 
   strings
+}
+
+proof fn another_line_keeps_cuts(strings: [CodeString], next: [CodeString], line: Line) {
+  require are_cut_at_markers(strings), every string in strings { string.line() != line }
+  require every string in next { string.line() == line }
+  require every i in 1..next.size { is_cut_between(next[i - 1], next[i]) }
+  claim are_cut_at_markers(strings + next)
 }
 
 // Cuts one line's points into strings.
 fn split(points: [LinePoint]) -> List<CodeString> {
   proved require every point in points { point.line == points[0].line }
   claim result.flat_map(string => string.points) == points
+  claim every string in result { string.line() == points[0].line }
 
   // It only cuts at a marker.
-  claim every i in 1..result.size {
-    is_break(result[i - 1].points[result[i - 1].points.size - 1], result[i].points[0])
-  }
+  claim every i in 1..result.size { is_cut_between(result[i - 1], result[i]) }
 
   var strings = List<CodeString>(), start = 0
   for i, point in points {
