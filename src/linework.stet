@@ -1,7 +1,7 @@
 // Turns a day's codes into the strings that become breaklines, and reports the rest.
 import time { Date }
 import ./codes { Line }
-import ./problems { BadCode, UnclosedString }
+import ./problems { BadCode, Problem, UnclosedString, bad_codes_among, unclosed_among }
 import ./shots { Shot }
 import ./strings { CodeString, LinePoint }
 
@@ -13,10 +13,24 @@ pub data Linework {
   bad_codes: List<BadCode>,
 }
 
+pub fn Linework.problems(self) -> List<Problem> {
+  claim unclosed_among(result) == @unclosed and bad_codes_among(result) == @bad_codes
+
+  @bad_codes.map(report => Problem.bad_code(report))
+    + @unclosed.map(report => Problem.unclosed_string(report))
+}
+
 pub fn Day.linework(self) -> Linework {
   // Each closed string is kept, and each of the others has a report of its own.
   claim result.closed == @strings().filter(string => string.missing() is none)
   claim result.unclosed == @strings().filter_map(string => @report(string))
+
+  // Each code that doesn't parse is reported as it was typed.
+  claim every shot in @shots {
+    if codes.parse(shot.code) is :bad(error) {
+      result.bad_codes.has(BadCode { day: @date, point: shot.name, code: shot.code, error })
+    }
+  }
 
   all = @strings()
   Linework {

@@ -28,3 +28,15 @@ pub data TooManyContours { segments: Int, limit: Int }
 
 pub data PointId { day: Date, point: Text }
 pub data LineId { day: Date, line: Text }
+
+pub spec fn unclosed_among(problems: [Problem]) -> [UnclosedString] {
+  problems.filter_map(problem => if problem is :unclosed_string(report) {
+    some(report)
+  } else {
+    none
+  })
+}
+
+pub spec fn bad_codes_among(problems: [Problem]) -> [BadCode] {
+  problems.filter_map(problem => if problem is :bad_code(report) { some(report) } else { none })
+}

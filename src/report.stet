@@ -2,7 +2,7 @@
 import json { Json }
 import ./contours
 import ./linework { Day }
-import ./problems { Problem, TooManyContours }
+import ./problems { Problem, TooManyContours, bad_codes_among, unclosed_among }
 import ./shots { Interval, Length }
 import ./surface { Breakline }
 
@@ -12,6 +12,10 @@ pub data Contour is Json { elevation: Length, points: List<[Length; 2]> }
 pub data Report { contours: List<Contour>, breaklines: List<Breakline>, problems: List<Problem> }
 
 pub fn generate(days: [Day], interval: Interval, max_segments: Int = 2_000_000) -> Report {
+  // Each unclosed string and each bad code is reported once, whatever else is wrong with the job.
+  claim unclosed_among(result.problems) == days.flat_map(day => day.linework().unclosed)
+  claim bad_codes_among(result.problems) == days.flat_map(day => day.linework().bad_codes)
+
   built = surface.build(days)
   var report = Report { contours: [], breaklines: built.breaklines, problems: built.problems }
   segments = contours.segment_count(built.triangles, interval.units)

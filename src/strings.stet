@@ -109,10 +109,31 @@ pub fn gather(points: [LinePoint]) -> List<CodeString> {
     next = split(on_line)
     prove every string in strings { string.line() != on_line[0].line }
     proof another_line_keeps_cuts(strings, next, on_line[0].line)
+    prove on_line == points.filter(point => point.line == on_line[0].line)
+    prove not lines[..at].any(done => done[0].line == on_line[0].line)
+    prove every line: Line {
+      points_on(line, strings + next)
+        == points_on(line, strings) + if line == on_line[0].line { on_line } else { [] }
+    } by {
+      another_line_adds_its_points(strings, next, on_line, line)
+    }
+
     strings.append(next)
   }
 
   strings
+}
+
+proof fn another_line_adds_its_points(
+  strings: [CodeString],
+  next: [CodeString],
+  points: [LinePoint],
+  line: Line,
+) {
+  require next.flat_map(string => string.points) == points
+  require points.size > 0, every point in points { point.line == points[0].line }
+  claim points_on(line, strings + next)
+    == points_on(line, strings) + if line == points[0].line { points } else { [] }
 }
 
 proof fn another_line_keeps_cuts(strings: [CodeString], next: [CodeString], line: Line) {

@@ -6,7 +6,10 @@ import ./crossings
 import ./geometry { Position, Segment }
 import ./linework { Day }
 import ./mesh { Mesh, Vertex }
-import ./problems { ConflictingElevation, CrossingBreaklines, LineId, PointId, Problem }
+import ./problems {
+  ConflictingElevation, CrossingBreaklines, LineId, PointId, Problem, bad_codes_among,
+  unclosed_among,
+}
 import ./shots { Coordinate, Elevation, Shot }
 
 // A shot that the surface goes through.
@@ -53,8 +56,19 @@ pub fn build(days: [Day]) -> Surface {
     }
   }
 
+  // The days' reports are all passed on, once each.
+  claim unclosed_among(result.problems) == days.flat_map(day => day.linework().unclosed)
+  claim bad_codes_among(result.problems) == days.flat_map(day => day.linework().bad_codes)
+
   var site = Site {}
-  for day in days { site.add_day(day) }
+  for at, day in days {
+    invariant unclosed_among(site.problems) == days[..at].flat_map(done => done.linework().unclosed)
+    invariant bad_codes_among(site.problems)
+      == days[..at].flat_map(done => done.linework().bad_codes)
+
+    site.add_day(day)
+  }
+
   surface = site.triangulate()
 
   // The mesh isn't proved, so no surface leaves here unchecked.
@@ -73,12 +87,21 @@ type Site {
 }
 
 fn Site.add_day(edit self, day: Day) {
+  claim unclosed_among(@problems) == unclosed_among(old @problems) + day.linework().unclosed
+  claim bad_codes_among(@problems) == bad_codes_among(old @problems) + day.linework().bad_codes
+
   found = day.linework()
-  for bad_code in found.bad_codes { @problems.push(:bad_code(bad_code)) }
-  for string in found.unclosed { @problems.push(:unclosed_string(string)) }
+  @problems.append(found.problems())
 
   var vertices = List<Vertex>()
-  for shot in day.shots { vertices.push(@add_point(Point.of_shot(day.date, shot))) }
+  spec reported = @problems
+  for shot in day.shots {
+    invariant unclosed_among(@problems) == unclosed_among(reported)
+    invariant bad_codes_among(@problems) == bad_codes_among(reported)
+
+    vertices.push(@add_point(Point.of_shot(day.date, shot)))
+  }
+
   for string in found.closed {
     id = LineId { day: day.date, line: string.line().name() }
     @strings.push((id, string.points.map(point => vertices[point.shot])))
@@ -86,6 +109,9 @@ fn Site.add_day(edit self, day: Day) {
 }
 
 fn Site.add_point(edit self, take point: Point) -> Vertex {
+  claim unclosed_among(@problems) == unclosed_among(old @problems)
+  claim bad_codes_among(@problems) == bad_codes_among(old @problems)
+
   if @vertex_at.get(point.position()) is some(vertex) {
     if @points[vertex].elevation != point.elevation {
       conflict = ConflictingElevation {
@@ -106,6 +132,9 @@ fn Site.add_point(edit self, take point: Point) -> Vertex {
 }
 
 fn Site.triangulate(take self) -> Surface {
+  claim unclosed_among(result.problems) == unclosed_among(old @problems)
+  claim bad_codes_among(result.problems) == bad_codes_among(old @problems)
+
   var triangulation = Mesh(@points.map(point => point.position()))
   var breaklines = List<Breakline>(), found = take @problems
   for number, (id, vertices) in @strings {
