@@ -19,10 +19,7 @@ fn separates_ends(segment: Segment, other: Segment) -> Bool {
 
 // Whether the point is on the segment, and isn't one of its ends.
 fn is_inside(segment: Segment, point: Position) -> Bool {
-  segment.bounds().has(point)
-    and point != segment.start
-    and point != segment.end
-    and turn(segment.start, segment.end, point) == 0
+  segment.has(point) and point != segment.start and point != segment.end
 }
 
 pub fn are_clear(edges: [Segment], breaks: [Segment]) -> Bool {

@@ -42,6 +42,11 @@ pub fn Bounds.including(self, point: Position) -> Bounds {
 
 pub fn Segment.bounds(self) -> Bounds { Bounds { low: @start, high: @start }.including(@end) }
 
+// Whether the point is on the segment, which includes its ends.
+pub fn Segment.has(self, point: Position) -> Bool {
+  @bounds().has(point) and turn(@start, @end, point) == 0
+}
+
 // A key that usually sorts nearby positions together. It's the position's place along a Z-order
 // curve through `bounds`.
 pub fn Bounds.z_order(self, point: Position) -> Int {

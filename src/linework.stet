@@ -1,17 +1,14 @@
 // Turns a day's codes into the strings that become breaklines, and reports the rest.
 import time { Date }
 import ./codes { Line }
-import ./problems { BadCode, Problem, UnclosedString, bad_codes_among, unclosed_among }
+import ./geometry { Position }
+import ./problems { BadCode, LineId, Problem, UnclosedString, bad_codes_among, unclosed_among }
 import ./shots { Shot }
 import ./strings { CodeString, LinePoint }
 
 pub data Day { date: Date, shots: List<Shot> }
 
-pub data Linework {
-  closed: List<CodeString>,
-  unclosed: List<UnclosedString>,
-  bad_codes: List<BadCode>,
-}
+pub data Linework { closed: List<Course>, unclosed: List<UnclosedString>, bad_codes: List<BadCode> }
 
 pub fn Linework.problems(self) -> List<Problem> {
   claim unclosed_among(result) == @unclosed and bad_codes_among(result) == @bad_codes
@@ -22,7 +19,8 @@ pub fn Linework.problems(self) -> List<Problem> {
 
 pub fn Day.linework(self) -> Linework {
   // Each closed string is kept, and each of the others has a report of its own.
-  claim result.closed == @strings().filter(string => string.missing() is none)
+  claim result.closed
+    == @strings().filter(string => string.missing() is none).map(string => @course(string))
   claim result.unclosed == @strings().filter_map(string => @report(string))
 
   // Each code that doesn't parse is reported as it was typed.
@@ -34,7 +32,7 @@ pub fn Day.linework(self) -> Linework {
 
   all = @strings()
   Linework {
-    closed: all.filter(string => string.missing() is none),
+    closed: all.filter(string => string.missing() is none).map(string => @course(string)),
     unclosed: all.filter_map(string => @report(string)),
     bad_codes: @bad_codes(),
   }
@@ -110,6 +108,20 @@ pub fn Day.report(self, string: CodeString) -> UnclosedString? {
     line: string.line().name(),
     missing: try string.missing(),
     points: string.points.map(point => @shots[point.shot].name),
+  }
+}
+
+// The way that a string goes, straight from each of its shots to the next.
+pub data Course { id: LineId, stops: List<Position> }
+
+pub fn Day.course(self, string: CodeString) -> Course {
+  claim result.id.day == @date and result.id.line == string.line().name()
+  claim result.stops.size == string.points.size
+  claim every i, point in string.points { result.stops[i] == @shots[point.shot].position() }
+
+  Course {
+    id: LineId { day: @date, line: string.line().name() },
+    stops: string.points.map(point => @shots[point.shot].position()),
   }
 }
 

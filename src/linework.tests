@@ -1,9 +1,11 @@
+import ./shots { Length }
+
 const monday = Date.of(2027, 1, 4) else panic("that's a date")
 
 fn linework_of(day: Str) -> Linework {
   var shots = List<Shot>()
   for at, code in day.split(',').list() {
-    shots.push(Shot { name: "P{at}", easting: 0, northing: 0, elevation: 0, code })
+    shots.push(Shot { name: "P{at}", easting: Length.units(at), northing: 0, elevation: 0, code })
   }
 
   Day { date: monday, shots }.linework()
@@ -11,7 +13,7 @@ fn linework_of(day: Str) -> Linework {
 
 test "an unclosed string is reported with all of its points, and isn't a breakline" {
   found = linework_of("TOB1 ST,TOE1 ST,TOB1,TOE1 END")
-  expect found.closed.map(string => string.line().name()) == ["TOE1"]
+  expect found.closed.map(course => course.id.line) == ["TOE1"]
   expect found.unclosed
     == [UnclosedString { day: monday, line: "TOB1", missing: :end, points: ["P0", "P2"] }]
   expect found.bad_codes.is_empty()
@@ -22,7 +24,7 @@ test "a mistyped end is a bad code, and leaves its string apart from the next" {
   expect found.bad_codes
     == [BadCode { day: monday, point: "P1", code: "TOB1 EDN", error: :unknown_marker }]
   expect found.unclosed.map(string => string.points) == [["P0"]]
-  expect found.closed.map(string => string.points.map(point => point.shot)) == [[2, 3]]
+  expect found.closed.map(course => course.stops.map(stop => stop.x)) == [[2, 3]]
 }
 
 test "unclosed strings each get a report, even if their points have the same name" {

@@ -16,6 +16,9 @@ pub fn generate(days: [Day], interval: Interval, max_segments: Int = 2_000_000) 
   claim unclosed_among(result.problems) == days.flat_map(day => day.linework().unclosed)
   claim bad_codes_among(result.problems) == days.flat_map(day => day.linework().bad_codes)
 
+  // Each closed string is a breakline, and nothing else is.
+  claim surface.are_breaklines_of(result.breaklines, days.flat_map(day => day.linework().closed))
+
   built = surface.build(days)
   var report = Report { contours: [], breaklines: built.breaklines, problems: built.problems }
   segments = contours.segment_count(built.triangles, interval.units)

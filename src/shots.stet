@@ -1,4 +1,5 @@
 // Surveyed points, and the ranges of their measurements.
+import ./geometry { Position }
 
 // All of a job's lengths are in one unit, such as meters or feet, to a thousandth.
 pub type Length = Decimal(3)
@@ -19,3 +20,5 @@ pub data Shot {
   elevation: Elevation,
   code: Text,
 }
+
+pub fn Shot.position(self) -> Position { Position { x: @easting.units, y: @northing.units } }

@@ -1,4 +1,4 @@
-import ./problems { UnclosedString }
+import ./problems { LineId, UnclosedString }
 import ./samples { day_of, january, ridge }
 
 fn has_edge(surface: Surface, start: Position, end: Position) -> Bool {
