@@ -1,5 +1,49 @@
 // Checks that no edge crosses a breakline. It knows nothing of how the edges were made.
+part proofs/crossings
+
 import ./geometry { Bounds, Position, Segment, turn }
+
+// A place on each of two segments, as fractions of the way along them. They can be as fine as need
+// be.
+pub spec data Places { along_a: Int, along_b: Int, whole: Int }
+
+// Whether those are one place, which isn't an endpoint of both segments.
+pub spec fn meet_at(a: Segment, b: Segment, at: Places) -> Bool {
+  at.whole > 0
+    and 0 <= at.along_a <= at.whole
+    and 0 <= at.along_b <= at.whole
+    and place(a, at.along_a, at.whole) == place(b, at.along_b, at.whole)
+    and not (is_endpoint(a, at.along_a, at.whole) and is_endpoint(b, at.along_b, at.whole))
+}
+
+// The position that's `part / whole` of the way along the segment, times `whole`.
+spec fn place(segment: Segment, part: Int, whole: Int) -> (Int, Int) {
+  (
+    segment.start.x * whole + (segment.end.x - segment.start.x) * part,
+    segment.start.y * whole + (segment.end.y - segment.start.y) * part,
+  )
+}
+
+spec fn is_endpoint(segment: Segment, part: Int, whole: Int) -> Bool {
+  part == 0 or part == whole or segment.start == segment.end
+}
+
+pub spec fn are_same(a: Segment, b: Segment) -> Bool {
+  (a.start == b.start and a.end == b.end) or (a.start == b.end and a.end == b.start)
+}
+
+// `crosses` is true just when two different segments share a place that isn't an endpoint of both.
+pub proof fn crosses_is_exact(a: Segment, b: Segment) {
+  claim crosses(a, b) == (not are_same(a, b) and any at: Places { meet_at(a, b, at) })
+
+  prove every at: Places {
+    if meet_at(a, b, at) and not are_same(a, b) { crosses(a, b) }
+  } by {
+    meeting_is_crossing(a, b, at)
+  }
+
+  if crosses(a, b) { crossing_is_meeting(a, b) }
+}
 
 // Whether two segments meet anywhere but at an endpoint of both. A segment doesn't cross itself.
 pub fn crosses(a: Segment, b: Segment) -> Bool {
@@ -87,23 +131,5 @@ fn leftmost_corner(start: Position, end: Position, bounds: Bounds) -> Position {
   Position {
     x: if end.y >= start.y { bounds.low.x } else { bounds.high.x },
     y: if end.x >= start.x { bounds.high.y } else { bounds.low.y },
-  }
-}
-
-proof fn crossing_edge_reaches(edge: Segment, other: Segment, bounds: Bounds) {
-  require bounds.has(other.start), bounds.has(other.end)
-  claim if crosses(edge, other) { reaches(edge, bounds) }
-
-  corners_are_farthest(edge, bounds, edge.start)
-  corners_are_farthest(edge, bounds, edge.end)
-  corners_are_farthest(edge, bounds, other.start)
-  corners_are_farthest(edge, bounds, other.end)
-}
-
-proof fn corners_are_farthest(edge: Segment, bounds: Bounds, point: Position) {
-  claim if bounds.has(point) {
-    turn(edge.start, edge.end, leftmost_corner(edge.end, edge.start, bounds))
-      <= turn(edge.start, edge.end, point)
-      <= turn(edge.start, edge.end, leftmost_corner(edge.start, edge.end, bounds))
   }
 }
