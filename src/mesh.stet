@@ -2,6 +2,7 @@
 // triangle, the frame, so that every real point has triangles all around it.
 import random
 import ./geometry { Bounds, Position, dot, max_ordinate, turn }
+import ./hull
 
 // A position's index in the list that the mesh was made from.
 pub type Vertex = Size
@@ -60,9 +61,9 @@ pub fn Mesh.new(positions: [Position]) -> Mesh {
   }
 
   // A corner of the frame can take a sliver from the edge of the surface, unless that edge is held.
-  hull = convex_hull(positions)
-  for i, vertex in hull {
-    _ = mesh.hold_line(vertex, hull[(i + 1) % hull.size], :boundary)
+  corners = hull.corners(positions)
+  for i, vertex in corners {
+    _ = mesh.hold_line(vertex, corners[(i + 1) % corners.size], :boundary)
   }
 
   mesh
@@ -108,28 +109,6 @@ fn insertion_order(positions: [Position], edit rng: random.Rng) -> List<Vertex> 
   }
 
   order
-}
-
-// Returns the corners of the smallest convex shape around the positions, in order.
-fn convex_hull(positions: [Position]) -> List<Vertex> {
-  var order: List<Vertex> = List.filled_by(positions.size, vertex => vertex), hull = List<Vertex>()
-  order.sort_by(vertex => (positions[vertex].x, positions[vertex].y))
-  for _ in ["lower side", "upper side"] {
-    var side = List<Vertex>()
-    for vertex in order {
-      while side is [.., a, b] and turn(positions[a], positions[b], positions[vertex]) <= 0 {
-        _ = side.pop()
-      }
-
-      side.push(vertex)
-    }
-
-    _ = side.pop()  // The other side starts there.
-    hull.append(side)
-    order.reverse()
-  }
-
-  hull
 }
 
 fn Mesh.target(self, half: Half) -> Vertex { @origin[twin(half)] }
