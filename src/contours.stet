@@ -11,6 +11,9 @@ pub data Node { position: Position, height: Height }
 pub data Triangle { a: Node, b: Node, c: Node }
 
 pub fn Triangle.edges(self) -> List<Segment> {
+  claim result.map(edge => edge.start) == [@a.position, @b.position, @c.position]
+  claim result.map(edge => edge.end) == [@b.position, @c.position, @a.position]
+
   [
     Segment { start: @a.position, end: @b.position },
     Segment { start: @b.position, end: @c.position },

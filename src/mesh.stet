@@ -75,22 +75,29 @@ pub fn Mesh.follow(edit self, start: Vertex, end: Vertex, breakline: Size) -> Li
   @hold_line(start, end, :breakline(breakline))
 }
 
-// Returns the corners of each triangle, counterclockwise. Those that a blocked piece passes through
-// are left out, since they would span a breakline.
-pub fn Mesh.triangles(self) -> List<[Vertex; 3]> {
-  var is_crossed = List.filled(@holds.size, false)
-  for piece in @blocked {
-    for half in @route(piece.start, piece.end).crossed { is_crossed[half / 2] = true }
+// The corners of each triangle, counterclockwise. Those that a blocked piece passes through are
+// set apart, with that piece, since they would span a breakline.
+pub data Faces { triangles: List<[Vertex; 3]> = [], gap: List<([Vertex; 3], Piece)> = [] }
+
+pub fn Mesh.faces(self) -> Faces {
+  var crossed_by: List<Size?> = List.filled(@holds.size, none)
+  for at, piece in @blocked {
+    for half in @route(piece.start, piece.end).crossed { crossed_by[half / 2] = at }
   }
 
-  var triangles = List<[Vertex; 3]>()
+  var faces = Faces {}
   for half in 0..@origin.size {
-    if [half, @next[half], @previous(half)].any(side => is_crossed[side / 2]) { continue }
     (a, b, c) = (@origin[half], @target(half), @apex(half))
-    if a < min(b, c) and max(b, c) < @positions.size - frame.size { triangles.push([a, b, c]) }
+    if not (a < min(b, c) and max(b, c) < @positions.size - frame.size) { continue }
+    match crossed_by[half / 2]
+        else crossed_by[@next[half] / 2]
+        else crossed_by[@previous(half) / 2] {
+      none => faces.triangles.push([a, b, c])
+      some(at) => faces.gap.push(([a, b, c], @blocked[at]))
+    }
   }
 
-  triangles
+  faces
 }
 
 // A random order keeps the flips few, even for points in rows. Sorting each doubling of it by

@@ -20,7 +20,7 @@ fn is_in_circle(corners: [Position], point: Position) -> Bool {
 
 test "no triangle is flat, or has a point inside its circle" (cells: List<Cell>) {
   positions = positions_of(cells)
-  for triangle in Mesh(positions).triangles() {
+  for triangle in Mesh(positions).faces().triangles {
     corners = triangle.map(vertex => positions[vertex])
     expect turn(corners[0], corners[1], corners[2]) > 0
     expect not positions.any(point => is_in_circle(corners, point))
@@ -28,17 +28,17 @@ test "no triangle is flat, or has a point inside its circle" (cells: List<Cell>)
 }
 
 test "a grid has two triangles in each square" {
-  expect Mesh(positions_of(List.filled_by(36, cell => cell))).triangles().size == 50
+  expect Mesh(positions_of(List.filled_by(36, cell => cell))).faces().triangles.size == 50
 }
 
 test "points in one line have no triangles" {
-  expect Mesh(positions_of(List.filled_by(each(0..5), i => i * 7))).triangles().is_empty()
+  expect Mesh(positions_of(List.filled_by(each(0..5), i => i * 7))).faces().triangles.is_empty()
 }
 
 test "a thin sliver on the hull is kept" {
   far = 100_000_000_000
   positions = [Position { x: -far, y: 0 }, Position { x: 0, y: 1 }, Position { x: far, y: 0 }]
-  expect Mesh(positions).triangles().size == 1
+  expect Mesh(positions).faces().triangles.size == 1
 }
 
 test "a breakline is cut at the vertices that it runs through" {
@@ -50,7 +50,8 @@ test "the triangles where two breaklines cross are left out, and the rest are ke
   var mesh = Mesh(positions_of([0, 2, 14, 12, 11]))
   expect mesh.follow(0, 2, 7) == [Piece { start: 0, end: 2, blocked_by: none }]
   expect mesh.follow(1, 3, 8) == [Piece { start: 1, end: 3, blocked_by: 7 }]
-  expect mesh.triangles() == [[1, 4, 2]]
+  expect mesh.faces().triangles == [[1, 4, 2]]
+  expect mesh.faces().gap.map(face => face.0).sorted() == [[0, 1, 2], [0, 2, 3]]
 }
 
 fn doubled_area(positions: [Position], triangles: [[Vertex; 3]]) -> i128 {
@@ -66,10 +67,10 @@ fn doubled_area(positions: [Position], triangles: [[Vertex; 3]]) -> i128 {
 // Follows some lines between the positions, and tries each triangle against each of them.
 fn check_lines(positions: [Position], lines: [(Vertex, Vertex)]) {
   var mesh = Mesh(positions), pieces = List<Piece>(), followed = List<Segment>()
-  whole_area = doubled_area(positions, mesh.triangles())
+  whole_area = doubled_area(positions, mesh.faces().triangles)
   for number, (start, end) in lines { pieces.append(mesh.follow(start, end, number)) }
 
-  triangles = mesh.triangles()
+  triangles = mesh.faces().triangles
   for piece in pieces {
     segment = Segment { start: positions[piece.start], end: positions[piece.end] }
     expect (piece.blocked_by is not none)

@@ -2,10 +2,12 @@
 import json { Json }
 import time { Date }
 import ./contours { Node, Triangle }
+import ./coverage { Spanning }
 import ./crossings
 import ./geometry { Position, Segment }
+import ./hull
 import ./linework { Course, Day }
-import ./mesh { Mesh, Piece, Vertex }
+import ./mesh { Faces, Mesh, Piece, Vertex }
 import ./problems {
   ConflictingElevation, CrossingBreaklines, PointId, Problem, bad_codes_among, unclosed_among,
 }
@@ -37,6 +39,11 @@ fn Point.node(self) -> Node { Node { position: @position(), height: @elevation.u
 pub data Breakline is Json { day: Date, line: Text, points: List<Point> }
 
 fn Breakline.segments(self) -> List<Segment> {
+  claim result.size == max(@points.size - 1, 0)
+  claim every i, segment in result {
+    segment.start == @points[i].position() and segment.end == @points[i + 1].position()
+  }
+
   List.filled_by(max(@points.size - 1, 0), i => Segment {
     start: @points[i].position(),
     end: @points[i + 1].position(),
@@ -70,17 +77,69 @@ pub spec fn are_breaklines_of(breaklines: [Breakline], courses: [Course]) -> Boo
   }
 }
 
-pub data Surface { triangles: List<Triangle>, breaklines: List<Breakline>, problems: List<Problem> }
+pub data Surface {
+  outline: List<Position>,
+  triangles: List<Triangle>,
+  gap: List<Spanning>,
+  breaklines: List<Breakline>,
+  problems: List<Problem>,
+}
 
-// Where two shots or two breaklines disagree, the earlier one in `days` is followed.
-pub fn build(days: [Day]) -> Surface {
-  claim every triangle in result.triangles {
-    every breakline in result.breaklines {
+// Its triangles, and those that are left out.
+pub spec fn Surface.faces(self) -> [Triangle] { @triangles + @gap.map(each => each.triangle) }
+
+pub spec fn shots_of(days: [Day]) -> [Shot] { days.flat_map(day => day.shots) }
+
+spec fn is_shot(node: Node, shots: [Shot]) -> Bool {
+  any shot in shots {
+    shot.position() == node.position and shot.elevation.units == node.height
+  }
+}
+
+spec fn has_corner_at(triangle: Triangle, position: Position) -> Bool {
+  triangle.a.position == position
+    or triangle.b.position == position
+    or triangle.c.position == position
+}
+
+// Whether the surface's faces go through all of the shots and nothing else, and fill their hull.
+pub spec fn Surface.covers(self, shots: [Shot]) -> Bool {
+  hull.encloses(@outline, shots.map(shot => shot.position()))
+    and (every corner in @outline {
+      any shot in shots { shot.position() == corner }
+    })
+    and coverage.fill(@faces(), @outline)
+    and (every face in @faces() {
+      is_shot(face.a, shots) and is_shot(face.b, shots) and is_shot(face.c, shots)
+    })
+    and (@faces().size == 0 or every shot in shots {
+      any face in @faces() { has_corner_at(face, shot.position()) }
+    })
+}
+
+pub spec fn Surface.spans_no_breakline(self) -> Bool {
+  every triangle in @triangles {
+    every breakline in @breaklines {
       every edge in triangle.edges() {
         every segment in breakline.segments() { not crossings.crosses(edge, segment) }
       }
     }
   }
+}
+
+pub spec fn Surface.has_no_needless_gap(self) -> Bool {
+  every each in @gap {
+    (any breakline in @breaklines { breakline.segments().has(each.segment) })
+      and any edge in each.triangle.edges() { crossings.crosses(edge, each.segment) }
+  }
+}
+
+// Where two shots or two breaklines disagree, the earlier one in `days` is followed.
+pub fn build(days: [Day]) -> Surface {
+  claim result.spans_no_breakline()
+
+  // No ground is left out, but for triangles that would span one.
+  claim result.covers(shots_of(days)) and result.has_no_needless_gap()
 
   // The days' reports are all passed on, once each.
   claim unclosed_among(result.problems) == days.flat_map(day => day.linework().unclosed)
@@ -97,16 +156,24 @@ pub fn build(days: [Day]) -> Surface {
 
     invariant site.courses == days[..at].flat_map(done => done.linework().closed)
 
+    invariant site.shots == shots_of(days[..at])
+
     site.add_day(day)
   }
 
   surface = site.triangulate()
-
-  // The mesh isn't proved, so no surface leaves here unchecked.
-  edges = surface.triangles.flat_map(triangle => triangle.edges())
-  segments = surface.breaklines.flat_map(breakline => breakline.segments())
-  if not crossings.are_clear(edges, segments) { panic("a triangle spans a breakline") }
+  surface.check_breaklines()
   surface
+}
+
+// The mesh isn't proved, so no surface leaves here unchecked.
+fn Surface.check_breaklines(self) {
+  claim @spans_no_breakline() and @has_no_needless_gap()
+
+  edges = @triangles.flat_map(triangle => triangle.edges())
+  segments = @breaklines.flat_map(breakline => breakline.segments())
+  if not crossings.are_clear(edges, segments) { panic("a triangle spans a breakline") }
+  if not coverage.are_spanning(@gap, segments) { panic("a triangle is left out for no reason") }
 }
 
 // The job's days put together, with one point for each position.
@@ -115,7 +182,10 @@ type Site {
   vertex_at: Map<Position, Vertex> = Map(),
   courses: List<Course> = [],
   problems: List<Problem> = [],
+  shots: ProofOnly<List<Shot>> = proof_only([]),
 }
+  claim every shot in @shots { @vertex_at.has(shot.position()) }
+  claim every point in @points { is_shot(point.node(), @shots) }
   claim every position, vertex in @vertex_at {
     vertex < @points.size and @points[vertex].position() == position
   }
@@ -124,24 +194,29 @@ fn Site.add_day(edit self, day: Day) {
   claim unclosed_among(@problems) == unclosed_among(old @problems) + day.linework().unclosed
   claim bad_codes_among(@problems) == bad_codes_among(old @problems) + day.linework().bad_codes
   claim @courses == old @courses + day.linework().closed
+  claim @shots == old @shots + day.shots
 
   found = day.linework()
   @problems.append(found.problems())
   spec reported = @problems
-  for shot in day.shots {
+  for at, shot in day.shots {
+    invariant @shots == old @shots + day.shots[..at]
     invariant unclosed_among(@problems) == unclosed_among(reported)
     invariant bad_codes_among(@problems) == bad_codes_among(reported)
 
-    @add_point(Point.of_shot(day.date, shot))
+    @add_shot(day.date, shot)
   }
 
   @courses.append(found.closed)
 }
 
-fn Site.add_point(edit self, take point: Point) {
+fn Site.add_shot(edit self, day: Date, shot: Shot) {
+  claim @shots == old @shots + [shot]
   claim unclosed_among(@problems) == unclosed_among(old @problems)
   claim bad_codes_among(@problems) == bad_codes_among(old @problems)
 
+  point = Point.of_shot(day, shot)
+  @shots = proof_only(@shots + [shot])
   vertex = @vertex_at.get(point.position()) else {
     @vertex_at[point.position()] = @points.size
     return @points.push(point)
@@ -162,8 +237,10 @@ fn Site.triangulate(take self) -> Surface {
   claim unclosed_among(result.problems) == unclosed_among(old @problems)
   claim bad_codes_among(result.problems) == bad_codes_among(old @problems)
   claim are_breaklines_of(result.breaklines, old @courses)
+  claim result.covers(old @shots)
 
-  var triangulation = Mesh(@points.map(point => point.position()))
+  positions = @points.map(point => point.position())
+  var triangulation = Mesh(positions)
   var breaklines = List<Breakline>(), crossed = List<CrossingBreaklines>()
   for number in 0..@courses.size {
     invariant are_breaklines_of(breaklines, @courses[..number])
@@ -171,15 +248,52 @@ fn Site.triangulate(take self) -> Surface {
     breaklines.push(@lay_breakline(number, edit triangulation, edit crossed))
   }
 
-  triangles = triangulation.triangles().map(([a, b, c]) => Triangle {
-    a: @points[a].node(),
-    b: @points[b].node(),
-    c: @points[c].node(),
+  var surface = @cover_with(triangulation.faces(), positions)
+  surface.breaklines = breaklines
+  surface.problems = take @problems
+  surface.problems.append(crossed.map(crossing => Problem.crossing_breaklines(crossing)))
+  surface
+}
+
+// Makes a surface of the faces. The mesh isn't proved, so this checks that they leave nothing out.
+fn Site.cover_with(self, faces: Faces, positions: [Position]) -> Surface {
+  proved require positions == @points.map(point => point.position())
+  claim result.covers(@shots)
+
+  outline = hull.corners(positions).map(vertex => positions[vertex])
+  triangles = faces.triangles.map(corners => @triangle(corners))
+  gap = faces.gap.map(((corners, piece)) => Spanning {
+    triangle: @triangle(corners),
+    segment: Segment { start: positions[piece.start], end: positions[piece.end] },
   })
 
-  var found = take @problems
-  found.append(crossed.map(crossing => Problem.crossing_breaklines(crossing)))
-  Surface { triangles, breaklines, problems: found }
+  if not coverage.is_filled(outline, triangles, gap.map(each => each.triangle)) {
+    panic("the triangles don't fill their hull")
+  }
+
+  all = faces.triangles + faces.gap.map(face => face.0)
+  if not all.is_empty() and not coverage.uses_every_vertex(all, positions.size) {
+    panic("a point is in no triangle")
+  }
+
+  surface = Surface { outline, triangles, gap, breaklines: [], problems: [] }
+  prove surface.faces() == all.map(corners => @triangle(corners))
+  prove every shot in @shots { positions.has(shot.position()) }
+  prove hull.encloses(surface.outline, @shots.map(shot => shot.position()))
+  prove every face in surface.faces() {
+    is_shot(face.a, @shots) and is_shot(face.b, @shots) and is_shot(face.c, @shots)
+  }
+
+  prove all.size == 0 or every position in positions {
+    any face in surface.faces() { has_corner_at(face, position) }
+  }
+
+  surface
+}
+
+fn Site.triangle(self, corners: [Vertex; 3]) -> Triangle {
+  [a, b, c] = corners
+  Triangle { a: @points[a].node(), b: @points[b].node(), c: @points[c].node() }
 }
 
 // Has the mesh follow the course with that number, and notes each piece that crosses a breakline.

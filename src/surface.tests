@@ -75,3 +75,23 @@ test "breaklines that cross are both kept, and are reported" {
     }),
   ]
 }
+
+type Small = Int where 0 <= it <= 6
+data DrawnShot { x: Small, y: Small, code: Small, is_nudged: Bool }
+
+// At the largest scale, a nudge of a thousandth makes slivers and near ties.
+test "no job fails the checks on its surface, and only a reported crossing leaves a gap" (
+  drawn: List<DrawnShot>,
+  is_huge: Bool,
+) {
+  codes = ["GS", "TOB1 ST", "TOB1", "TOB1 END", "CL2 ST", "CL2", "CL2 END"]
+  scale = if is_huge { 33_000_000 } else { 1 }
+  rows = drawn.map(shot => {
+    nudge = if shot.is_nudged { ".001" } else { "" }
+    "P,{(shot.x - 3) * scale}{nudge},{(shot.y - 3) * scale},0,{codes[shot.code]}"
+  })
+
+  surface = build([day_of(4, rows.join("\n")), day_of(5, rows.reversed().join("\n"))])
+  expect surface.gap.is_empty()
+    != surface.problems.any(problem => problem is :crossing_breaklines(_))
+}
