@@ -1,3 +1,4 @@
+import big
 import ./crossings
 import ./geometry { Segment }
 
@@ -8,14 +9,17 @@ fn positions_of(cells: [Cell]) -> List<Position> {
   Set.of(cells).map(cell => Position { x: cell % 6, y: cell / 6 })
 }
 
+// This is exact at any size, and shares nothing with the mesh's own test.
 fn is_in_circle(corners: [Position], point: Position) -> Bool {
-  var determinant: i128 = 0
+  var determinant = big.Integer.from_int(0)
   for i, corner in corners {
-    determinant += dot(point, corner, corner)
-      * turn(point, corners[(i + 1) % 3], corners[(i + 2) % 3])
+    (x, y) = (i128(corner.x - point.x), i128(corner.y - point.y))
+    area = turn(point, corners[(i + 1) % 3], corners[(i + 2) % 3])
+    determinant =
+      determinant.add(big.Integer.from_i128(x * x + y * y).mul(big.Integer.from_i128(area)))
   }
 
-  determinant > 0
+  determinant.sign() > 0
 }
 
 test "no triangle is flat, or has a point inside its circle" (cells: List<Cell>) {
@@ -87,9 +91,30 @@ fn check_lines(positions: [Position], lines: [(Vertex, Vertex)]) {
   // Only a crossing leaves a gap.
   if followed.size == pieces.size { expect doubled_area(positions, triangles) == whole_area }
 
-  // Apart from the breaklines, the triangles are still the Delaunay ones.
-  for half in 0..mesh.origin.size {
-    if mesh.holds[half / 2] is :free { expect not mesh.is_better_flipped(half) }
+  check_neighbors(positions, triangles + mesh.faces().gap.map(face => face.0), followed)
+}
+
+// Judges the triangles by their corners alone. Across each side there has to be just one other
+// triangle, or else no point at all, so they have no overlap and no hole.
+fn check_neighbors(positions: [Position], triangles: [[Vertex; 3]], breaklines: [Segment]) {
+  var apexes = Map<Segment, Position>()
+  for corners in triangles {
+    for i in 0..3 {
+      side = Segment { start: positions[corners[i]], end: positions[corners[(i + 1) % 3]] }
+      expect apexes.put(side, positions[corners[(i + 2) % 3]]) is none
+    }
+  }
+
+  for side, apex in apexes {
+    other_side = Segment { start: side.end, end: side.start }
+    match apexes.get(other_side) {
+      none => expect positions.all(point => turn(side.start, side.end, point) >= 0)
+
+      // Apart from the breaklines, the triangles are still the Delaunay ones.
+      some(opposite) => if not breaklines.has(side) and not breaklines.has(other_side) {
+        expect not is_in_circle([side.start, side.end, apex], opposite)
+      }
+    }
   }
 }
 
