@@ -32,11 +32,36 @@ fn Node.is_below(self, level: Height) -> Bool { @height < level }
 // its left.
 data Cut { entry: Slope, exit: Slope }
 
-spec fn is_side_through(slope: Slope, triangle: Triangle, level: Int) -> Bool {
-  corners = [triangle.a, triangle.b, triangle.c]
-  corners.has(slope.low)
-    and corners.has(slope.high)
-    and slope.low.height < level <= slope.high.height
+// Whether that's where the way from `low` up to `high` reaches the level, to the nearest
+// thousandth.
+spec fn reaches_at(low: Node, high: Node, level: Int, at: Position) -> Bool {
+  opaque
+
+  (part, whole) = (level - low.height, high.height - low.height)
+  0 < part <= whole
+    and is_nearest(at.x, low.position.x, high.position.x, part, whole)
+    and is_nearest(at.y, low.position.y, high.position.y, part, whole)
+}
+
+// Whether the triangle's segment at the level runs between those positions. Going around its
+// corners, that's from the side that falls through the level to the side that rises through it.
+pub spec fn Triangle.has_segment(self, level: Int, start: Position, end: Position) -> Bool {
+  (reaches_at(@b, @a, level, start)
+      or reaches_at(@c, @b, level, start)
+      or reaches_at(@a, @c, level, start))
+    and (reaches_at(@a, @b, level, end)
+      or reaches_at(@b, @c, level, end)
+      or reaches_at(@c, @a, level, end))
+}
+
+pub spec fn Triangle.straddles(self, level: Int) -> Bool {
+  (@a.height < level or @b.height < level or @c.height < level)
+    and (level <= @a.height or level <= @b.height or level <= @c.height)
+}
+
+spec fn Cut.runs(self, level: Int, start: Position, end: Position) -> Bool {
+  reaches_at(@entry.low, @entry.high, level, start)
+    and reaches_at(@exit.low, @exit.high, level, end)
 }
 
 fn Triangle.lowest(self) -> Height { min(@a.height, min(@b.height, @c.height)) }
@@ -44,7 +69,13 @@ fn Triangle.highest(self) -> Height { max(@a.height, max(@b.height, @c.height)) 
 
 fn Triangle.cut(self, level: Height) -> Cut {
   require @lowest() < level <= @highest()
-  claim is_side_through(result.entry, self, level) and is_side_through(result.exit, self, level)
+  claim result.entry.low.height < level <= result.entry.high.height
+  claim result.exit.low.height < level <= result.exit.high.height
+  claim every start: Position {
+    every end: Position {
+      if result.runs(level, start, end) { @has_segment(level, start, end) }
+    }
+  }
 
   Cut { entry: Triangle { a: @c, b: @b, c: @a }.rising_side(level), exit: @rising_side(level) }
 }
@@ -59,20 +90,7 @@ fn Triangle.rising_side(self, level: Height) -> Slope {
 // Where the slope reaches the level, to the nearest thousandth.
 fn Slope.position_at(self, level: Height) -> Position {
   require @low.height < level <= @high.height
-  claim is_nearest(
-    result.x,
-    @low.position.x,
-    @high.position.x,
-    level - @low.height,
-    @high.height - @low.height,
-  )
-  claim is_nearest(
-    result.y,
-    @low.position.y,
-    @high.position.y,
-    level - @low.height,
-    @high.height - @low.height,
-  )
+  claim reaches_at(@low, @high, level, result)
 
   (part, whole) = (level - @low.height, @high.height - @low.height)
   Position {
@@ -97,9 +115,7 @@ fn part_way(from: Ordinate, to: Ordinate, part: Int, whole: Int) -> Ordinate {
 // The levels that pass through the triangle are `step` times each number from the first of these
 // through the second.
 fn Triangle.level_range(self, step: Step) -> (Int, Int) {
-  claim every n: Int {
-    (result.0 <= n <= result.1) == (@lowest() < n * step <= @highest())
-  }
+  claim every n: Int { (result.0 <= n <= result.1) == @straddles(n * step) }
 
   (@lowest().floor_div(step) + 1, @highest().floor_div(step))
 }
@@ -115,38 +131,214 @@ pub fn segment_count(triangles: [Triangle], step: Step) -> Int {
 // One unbroken line. If it's a loop, it ends where it starts.
 pub data Contour { level: Height, path: List<Position> }
 
+// Whether each of its segments is that of a triangle, at the contour's level.
+pub spec fn Contour.lies_in(self, triangles: [Triangle]) -> Bool {
+  @path.size > 1 and every i in 1..@path.size {
+    any triangle in triangles {
+      triangle.straddles(@level) and triangle.has_segment(@level, @path[i - 1], @path[i])
+    }
+  }
+}
+
+// Whether the triangle's segment at the level is part of a contour, or else has no length.
+pub spec fn Triangle.is_drawn(self, level: Int, contours: [Contour]) -> Bool {
+  (any at: Position { @has_segment(level, at, at) }) or any contour in contours {
+    contour.level == level and any i in 1..contour.path.size {
+      @has_segment(level, contour.path[i - 1], contour.path[i])
+    }
+  }
+}
+
 // Returns the contours at each multiple of `step`, from the lowest up.
 pub fn draw(triangles: [Triangle], step: Step) -> List<Contour> {
-  var by_level = Map<Height, List<Size>>(), contours = List<Contour>()
-  for at, triangle in triangles {
-    (first, last) = triangle.level_range(step)
-    for n in first..=last { by_level.get_or_insert(n * step, []).push(at) }
+  // They're made of the triangles' segments, and of all of them.
+  claim every contour in result { contour.level % step == 0 and contour.lies_in(triangles) }
+  claim every triangle in triangles {
+    every n: Int {
+      if triangle.straddles(n * step) { triangle.is_drawn(n * step, result) }
+    }
   }
 
-  for level in by_level.keys().sorted() {
-    contours.append(join(by_level[level].map(at => triangles[at].cut(level)), level))
+  by_level = triangles_by_level(triangles, step)
+  levels = by_level.keys().sorted()
+  var contours = List<Contour>()
+  for done, level in levels {
+    invariant every contour in contours { contour.level % step == 0 and contour.lies_in(triangles) }
+    invariant every earlier in levels[..done] {
+      by_level.get(earlier) is some(straddling) and every at in straddling {
+        at < triangles.size and triangles[at].is_drawn(earlier, contours)
+      }
+    }
+
+    contours.append(draw_level(triangles, by_level[level], level))
   }
 
   contours
 }
 
+// For each multiple of `step`, the indexes of the triangles that straddle it.
+fn triangles_by_level(triangles: [Triangle], step: Step) -> Map<Height, List<Size>> {
+  claim every level, straddling in result {
+    level % step == 0 and every at in straddling { at < triangles.size }
+  }
+
+  claim every at, triangle in triangles {
+    every n: Int {
+      if triangle.straddles(n * step) { is_listed(result, n * step, at) }
+    }
+  }
+
+  var by_level = Map<Height, List<Size>>()
+  for at, triangle in triangles {
+    invariant every level, straddling in by_level {
+      level % step == 0 and every each in straddling { each < triangles.size }
+    }
+
+    invariant every done in 0..at {
+      every n: Int {
+        if triangles[done].straddles(n * step) { is_listed(by_level, n * step, done) }
+      }
+    }
+
+    (first, last) = triangle.level_range(step)
+    for n in first..last + 1 {
+      invariant every level, straddling in by_level {
+        level % step == 0 and every each in straddling { each < triangles.size }
+      }
+
+      invariant every done in 0..at {
+        every m: Int {
+          if triangles[done].straddles(m * step) { is_listed(by_level, m * step, done) }
+        }
+      }
+
+      invariant every m in first..n { is_listed(by_level, m * step, at) }
+
+      list_under(edit by_level, n * step, at)
+    }
+  }
+
+  by_level
+}
+
+fn list_under(edit by_level: Map<Height, List<Size>>, level: Height, at: Size) {
+  claim every other: Int {
+    every each: Int {
+      is_listed(by_level, other, each)
+        == (is_listed(old by_level, other, each) or (other == level and each == at))
+    }
+  }
+
+  by_level.get_or_insert(level, []).push(at)
+}
+
+spec fn is_listed(by_level: Map<Height, List<Size>>, level: Int, at: Int) -> Bool {
+  any key, straddling in by_level {
+    key == level and any each in straddling { each == at }
+  }
+}
+
+fn draw_level(triangles: [Triangle], straddling: [Size], level: Height) -> List<Contour> {
+  claim every contour in result { contour.level == level and contour.lies_in(triangles) }
+  claim every at in straddling { triangles[at].is_drawn(level, result) }
+
+  cuts = straddling.map(at => triangles[at].cut(level))
+  join(cuts, level).map(path => Contour { level, path })
+}
+
+spec fn is_made_of(path: [Position], cuts: [Cut], level: Int) -> Bool {
+  every i in 1..path.size {
+    any cut in cuts { cut.runs(level, path[i - 1], path[i]) }
+  }
+}
+
+spec fn Cut.is_on(self, level: Int, path: [Position]) -> Bool {
+  any i in 1..path.size { @runs(level, path[i - 1], path[i]) }
+}
+
+spec fn Cut.has_no_length(self, level: Int) -> Bool {
+  any at: Position { @runs(level, at, at) }
+}
+
 // Neighboring triangles share a side, so one's cut leaves by the slope that the next one's enters.
-fn join(cuts: [Cut], level: Height) -> List<Contour> {
-  var unused = Map.of(cuts, cut => (cut.entry, cut.exit)), contours = List<Contour>()
+fn join(cuts: [Cut], level: Height) -> List<List<Position>> {
+  claim every path in result { path.size > 1 and is_made_of(path, cuts, level) }
+  claim every cut in cuts {
+    cut.has_no_length(level) or any path in result { cut.is_on(level, path) }
+  }
+
+  all: List<Size> = List.filled_by(cuts.size, at => at)
+  prove every at in 0..cuts.size { all.has(at) } by { prove all[at] == at }
+  entering = Map.of(all, at => (cuts[at].entry, at))
   exits = Set.of(cuts.map(cut => cut.exit))
 
   // Lines that start at the edge of the surface go first, so that only loops are left after them.
-  for cut in cuts.filter(each => not exits.has(each.entry)) + cuts {
-    var slope = cut.entry, path: List<Position> = [slope.position_at(level)]
-    while unused.swap_remove(slope) is some(exit) {
-      path.push(exit.position_at(level))
-      slope = exit
+  starts = all.filter(at => not exits.has(cuts[at].entry)) + all
+  prove every at in 0..cuts.size { starts.has(at) }
+  var is_used = List.filled(cuts.size, false), paths = List<List<Position>>()
+  for done, first in starts {
+    invariant is_used.size == cuts.size
+    invariant every at in starts[..done] { at < cuts.size and is_used[at] }
+    invariant every path in paths { path.size > 1 and is_made_of(path, cuts, level) }
+    invariant every at, cut in cuts {
+      if is_used[at] {
+        cut.has_no_length(level) or any path in paths { cut.is_on(level, path) }
+      }
     }
 
-    // A contour through a node comes to it once in each triangle there.
-    path.dedup()
-    if path.size > 1 { contours.push(Contour { level, path }) }
+    if is_used[first] { continue }
+    path = follow(cuts, entering, first, level, edit is_used)
+    if path.size > 1 { paths.push(path) }
   }
 
-  contours
+  paths
+}
+
+// Goes from cut to cut, until there's none or it's one that has been used.
+fn follow(
+  cuts: [Cut],
+  entering: Map<Slope, Size>,
+  first: Size,
+  level: Height,
+  edit is_used: List<Bool>,
+) -> List<Position> {
+  proved require is_used.size == cuts.size
+  proved require every slope, at in entering { at < cuts.size and cuts[at].entry == slope }
+  claim is_used.size == cuts.size and is_used[first]
+  claim is_made_of(result, cuts, level)
+  claim every at, cut in cuts {
+    if (old is_used)[at] {
+      is_used[at]
+    } else if is_used[at] {
+      cut.has_no_length(level) or cut.is_on(level, result)
+    } else {
+      true
+    }
+  }
+
+  var next = first, path: List<Position> = [cuts[first].entry.position_at(level)]
+  while not is_used[next] {
+    invariant is_used.size == cuts.size and next < cuts.size and (next == first or is_used[first])
+    invariant path.size > 0 and is_made_of(path, cuts, level)
+    invariant reaches_at(cuts[next].entry.low, cuts[next].entry.high, level, path[path.size - 1])
+    invariant every at, cut in cuts {
+      if (old is_used)[at] {
+        is_used[at]
+      } else if is_used[at] {
+        cut.has_no_length(level) or cut.is_on(level, path)
+      } else {
+        true
+      }
+    }
+
+    is_used[next] = true
+    end = cuts[next].exit.position_at(level)
+    prove cuts[next].runs(level, path[path.size - 1], end)
+
+    // A contour through a node comes to it once in each triangle there.
+    if end != path[path.size - 1] { path.push(end) }
+    next = entering.get(cuts[next].exit) else break
+  }
+
+  path
 }

@@ -43,3 +43,10 @@ test "a position is rounded to the nearest thousandth, at the largest size" {
   lines = drawn([triangle], 10_000_000)
   expect lines.size == 19 and lines[9] == "10000000: 10000000000,4 10000000000,0"
 }
+
+test "no segment is lost, even where two triangles are entered by the same side" {
+  (low, high) = (node(0, 0, 0), node(0, 100, 10))
+  near = Triangle { a: high, b: low, c: node(100, 0, 0) }
+  expect drawn([near, Triangle { ..near, c: node(200, 0, 0) }], 5)
+    == ["5: 0,50 50,50", "5: 0,50 100,50"]
+}
