@@ -98,6 +98,15 @@ data ProblemsDocument is Json { revision: Int, problems: List<Problem> }
 data Rendered { contours: Text, breaklines: Text, problems: Text }
 
 fn render(snapshot: Snapshot) -> Rendered {
+  // Each document reads back as its part of the job's report.
+  spec whole = report.generate(snapshot.days, snapshot.job.interval)
+  claim json.try_decode<ContoursDocument>(result.contours)
+    == ContoursDocument { revision: snapshot.job.revision, contours: whole.contours }
+  claim json.try_decode<BreaklinesDocument>(result.breaklines)
+    == BreaklinesDocument { revision: snapshot.job.revision, breaklines: whole.breaklines }
+  claim json.try_decode<ProblemsDocument>(result.problems)
+    == ProblemsDocument { revision: snapshot.job.revision, problems: whole.problems }
+
   generated = report.generate(snapshot.days, snapshot.job.interval)
   revision = snapshot.job.revision
   Rendered {

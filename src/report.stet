@@ -9,6 +9,18 @@ import ./surface { Breakline }
 // Its points are pairs of an easting and a northing.
 pub data Contour is Json { elevation: Length, points: List<[Length; 2]> }
 
+fn Contour.of(line: contours.Contour) -> Contour {
+  claim result.elevation.units == line.level and result.points.size == line.path.size
+  claim every i, at in line.path {
+    result.points[i][0].units == at.x and result.points[i][1].units == at.y
+  }
+
+  Contour {
+    elevation: Length.units(line.level),
+    points: line.path.map(at => [Length.units(at.x), Length.units(at.y)]),
+  }
+}
+
 pub data Report { contours: List<Contour>, breaklines: List<Breakline>, problems: List<Problem> }
 
 pub fn generate(days: [Day], interval: Interval, max_segments: Int = 2_000_000) -> Report {
@@ -19,18 +31,28 @@ pub fn generate(days: [Day], interval: Interval, max_segments: Int = 2_000_000) 
   // Each closed string is a breakline, and nothing else is.
   claim surface.are_breaklines_of(result.breaklines, days.flat_map(day => day.linework().closed))
 
+  // The breaklines are those that the triangles were checked against. The contours are all that
+  // are drawn through those triangles, unless it's reported that there would be too many.
+  spec checked = surface.build(days)
+  spec step = interval.units
+  claim result.breaklines == checked.breaklines
+  claim if contours.segment_count(checked.triangles, step) <= max_segments {
+    result.contours == contours.draw(checked.triangles, step).map(line => Contour.of(line))
+  } else {
+    result.contours.is_empty() and result.problems.any(problem => problem is :too_many_contours(_))
+  }
+
+  claim checked.problems.is_prefix_of(result.problems)
+  claim if checked.triangles.is_empty() { result.problems.has(:no_triangles) }
+
   built = surface.build(days)
   var report = Report { contours: [], breaklines: built.breaklines, problems: built.problems }
+  if built.triangles.is_empty() { report.problems.push(:no_triangles) }
   segments = contours.segment_count(built.triangles, interval.units)
-  if built.triangles.is_empty() {
-    report.problems.push(:no_triangles)
-  } else if segments > max_segments {
+  if segments > max_segments {
     report.problems.push(:too_many_contours(TooManyContours { segments, limit: max_segments }))
   } else {
-    report.contours = contours.draw(built.triangles, interval.units).map(line => Contour {
-      elevation: Length.units(line.level),
-      points: line.path.map(at => [Length.units(at.x), Length.units(at.y)]),
-    })
+    report.contours = contours.draw(built.triangles, interval.units).map(line => Contour.of(line))
   }
 
   report
