@@ -25,8 +25,9 @@ pub data Job {
 
 pub fn Job.surveyors(self) -> List<Text> { [@owner] + @crew }
 
+// A change that has no user, as regeneration's hasn't, is never a surveyor's.
 pub fn Job.has_surveyor(self, member: Str) -> Bool {
-  @owner == member or @crew.any(each => each == member)
+  member != "" and (@owner == member or @crew.any(each => each == member))
 }
 
 pub fn Job.without(self, member: Str) -> Job {
@@ -74,6 +75,9 @@ pub const database = saved_state.Database<State>.new()
 
 // Adds a day to a job, or replaces the one with that date.
 pub fn State.put_day(edit self, id: Str, date: Date, file: File, shots: [Shot]) {
+  claim @uploads.row((id, date))?.file == file
+  claim @shots.row((id, date)) is some(saved) and saved == shots
+
   @uploads.put((id, date), Upload { file, points: shots.size })
   @shots.put((id, date), copy shots)
   _ = @jobs.update(id, job => job.discard_results())
@@ -87,17 +91,63 @@ pub fn State.remove_day(edit self, id: Str, date: Date) {
 
 // Saves the results of regenerating that revision, unless the job has changed or gone since.
 pub fn State.finish(edit self, id: Str, revision: Int, results: Results) {
+  claim if (old @jobs).row(id) is some(job) {
+    @jobs.row(id)
+      == if job.revision == revision and job.results is :pending {
+        Job { ..job, results }
+      } else {
+        job
+      }
+  }
+
+  claim @jobs.differs_only_at(old @jobs, id)
+    and (@jobs.row(id) is none) == ((old @jobs).row(id) is none)
+
   _ = @jobs.update(id, job => if job.revision == revision and job.results is :pending {
     job.results = results
   })
 }
 
 pub fn State.remove_job(edit self, id: Str) {
+  // All of that job's days go with it, and no others.
+  claim every other: Text {
+    @jobs.row(other) == if other == id { none } else { (old @jobs).row(other) }
+  }
+
+  claim every key: (Text, Date) {
+    @uploads.row(key) == if key.0 == id { none } else { (old @uploads).row(key) }
+  }
+
+  claim every key: (Text, Date) {
+    @shots.row(key) == if key.0 == id { none } else { (old @shots).row(key) }
+  }
+
   State { jobs: _, uploads: _, shots: _ } = self  // A new table won't compile until it's listed.
   @jobs.remove(id)
-  for key in @uploads.all().under(id).keys() {
-    @uploads.remove(key)
-    @shots.remove(key)
+  remove_days(edit @uploads, id)
+  remove_days(edit @shots, id)
+}
+
+fn remove_days<V: Copy + Owned, In: store.Place<V>>(
+  edit days: store.Table<(Text, Date), V, In>,
+  id: Str,
+) {
+  claim every key: (Text, Date) {
+    identical(days.row(key), if key.0 == id { none } else { (old days).row(key) })
+  }
+
+  keys = days.keys_in(:under(id))
+  prove every key in keys { key.0 == id }
+  prove every key: (Text, Date) {
+    if key.0 == id and days.row(key) is not none { keys.has(key) }
+  }
+
+  for done, key in keys {
+    invariant every each: (Text, Date) {
+      identical(days.row(each), if keys[..done].has(each) { none } else { (old days).row(each) })
+    }
+
+    days.remove(key)
   }
 }
 
@@ -106,6 +156,7 @@ pub fn State.remove_job(edit self, id: Str) {
 pub fn State.remove_member(edit self, edit tx: Tx, _member_id: Str) -> Bool {
   next = @jobs.all_with_key(it => it.surveyor, tx.user_id).limit(1).to_list()
   for (id, job) in next {
+    if not job.has_surveyor(tx.user_id) { panic("the index lists a job under its surveyors") }
     if job.owner == tx.user_id { @remove_job(id) } else { @jobs.put(id, job.without(tx.user_id)) }
   }
 
@@ -141,31 +192,58 @@ fn is_reopened(old_job: Job?, new_job: Job?) -> Bool {
   job.revision > was.revision and job.results is :pending
 }
 
+// A job's revision only goes up, and each one is pending until regeneration gives it its results.
+fn may_have_results(user_id: Str, old_job: Job?, new_job: Job?) -> Bool {
+  job = new_job else return true
+  was = old_job else return job.results is :empty
+  if job.revision != was.revision { return is_reopened(was, job) }
+  job.results == was.results
+    or (user_id == "" and was.results is :pending and job.results is :ready(_) | :failed(_))
+}
+
+// Whether each day has both its file and its shots, and belongs to a job.
+spec fn State.has_whole_days(self) -> Bool {
+  every id: Text {
+    every date: Date {
+      match (@uploads.row((id, date)), @shots.row((id, date))) {
+        (none, none) => true
+        (some(upload), some(taken)) => upload.points == taken.size and @jobs.row(id) is not none
+        else => false
+      }
+    }
+  }
+}
+
+pub proof fn new_state_has_whole_days() { claim State {}.has_whole_days() }
+
 pub State is saved_state.Stored {
   keeps_members = true
   keeps_files = true
 
   fn rules(before: State, after: State, edit tx: Tx) {
-    // A new table won't compile until it's listed here. `shots` only changes along with `uploads`.
-    State { jobs, uploads, shots: _ } = after
+    State { jobs, uploads, shots } = after  // A new table won't compile until it's listed here.
 
     only_own_jobs = jobs.all_changes(
       before.jobs,
       (_, old_job, new_job) => may_change(tx.user_id, old_job, new_job),
     )
-    tx.guard_rule("a member can change only their own jobs", only_own_jobs)
+    kept_only_own_jobs = tx.keeps_rule("a member can change only their own jobs", only_own_jobs)
+    proved require kept_only_own_jobs
 
     only_own_days = uploads.all_changes(before.uploads, ((id, _), _, _) => {
       before.jobs.get(id) is some(job) and job.has_surveyor(tx.user_id)
     })
 
-    tx.guard_rule("a member can change only their own jobs' days", only_own_days)
+    kept_only_own_days =
+      tx.keeps_rule("a member can change only their own jobs' days", only_own_days)
+    proved require kept_only_own_days
 
     never_stale = uploads.all_changes(
       before.uploads,
       ((id, _), _, _) => is_reopened(before.jobs.get(id), jobs.get(id)),
     )
-    tx.guard_rule("a change to a job's days discards its results", never_stale)
+    kept_never_stale = tx.keeps_rule("a change to a job's days discards its results", never_stale)
+    proved require kept_never_stale
 
     interval_is_followed = jobs.all_changes(before.jobs, (_, old_job, new_job) => {
       old_job?.interval == new_job?.interval
@@ -173,7 +251,32 @@ pub State is saved_state.Stored {
         or is_reopened(old_job, new_job)
     })
 
-    tx.guard_rule("a new interval discards a job's results", interval_is_followed)
+    kept_interval_is_followed =
+      tx.keeps_rule("a new interval discards a job's results", interval_is_followed)
+    proved require kept_interval_is_followed
+
+    results_are_current = jobs.all_changes(
+      before.jobs,
+      (_, old_job, new_job) => may_have_results(tx.user_id, old_job, new_job),
+    )
+    kept_results_are_current =
+      tx.keeps_rule("only regeneration gives a revision its results", results_are_current)
+    proved require kept_results_are_current
+
+    // These are proved and never run, since that would read every day of a job that's deleted.
+    if not tx.skips_proof {
+      proved require every id: Text {
+        every date: Date {
+          if shots.row((id, date)) != before.shots.row((id, date)) {
+            before.jobs.row(id) is some(job)
+              and job.has_surveyor(tx.user_id)
+              and is_reopened(job, jobs.row(id))
+          }
+        }
+      }
+
+      proved require if before.has_whole_days() { after.has_whole_days() }
+    }
 
     tx.guard_rule(
       "a job has at most 1,000 days and 200,000 points",

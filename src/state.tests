@@ -101,3 +101,18 @@ test "a removed member's jobs are deleted, and nobody else's are" {
   expect state.uploads.all().keys() == [("1", january(1))]
   expect state.shots.all().keys() == [("1", january(1))]
 }
+
+test "only regeneration gives a revision its results" {
+  pending = Job { name: "Levee", interval: 1, owner: "ann", revision: 2, results: :pending }
+  done = Job { ..pending, results: :failed(:too_complex) }
+  expect may_have_results("", pending, done) and not may_have_results("ann", pending, done)
+  expect may_have_results("ann", done, Job { ..pending, revision: 3 })
+  expect not may_have_results("ann", done, Job { ..done, revision: 3 })
+  expect not may_have_results("ann", done, Job { ..pending, revision: 1 })
+  expect not may_have_results("ann", done, pending)
+  expect not may_have_results("", pending, Job { ..pending, results: :empty })
+  expect not may_have_results("ann", none, done)
+  expect not is_allowed("ann", state => {
+    _ = state.jobs.update("0", job => { job.results = :failed(:too_complex) })
+  })
+}
