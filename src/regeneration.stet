@@ -5,6 +5,7 @@ import error
 import json { Json }
 import logging
 import tasks
+import time { Date }
 import server/attachments
 import server/http
 import server/rules
@@ -58,6 +59,19 @@ fn log_postponed(id: Str, reason: error.Error) {
 data Snapshot { job: Job, days: List<Day> }
 
 fn pending_snapshot(state: State, id: Str) -> Snapshot? {
+  claim (result is not none) == (state.jobs.row(id)?.results is some(:pending))
+
+  // It has all of that job's days, and no others.
+  claim if result is some(snapshot) {
+    state.jobs.row(id) == snapshot.job
+      and (every day in snapshot.days { state.shots.row((id, day.date)) == day.shots })
+      and every date: Date {
+        if state.shots.row((id, date)) is not none {
+          any day in snapshot.days { day.date == date }
+        }
+      }
+  }
+
   job = try state.jobs.get(id)
   if job.results is not :pending { return none }
   Snapshot {
@@ -67,6 +81,17 @@ fn pending_snapshot(state: State, id: Str) -> Snapshot? {
 }
 
 fn regenerate(id: Text) {
+  // What's saved is made from a snapshot of this job, and is saved for that snapshot's revision.
+  claim before save(saved_id, job, rendered) {
+    any pending_snapshot(_, asked) returned found {
+      found is some(snapshot)
+        and asked == id
+        and saved_id == id
+        and job == snapshot.job
+        and any render(given) returned made { given == snapshot and made == rendered }
+    }
+  }
+
   snapshot = store.read_state(database.state(), state => pending_snapshot(state, id)) else return
   rendered = tasks.isolated(
     limits: limits,
@@ -117,6 +142,10 @@ fn render(snapshot: Snapshot) -> Rendered {
 }
 
 fn save(id: Str, job: Job, rendered: Rendered) {
+  claim before State.finish(_, finished, revision, _) {
+    finished == id and revision == job.revision
+  }
+
   contents = [rendered.contours.bytes, rendered.breaklines.bytes, rendered.problems.bytes]
   attachments.create_many(
     rules.no_caller(),

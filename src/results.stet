@@ -25,6 +25,10 @@ fn problems(caller: SignedIn<Text>, edit out: http.Stream, request: Request, id:
 }
 
 fn documents(caller: SignedIn<Text>, id: Str) -> Documents {
+  claim if succeeds {
+    any access.job(_, _, asked) returned job { asked == id and job.results == :ready(result) }
+  }
+
   match access.job(database.state(), caller.id, id).results {
     :ready(saved) => saved
     :empty => fail error.conflict("The job has no days yet.", code: "empty")
