@@ -8,3 +8,5 @@ limits src/main.stet
   may edit ($DATA or data) including $MORE_DATA
   nobody may use saved_state.Tx.skip_proof
   only src/regeneration may use src/state.State.finish
+  // So a route can only read a job by way of access.stet, which asks who it's for.
+  only src/state, src/access, src/regeneration may use server/store

@@ -7,7 +7,7 @@ import time { Date }
 import server/attachments
 import server/http { Accepted, Request, Response, SignedIn }
 import server/verbs { Verbs }
-import ./access
+import ./access { Member }
 import ./linework { Day, Linework }
 import ./point_file
 import ./regeneration
@@ -43,7 +43,7 @@ fn upload(
   date: Date,
   body: http.Body,
 ) -> Accepted<Receipt> {
-  owner = access.job(database.state(), caller.id, id).owner
+  owner = access.job(database.state(), Member.of_caller(caller), id).owner
   (day, found) = request.compute(() => read_day(date, body.bytes))
 
   var sent: Size = 0
@@ -55,9 +55,10 @@ fn upload(
     () => streams.next_from(body.bytes, edit sent),
     database,
     (state, tx, file) => {
-      _ = access.job(state, tx.user_id, id)  // It may have gone while the file was being saved.
+      // It may have gone while the file was being saved.
+      _ = access.job(state, Member.of_change(tx), id)
       state.put_day(id, date, file, day.shots)
-      access.job(state, tx.user_id, id).revision
+      access.job(state, Member.of_change(tx), id).revision
     },
   )
 
@@ -108,10 +109,7 @@ fn log_code_problems(id: Str, found: Linework) {
 }
 
 fn download(caller: SignedIn<Text>, edit out: http.Stream, request: Request, id: Str, date: Date) {
-  file = database.read(request, state => {
-    _ = access.job(state, caller.id, id)
-    error.found(state.uploads.get((id, date))).file
-  })
+  file = database.read(request, state => access.day(state, Member.of_caller(caller), id, date).file)
 
   attachments.send(request, database.upload_folder(), file, "text/csv", "{date}.csv", edit out)
 }
@@ -121,16 +119,14 @@ data DayList is Json { days: List<DaySummary> }
 
 fn list(caller: SignedIn<Text>, request: Request, id: Str) -> DayList {
   database.read(request, state => {
-    _ = access.job(state, caller.id, id)
-    rows = state.uploads.all().under(id).to_list()
-    DayList { days: rows.map((((_, date), stored)) => DaySummary { date, points: stored.points }) }
+    rows = access.days(state, Member.of_caller(caller), id)
+    DayList { days: rows.map(((date, stored)) => DaySummary { date, points: stored.points }) }
   })
 }
 
 fn delete(caller: SignedIn<Text>, request: Request, id: Str, date: Date) -> Response {
   response = database.write(request, caller, (state, tx) => {
-    _ = access.job(state, tx.user_id, id)
-    if not state.uploads.has((id, date)) { fail error.not_found() }
+    _ = access.day(state, Member.of_change(tx), id, date)
     state.remove_day(id, date)
     http.empty(204)
   })

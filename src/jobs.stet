@@ -2,7 +2,7 @@
 import json { Json }
 import server/http { Created, Reply, Request, Response, SignedIn }
 import server/verbs { Verbs }
-import ./access
+import ./access { Member }
 import ./regeneration
 import ./shots { Interval }
 import ./state { database, Failure, Job, JobName }
@@ -38,7 +38,7 @@ fn summary(id: Str, job: Job) -> JobSummary {
 }
 
 fn show(caller: SignedIn<Text>, id: Str) -> JobSummary {
-  summary(id, access.job(database.state(), caller.id, id))
+  summary(id, access.job(database.state(), Member.of_caller(caller), id))
 }
 
 data NewJob is Json { name: JobName, interval: Interval }
@@ -47,7 +47,7 @@ fn create(caller: SignedIn<Text>, request: Request, new: NewJob) -> Response {
   database.write(request, caller, (state, tx) => {
     id = tx.new_id()
     job = Job { name: new.name, interval: new.interval, owner: tx.user_id }
-    state.jobs.insert(id, job)
+    state.add_job(id, job)
     Created(summary(id, job)).respond()
   })
 }
@@ -60,8 +60,7 @@ JobList is Json { writes_null = true }
 
 fn list(caller: SignedIn<Text>, request: Request, wanted: Wanted) -> JobList {
   database.read(request, state => {
-    rows = state.jobs.all_with_key(it => it.surveyor, caller.id)
-    page = rows.page(wanted.from, wanted.limit, (id, job) => summary(id, job))
+    page = access.jobs(state, Member.of_caller(caller), wanted.from, wanted.limit, summary)
     JobList { jobs: page.items, next: page.next }
   })
 }
@@ -70,10 +69,10 @@ data Changes is Json { name: JobName?, interval: Interval? }
 
 fn change(caller: SignedIn<Text>, request: Request, id: Str, changes: Changes) -> Response {
   response = database.write(request, caller, (state, tx) => {
-    var job = access.job(state, tx.user_id, id)
+    var job = access.job(state, Member.of_change(tx), id)
     if changes.name is some(name) { job.name = name }
     if changes.interval is some(interval) { job.set_interval(interval) }
-    state.jobs.put(id, job)
+    state.put_job(id, job)
     http.json_of(200, summary(id, job))
   })
 
@@ -83,7 +82,7 @@ fn change(caller: SignedIn<Text>, request: Request, id: Str, changes: Changes) -
 
 fn delete(caller: SignedIn<Text>, request: Request, id: Str) -> Response {
   database.write(request, caller, (state, tx) => {
-    _ = access.owned_job(state, tx.user_id, id)
+    _ = access.owned_job(state, Member.of_change(tx), id)
     state.remove_job(id)
     http.empty(204)
   })

@@ -3,7 +3,7 @@ import error
 import server/attachments
 import server/http { Request, SignedIn }
 import server/verbs { Verbs }
-import ./access
+import ./access { Member }
 import ./state { database, Documents }
 
 pub fn add_routes(edit router: http.Router<Text>) {
@@ -29,7 +29,7 @@ fn documents(caller: SignedIn<Text>, id: Str) -> Documents {
     any access.job(_, _, asked) returned job { asked == id and job.results == :ready(result) }
   }
 
-  match access.job(database.state(), caller.id, id).results {
+  match access.job(database.state(), Member.of_caller(caller), id).results {
     :ready(saved) => saved
     :empty => fail error.conflict("The job has no days yet.", code: "empty")
     :pending =>

@@ -53,6 +53,10 @@ pub data JobIndexes {
 
 pub JobIndexes is store.Indexes<Text, Job> {
   fn add_keys(edit self, id: Text, job: Job) {
+    claim every key: Text {
+      @surveyor.has(key) == ((old @surveyor).has(key) or job.surveyors().has(key))
+    }
+
     @owner.add(job.owner)
     for member in job.surveyors() { @surveyor.add(member) }
     if job.results is :pending { @pending.add(id) }
@@ -64,7 +68,7 @@ pub data Upload { file: File, points: Size }
 
 // Both of a day's tables are keyed by its job and its date.
 pub type State {
-  pub jobs: store.Table<Text, Job, store.InMemory, JobIndexes> = store.Table(),
+  pub readonly jobs: store.Table<Text, Job, store.InMemory, JobIndexes> = store.Table(),
   pub readonly uploads: store.Table<(Text, Date), Upload> = store.Table(),
   pub readonly shots: store.Table<(Text, Date), List<Shot>, store.OnDisk> = store.Table(),
 }
@@ -72,6 +76,9 @@ pub type State {
 pub State is store.Tables
 
 pub const database = saved_state.Database<State>.new()
+
+pub fn State.add_job(edit self, id: Str, take job: Job) { @jobs.insert(id, job) }
+pub fn State.put_job(edit self, id: Str, take job: Job) { @jobs.put(id, job) }
 
 // Adds a day to a job, or replaces the one with that date.
 pub fn State.put_day(edit self, id: Str, date: Date, file: File, shots: [Shot]) {
