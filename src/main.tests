@@ -7,6 +7,7 @@ import server/scenarios {
   Reply, TestClient, anonymous, as_user, becomes_true, checkpoint, count_files_containing, day,
   kill, power_loss, send_sigterm, set_disk_fault, start, wait,
 }
+import server/two_worlds
 import ./samples { ridge }
 
 fn with_server(scenario: fn()) { scenarios.run(main, scenario) }
@@ -425,7 +426,9 @@ fn set_up_customer(name: Str) -> Customer {
     expect owner.put("{job}/surveyors/{name}_{role}", "").status() == 204
   }
 
-  _ = upload(owner, job, 4, "{ridge}\n{name}-point,30,0,12,{name}-code")
+  // Contours are only numbers, so each customer's ground reaches to a place of its own.
+  far = 1_000 + name.bytes.sum(byte => Int(byte))
+  _ = upload(owner, job, 4, "{ridge}\n{name}-point,30,0,12,{name}-code\n6,{far},0,9,GS")
   expect is_soon_ready(owner, job)
   Customer {
     people: [owner, helper],
@@ -441,6 +444,44 @@ test "each route keeps customers apart" with scenarios {
   access_test.run(with_server, set_up_customer, [
     :shared_input("PUT /jobs/:id/surveyors/:name", "name"),
   ])
+}
+
+// This runs twice, and fails if any route answers an outsider differently.
+test "a stranger can't tell whether a job exists" with scenarios {
+  set_time_limit(5m)
+  two_worlds.run(with_server, worlds => {
+    (ann, bo) = (sign_up("ann"), sign_up("bo"))
+    bos = new_job(bo)
+    _ = upload(bo, bos, 4, ridge)
+
+    // A file's etag is its random name, so Bo's have to be drawn before the worlds part.
+    expect is_soon_ready(bo, bos)
+    made = worlds.secretly(owner: ann, outsiders: [bo, anonymous()], () => {
+      reply = ann.post("/jobs", `{"name":"Secret levee","interval":1}`)
+      _ = upload(ann, "/jobs/" + reply.text_at("id"), 5, ridge_on(7))
+      reply
+    })
+
+    wait(20s)
+    for name in ["ann", "bo", "nobody"] {
+      _ = bo.delete("/jobs/{made.text_at("id")}/surveyors/{name}")
+    }
+
+    worlds.also_get(["/jobs?limit=1"])
+  })
+}
+
+test "someone who has left a job can't tell what happens to it" with scenarios {
+  set_time_limit(5m)
+  two_worlds.run(with_server, worlds => {
+    (ann, bo) = (sign_up("ann"), sign_up("bo"))
+    job = new_job(ann)
+    _ = ann.put("{job}/surveyors/bo", "")
+    _ = upload(bo, job, 4, ridge)
+    expect bo.delete("{job}/surveyors/bo").status() == 204
+    _ = worlds.secretly(owner: ann, outsiders: [bo], () => ann.delete(job))
+    wait(20s)
+  })
 }
 
 // This sends thousands of generated requests, and fails if one breaks a rule in state.stet, causes
