@@ -8,7 +8,9 @@ import server/scenarios {
   kill, power_loss, send_sigterm, set_disk_fault, start, wait,
 }
 import server/two_worlds
+import ./report
 import ./samples { ridge }
+import ./shots { Interval }
 
 fn with_server(scenario: fn()) { scenarios.run(main, scenario) }
 
@@ -380,6 +382,72 @@ test "whatever fails, an accepted upload is kept and its job is regenerated" wit
 
     expect_results_of_stored_day(ann, job)
   })
+}
+
+type Few = Int where 0 <= it <= 1
+type Action = put_day(Few, line: Few) | delete_day(Few) | set_interval(Few) | pause | crash
+type Actions = List<Action> where it.size <= 8
+
+// The slow disk lets the actions come while a regeneration is under way.
+test "results are those of the job's latest days and interval, or else are withheld" (
+  actions: Actions,
+  is_slow: Bool,
+) with scenarios {
+  set_time_limit(2m)
+  with_server(() => {
+    ann = sign_up("ann")
+    job = new_job(ann)
+    var files: [Text?; 2] = [ridge, none], interval: Interval = 1
+    _ = upload(ann, job, 4, ridge)
+    if is_slow { set_disk_fault(:slow(100ms)) }
+    for action in actions {
+      match action {
+        :put_day(at, line) => {
+          rows = ridge_on(line).replace(",10,", ",{8 + line},")
+          expect upload(ann, job, 4 + at, rows).status() == 202
+          files[at] = rows
+        }
+        :delete_day(at) => {
+          status = ann.delete("{job}/days/{samples.january(4 + at)}").status()
+          expect status == if files[at].take() is none { 404 } else { 204 }
+        }
+        :set_interval(choice) => {
+          interval = if choice == 0 { 1 } else { 0.5 }
+          expect ann.patch(job, "\{\"interval\":{interval}}").status() == 200
+        }
+        :pause => wait(300ms)
+        :crash => {
+          power_loss()
+          start([])
+        }
+      }
+
+      for name, expected in documents_of(files, interval) {
+        reply = ann.get("{job}/{name}")
+        if reply.status() == 200 {
+          expect reply.json_at(name) == expected
+        } else {
+          expect reply.text_at("error") == "pending"
+        }
+      }
+    }
+
+    expect is_soon_ready(ann, job)
+    for name, expected in documents_of(files, interval) {
+      expect ann.get("{job}/{name}").json_at(name) == expected
+    }
+  })
+}
+
+// What's generated from the files of January 4 and 5, with no server in between.
+fn documents_of(files: [Text?], interval: Interval) -> Map<Text, Text> {
+  days = [0, 1][..].filter_map(at => samples.day_of(4 + at, try files[at]))
+  generated = report.generate(days, interval)
+  Map.of_pairs([
+    (Text("contours"), json.encode(generated.contours)),
+    (Text("breaklines"), json.encode(generated.breaklines)),
+    (Text("problems"), json.encode(generated.problems)),
+  ])
 }
 
 test "a job's other surveyors can work on it, until they're taken off it" with scenarios {
