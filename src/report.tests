@@ -1,3 +1,6 @@
+import codec
+import random
+import sha256
 import ./contours { Node, Triangle }
 import ./samples { day_of, ridge }
 
@@ -75,4 +78,30 @@ test "the contours have exactly one segment for each triangle that straddles eac
   }
 
   expect found.sorted() == expected.sorted()
+}
+
+// Two days of short strings and bad codes. A small `width` gives many ties, repeats and crossings.
+fn digest_of_messy_job(seed: Int, width: Int) -> Text {
+  var rng = random.new(seed), days = List<Day>()
+  codes = ["TOB1 ST", "TOB1", "TOB1 END", "cl2 st", "CL2 END", `TREE 12"`]
+  for date in [4, 5] {
+    var rows = List<Text>()
+    for at in 0..150 {
+      code = codes.get(rng.below(40)) else "GS"
+      rows.push("{at % 100},{rng.below(width)},{rng.below(width)}.25,{rng.below(5) - 2},{code}")
+    }
+
+    days.push(day_of(date, rows.join("\n")))
+  }
+
+  Report { contours: drawn, breaklines, problems: found } = generate(days, 0.5)
+  codec.hex(sha256.sha256(json.encode(drawn) + json.encode(breaklines) + json.encode(found))[..8])
+}
+
+// A job has to give the same results as in earlier versions, which these were recorded from. So if
+// one changes, mend the code.
+test digest_of_messy_job {
+  1, 12         => "dc1d3fc934519173"
+  2, 30         => "99f704ad7d25b767"
+  3, 99_999_999 => "86ccdae43a3d0821"
 }
