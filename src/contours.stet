@@ -268,18 +268,14 @@ fn join(cuts: [Cut], level: Height) -> List<List<Position>> {
   }
 
   all: List<Size> = List.filled_by(cuts.size, at => at)
-  prove every at in 0..cuts.size { all.has(at) } by { prove all[at] == at }
   entering = Map.of(all, at => (cuts[at].entry, at))
   exits = Set.of(cuts.map(cut => cut.exit))
 
   // Lines that start at the edge of the surface go first, so that only loops are left after them.
   starts = all.filter(at => not exits.has(cuts[at].entry)) + all
-  prove every at in 0..cuts.size { starts.has(at) }
   var is_used = List.filled(cuts.size, false), paths = List<List<Position>>()
   for done, first in starts {
-    invariant is_used.size == cuts.size
     invariant every at in starts[..done] { at < cuts.size and is_used[at] }
-    invariant every path in paths { path.size > 1 and is_made_of(path, cuts, level) }
     invariant every at, cut in cuts {
       if is_used[at] {
         cut.has_no_length(level) or any path in paths { cut.is_on(level, path) }
@@ -319,21 +315,10 @@ fn follow(
   var next = first, path: List<Position> = [cuts[first].entry.position_at(level)]
   while not is_used[next] {
     invariant is_used.size == cuts.size and next < cuts.size and (next == first or is_used[first])
-    invariant path.size > 0 and is_made_of(path, cuts, level)
     invariant reaches_at(cuts[next].entry.low, cuts[next].entry.high, level, path[path.size - 1])
-    invariant every at, cut in cuts {
-      if (old is_used)[at] {
-        is_used[at]
-      } else if is_used[at] {
-        cut.has_no_length(level) or cut.is_on(level, path)
-      } else {
-        true
-      }
-    }
 
     is_used[next] = true
     end = cuts[next].exit.position_at(level)
-    prove cuts[next].runs(level, path[path.size - 1], end)
 
     // A contour through a node comes to it once in each triangle there.
     if end != path[path.size - 1] { path.push(end) }

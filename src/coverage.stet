@@ -22,11 +22,7 @@ pub fn is_filled(outline: [Position], kept: [Triangle], gap: [Triangle]) -> Bool
   claim result == fill(kept + gap, outline)
 
   var area: i128 = 0
-  for i in 1..outline.size {
-    invariant area == range_list(1, i).sum(j => turn(outline[0], outline[j - 1], outline[j]))
-
-    area += turn(outline[0], outline[i - 1], outline[i])
-  }
+  for i in 1..outline.size { area += turn(outline[0], outline[i - 1], outline[i]) }
 
   (some(kept_area), some(gap_area)) = (total_area(kept), total_area(gap)) else return false
   kept_area + gap_area == area
@@ -73,7 +69,6 @@ pub fn uses_every_vertex(triangles: [[Size; 3]], count: Size) -> Bool {
 
   var is_used = List.filled(count, false)
   for [a, b, c] in triangles {
-    invariant is_used.size == count
     invariant every vertex in 0..count {
       if is_used[vertex] {
         any corners in triangles { corners.has(vertex) }

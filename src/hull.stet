@@ -62,12 +62,12 @@ fn side(positions: [Position], order: [Size], heading: ProofOnly<Heading>) -> Li
   var path = List<Size>()
   spec all = order.map(at => positions[at])
   for done, next in order {
-    invariant every at in path { at < positions.size }
+    // The path is a side of the hull of the positions so far.
     invariant is_side_of(path.map(at => positions[at]), all[..done], heading)
 
     proof starts_cutting_back(path.map(at => positions[at]), all[..done], positions[next], heading)
     while path is [.., a, b] and turn(positions[a], positions[b], positions[next]) <= 0 {
-      invariant every at in path { at < positions.size }
+      // Dropping a corner that doesn't turn left leaves no position outside.
       invariant is_cut_back(path.map(at => positions[at]), all[..done], positions[next], heading)
 
       spec before = path.map(at => positions[at])
@@ -79,8 +79,6 @@ fn side(positions: [Position], order: [Size], heading: ProofOnly<Heading>) -> Li
     spec kept = path.map(at => positions[at])
     proof reaches_next(kept, all[..done], positions[next], heading)
     path.push(next)
-    prove path.map(at => positions[at]) == kept + [positions[next]]
-    prove all[..done + 1] == all[..done] + [positions[next]]
   }
 
   path

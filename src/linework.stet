@@ -83,7 +83,6 @@ fn Day.line_points(self) -> List<LinePoint> {
   var points = List<LinePoint>()
   for at, shot in @shots {
     invariant every point in points { point.shot < at and @has_coded(point) }
-    invariant is_in_shot_order(points)
 
     if codes.parse(shot.code) is :on_line(line, marker) {
       points.push(LinePoint { shot: at, line, marker })

@@ -145,9 +145,6 @@ fn remove_days<V: Copy + Owned, In: store.Place<V>>(
 
   keys = days.keys_in(:under(id))
   prove every key in keys { key.0 == id }
-  prove every key: (Text, Date) {
-    if key.0 == id and days.row(key) is not none { keys.has(key) }
-  }
 
   for done, key in keys {
     invariant every each: (Text, Date) {

@@ -198,14 +198,7 @@ fn Site.add_day(edit self, day: Day) {
 
   found = day.linework()
   @problems.append(found.problems())
-  spec reported = @problems
-  for at, shot in day.shots {
-    invariant @shots == old @shots + day.shots[..at]
-    invariant unclosed_among(@problems) == unclosed_among(reported)
-    invariant bad_codes_among(@problems) == bad_codes_among(reported)
-
-    @add_shot(day.date, shot)
-  }
+  for shot in day.shots { @add_shot(day.date, shot) }
 
   @courses.append(found.closed)
 }
@@ -243,8 +236,6 @@ fn Site.triangulate(take self) -> Surface {
   var triangulation = Mesh(positions)
   var breaklines = List<Breakline>(), crossed = List<CrossingBreaklines>()
   for number in 0..@courses.size {
-    invariant are_breaklines_of(breaklines, @courses[..number])
-
     breaklines.push(@lay_breakline(number, edit triangulation, edit crossed))
   }
 
@@ -311,7 +302,6 @@ fn Site.lay_breakline(
   var points: List<Point> = [@points[@vertex_at[stops[0]]]]
   for i in 1..stops.size {
     invariant points.size > 0 and points[points.size - 1].position() == stops[i - 1]
-    invariant follows(path_of(points), stops[..i])
 
     pieces = triangulation.follow(@vertex_at[stops[i - 1]], @vertex_at[stops[i]], number)
     spec before = path_of(points)

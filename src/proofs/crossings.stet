@@ -35,11 +35,11 @@ proof fn meeting_is_crossing(a: Segment, b: Segment, at: Places) {
   } else {
     turns_about_meeting(a, b, along_a, along_b, whole)
     turns_about_meeting(b, a, along_b, along_a, whole)
-    prove skew(b, a) == -skew(a, b)
     ranges_overlap(a.start.x, a.end.x, along_a, b.start.x, b.end.x, along_b, whole)
     ranges_overlap(a.start.y, a.end.y, along_a, b.start.y, b.end.y, along_b, whole)
+
+    // They overlap along one line, so an end of one is inside the other.
     if skew(a, b) == 0 {
-      prove (a.start.x == a.end.x) == (b.start.x == b.end.x)
       in_line_between_ends(a, b.start)
       in_line_between_ends(a, b.end)
       in_line_between_ends(b, a.start)
@@ -52,11 +52,6 @@ proof fn inner_place_is_inside(segment: Segment, part: Int, whole: Int, point: P
   require 0 < part < whole, segment.start != segment.end
   require place(segment, part, whole) == (point.x * whole, point.y * whole)
   claim is_inside(segment, point)
-
-  prove whole * turn(segment.start, segment.end, point) == 0
-
-  ranges_overlap(segment.start.x, segment.end.x, part, point.x, point.x, part, whole)
-  ranges_overlap(segment.start.y, segment.end.y, part, point.y, point.y, part, whole)
 }
 
 // If `a` meets the middle of `b`, then it separates the ends of `b`, or else is in line with them.
@@ -69,7 +64,6 @@ proof fn turns_about_meeting(a: Segment, b: Segment, along_a: Int, along_b: Int,
   }
 
   prove whole * turn(a.start, a.end, b.start) == -along_b * skew(a, b)
-  prove whole * turn(a.start, a.end, b.end) == (whole - along_b) * skew(a, b)
 }
 
 // Two ranges that share an inner place overlap, and not just at their ends.
@@ -122,9 +116,6 @@ proof fn crossing_is_meeting(a: Segment, b: Segment) {
     })
   } else {
     (along_a, along_b) = (turn(b.start, b.end, a.start), -turn(a.start, a.end, b.start))
-    prove turn(b.start, b.end, a.end) == along_a - skew(a, b)
-    prove turn(a.start, a.end, b.end) == skew(a, b) - along_b
-    prove place(a, along_a, skew(a, b)) == place(b, along_b, skew(a, b))
     if skew(a, b) > 0 {
       prove meet_at(a, b, Places { along_a, along_b, whole: skew(a, b) })
     } else {

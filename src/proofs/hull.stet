@@ -41,25 +41,12 @@ proof fn starts_cutting_back(path: [Position], seen: [Position], next: Position,
   require is_side_of(path, seen, heading), is_sorted(seen, heading)
   require every position in seen { is_in_order(position, next, heading) }
   claim is_cut_back(path, seen, next, heading)
-
-  if path.last() is some(end) {
-    prove every position in seen {
-      if is_in_order(end, position, heading) { position == end }
-    }
-  }
 }
 
 proof fn cuts_back(path: [Position], seen: [Position], next: Position, heading: Heading) {
   require is_cut_back(path, seen, next, heading), path.size >= 2
   require turn(path[path.size - 2], path[path.size - 1], next) <= 0
   claim is_cut_back(path[..path.size - 1], seen, next, heading)
-
-  (a, b) = (path[path.size - 2], path[path.size - 1])
-  prove every position in seen {
-    if is_in_order(a, position, heading) { turn(a, next, position) >= 0 }
-  } by {
-    shortcut_keeps_on_left(a, b, next, position, heading)
-  }
 }
 
 proof fn reaches_next(path: [Position], seen: [Position], next: Position, heading: Heading) {
@@ -77,8 +64,6 @@ proof fn reaches_next(path: [Position], seen: [Position], next: Position, headin
     prove every i in 1..path.size { turn(path[i - 1], path[i], next) >= 0 } by {
       next_is_on_left(path, i, next, heading)
     }
-
-    prove turn(end, next, next) == 0
   }
 
   prove keeps_on_left(path + [next], seen + [next])
@@ -99,26 +84,6 @@ proof fn next_is_on_left(path: [Position], i: Int, next: Position, heading: Head
   }
 }
 
-proof fn shortcut_keeps_on_left(
-  a: Position,
-  b: Position,
-  next: Position,
-  position: Position,
-  heading: Heading,
-) {
-  require is_in_order(a, b, heading), is_in_order(b, next, heading), turn(a, b, next) <= 0
-  require is_in_order(a, position, heading), is_in_order(position, next, heading)
-  require turn(a, b, position) >= 0
-  require if is_in_order(b, position, heading) { turn(b, next, position) >= 0 }
-  claim turn(a, next, position) >= 0
-
-  if is_in_order(b, position, heading) {
-    if b != next { turns_add_up(position, next, b, next, a, next, heading) }
-  } else {
-    turns_add_up(a, next, a, b, a, position, heading)
-  }
-}
-
 proof fn left_turn_keeps_on_left(
   a: Position,
   b: Position,
@@ -131,8 +96,6 @@ proof fn left_turn_keeps_on_left(
     is_in_order(position, b, heading)
   require turn(a, b, next) > 0, turn(a, b, position) >= 0
   claim turn(b, next, position) >= 0
-
-  turns_add_up(position, b, a, b, b, next, heading)
 }
 
 // Of three steps with one heading, if the second is to the left of the first and the third is to
