@@ -80,27 +80,56 @@ The contours, breaklines and problems get 409 unless the job is `ready`.
 ## How sure it is
 
 **Proved**
+
+The proofs about results start from a day's points as they were read from its file, and end at the
+JSON that's saved. They cover each regeneration that finishes. That it does finish is only tested.
 - Parsing a code never fails: any text gives a code or a named error. Which one is only tested.
-- Every point that's coded for a line is in a string with both a start and an end, or is named in a
-  report of an unclosed string. No string mixes two lines, or has a start or an end inside it. That
-  closed strings then become breaklines, and reports reach the job's problems, is only tested.
-- A triangle's levels are exactly those above its lowest vertex and not above its highest. Its
-  segment at a level has both ends on sides of it that straddle the level, rounded to the nearest
-  thousandth. Collecting those segments and joining them into contour lines is only tested.
-- Looking up a job succeeds only for one of its surveyors. That each route looks it up is only tested.
+- A day's strings are made of just its points that are coded for a line, each once and in the order
+  that they were shot, even if names repeat. A line is cut at each start and end, and nowhere else.
+- Each unclosed string has one report of its own among the job's problems, with its day, its line,
+  what it lacks and its points. Each code that doesn't parse is there too.
+- There's one breakline for each closed string, with its day and its line, and there are no others.
+- Each segment of a contour is that of a triangle whose vertices straddle its elevation, which is a
+  multiple of the interval. It runs between the two sides that pass through that elevation, with its
+  ends rounded to the nearest thousandth. Every such segment is drawn, unless it rounds to a point or
+  `too_many_contours` is reported. That none is drawn twice, and that lines are unbroken, is only
+  tested.
+- A triangle's vertices are shots, at the elevations that they were shot at. That the earlier of two
+  at one position is used is only tested.
+
+The proofs about saved data cover every route, and regeneration. They take the word of the server
+library for who is signed in, and for what its tables hold.
+- Only a job's surveyors can change it or its days. Regeneration can only fill in its results.
+- Any change to a job's days or its interval discards its results. They only come back from
+  regeneration, for the revision whose days and interval it read, and are only given out while
+  the job is `ready`. That each document is saved and sent under its own name is only tested.
+- No change leaves a day's file without its points, or the reverse, or a day without its job.
+- A route can only read a job or its days by a lookup for the real caller, or else it doesn't
+  compile. A lookup gives a stranger the same 404 as for a job that doesn't exist, and a list has
+  only the caller's jobs. That nothing else in a reply gives a job away is only tested, and how long
+  a reply takes isn't.
 
 **Checked at run time**
-- No triangle edge crosses a breakline, except at a shared endpoint. The triangulation isn't proved,
-  so every regeneration checks this, and fails rather than give a bad surface. The check is proved
-  to agree with trying every edge against every segment. Whether one pair crosses is only tested.
-- Every change to the data is checked: only a job's surveyors can change it, and a change to its
-  days or its interval discards its results.
+
+The triangulation isn't proved. So every regeneration makes these checks, and fails rather than give
+a bad surface. It's proved that none is skipped, and that each means what it says here.
+- No triangle edge shares a place with a breakline segment, except at an endpoint of both, or by
+  being that segment.
+- Each breakline goes straight from each of its string's shots to the next.
+- A triangle is only left out if it would span a breakline. With those, the triangles have just the
+  area of the points' convex hull, and a vertex at every shot's position unless that area is zero.
+  That they don't overlap is only tested.
+
+Every change to the data is checked against the limits on a job's days and points, and on a member's
+jobs.
 
 **Only tested**
-- The triangles are Delaunay apart from the breaklines, and only a crossing leaves a gap.
+- The triangles are Delaunay apart from the breaklines. There's a gap just when a crossing is
+  reported, and one is only reported where breaklines do cross.
+- Conflicting elevations are reported, and a breakline's points have the right names and elevations.
 - Point files are read correctly: every row is a point with its code as typed, and no code refuses a
   day unless it's unclear where its cell ends. A file that's strict CSV is read just as CSV says.
-- Results are written correctly.
 - An accepted upload is kept and its job is regenerated, through races, shutdowns, crashes and a
   failing disk.
+- Three messy jobs give the same results as they did in an earlier version.
 - The built server handles a job of the largest size, which takes it a few seconds.
