@@ -12,6 +12,12 @@ test "columns are found by name, in a file as a spreadsheet saves it" {
     == [Shot { name: "7", easting: 10, northing: 20.5, elevation: -3.25, code: "TOB1 ST" }]
 }
 
+test "other columns are ignored, even if they have the same name" {
+  others = each("note,note", "Attribute,ATTRIBUTE", " , ")
+  expect read("{header.trim()},{others}\n7,1,2,3,GS,oak,ash", 10)
+    == [Shot { name: "7", easting: 1, northing: 2, elevation: 3, code: "GS" }]
+}
+
 test "a code that's empty or isn't UTF-8 doesn't fail the file" {
   expect read(concat([header, "1,0,0,0,\n2,0,1,0,GS", [0xb0]]), 10).map(shot => shot.code)
     == ["", "GS\u{fffd}"]
