@@ -39,6 +39,10 @@ test refusal {
   "{header}1,0,0,0,GS\n2,0,0,0,GS", 1        => "the file has more than 1 points"
 }
 
+test "a file that names one of the five columns twice is refused" (column: Column) {
+  expect refusal("{header.trim()}, {column.name.upper_ascii()}\n1,0,0,0,GS,1") == bad_header
+}
+
 test "a row that's cut short fails the file" {
   expect read("{header}1,0,0", 10) fails :not_csv(csv.ParseError { line: 2, .. })
 }
@@ -99,6 +103,24 @@ test "every row is a point, with its name and code as they were typed" (
 
   if has_last_ending { file.add("\n") }
   expect read(file, rows.size) == expected
+}
+
+// Its heading is blank, or is one of a few that differ only in case and spaces.
+data OtherColumn { place: u8, heading: u8, cell: TypedCell }
+type OtherColumns = List<OtherColumn> where it.size <= 95
+
+test "other columns change nothing, whatever they're named and wherever they are" (
+  others: OtherColumns,
+) {
+  headings = ["", " ", "note", "Note", " note", "\"note\"", "codes"]
+  var columns = Column.all.map(column => (Text(column.name), Text("{Int(column)}")))
+  for other in others {
+    heading = headings[Int(other.heading) % headings.size]
+    columns.insert(Int(other.place) % (columns.size + 1), (Text(heading), other.cell.written()))
+  }
+
+  file = "{columns.map(it => it.0).join(",")}\n{columns.map(it => it.1).join(",")}"
+  expect read(file, 1) == [Shot { name: "0", easting: 1, northing: 2, elevation: 3, code: "4" }]
 }
 
 test "no short code refuses a day, or takes in the next row" {
