@@ -22,7 +22,8 @@
 - Lengths are rounded to a thousandth, with a half going away from zero. Coordinates may be up to
   ±100,000,000, elevations ±100,000, an interval 0.001 to 10,000, and a line number 0 to 999,999.
 - A row with a bad name or number refuses the whole file with 400, and the old day stays. A number
-  with an inch mark is bad. Other columns are ignored, and point names needn't be unique.
+  with an inch mark is bad. Other columns are ignored, whatever they're named, and point names
+  needn't be unique.
 - Spaces around a cell's text are dropped. A cell that begins with a space isn't a quoted one, so
   the code in `…, "GS"` keeps its quotes, and is a bad code.
 - The list of features is fixed. Any other feature is a bad code, so that a typing slip can't pass
@@ -43,8 +44,8 @@
 - A point that's exactly at a contour's level counts as above it. So a lone summit or a flat floor
   at that level has no contour, and a ridge at that level has one along each side.
 - Every upload makes a new revision, even if it repeats a file or an idempotency key.
-- A file may have 16 MiB, and a job 200,000 points, 1,000 days and 100 surveyors besides its owner.
-  A member may own 1,000 jobs.
+- A file may have 16 MiB and 100 columns, and a job 200,000 points, 1,000 days and 100 surveyors
+  besides its owner. A member may own 1,000 jobs.
 - A job fails as `too_complex` if it takes over 2 minutes of CPU time or 1 GiB, as `over_quota` if
   its results don't fit its owner's quota, and as `internal_error` at a bug. It's tried again when a
   day or its interval changes.

@@ -32,7 +32,7 @@ const max_columns = 100
 // would change its string. A code is kept as it is, even if it's wrong or isn't UTF-8.
 pub fn read(file: [u8], max_points: Size) -> List<Shot> {
   read_rows(to_strict_csv(file.utf8_lossy()), max_points) catch csv.ParseError(reason) {
-    fail if reason.kind is :duplicate_column { BadFile.bad_header } else { BadFile.not_csv(reason) }
+    fail BadFile.not_csv(reason)
   }
 }
 
@@ -74,31 +74,42 @@ fn first_cell_size(text: Str) -> Size {
   text.size
 }
 
+// csv.named_reader won't do, since it refuses a header in which any two names are the same.
 fn read_rows(file: Str, max_points: Size) -> List<Shot> {
-  var rows = csv.named_reader(file, ',', max_cells: max_columns)
-  rows.rename_columns(name => name.trim().lower_ascii())
-  for column in Column.all {
-    if not rows.names.any(name => name == column.name) { fail BadFile.bad_header }
-  }
+  var rows = csv.reader(file, ',')
+  rows.max_cells = max_columns
+  if not rows.next() { fail BadFile.bad_header }
+  names = rows.row.map(name => name.trim().lower_ascii())
+  places = Column.all.map(column => place_of(column, names))
 
   var shots = List<Shot>()
   while rows.next() {
+    if rows.row.size != names.size {
+      fail csv.ParseError { line: rows.line, kind: :wrong_cell_count }
+    }
+
     if shots.size == max_points { fail BadFile.too_many_points(max_points) }
     shots.push(Shot {
-      name: cell(rows, :point, text => PointName.of(text)),
-      easting: cell(rows, :easting, text => Coordinate.of(try read_length(text))),
-      northing: cell(rows, :northing, text => Coordinate.of(try read_length(text))),
-      elevation: cell(rows, :elevation, text => Elevation.of(try read_length(text))),
-      code: cell(rows, :code, text => some(Text(text))),
+      name: cell(rows, places, :point, text => PointName.of(text)),
+      easting: cell(rows, places, :easting, text => Coordinate.of(try read_length(text))),
+      northing: cell(rows, places, :northing, text => Coordinate.of(try read_length(text))),
+      elevation: cell(rows, places, :elevation, text => Elevation.of(try read_length(text))),
+      code: cell(rows, places, :code, text => some(Text(text))),
     })
   }
 
   shots
 }
 
-fn cell<T: Owned>(rows: csv.Reader, column: Column, convert: fn(Str) -> T?) -> T {
-  text = rows.get(column.name) else panic("the header was checked for every column")
-  convert(text.trim()) else fail BadFile.bad_cell(rows.line, column)
+fn place_of(column: Column, names: [Text]) -> Size {
+  place = names.find_where(name => name == column.name) else fail BadFile.bad_header
+  if names[place + 1..].any(name => name == column.name) { fail BadFile.bad_header }
+  place
+}
+
+// `places` says where each Column is in a row.
+fn cell<T: Owned>(rows: csv.Reader, places: [Size], column: Column, convert: fn(Str) -> T?) -> T {
+  convert(rows.row[places[Int(column)]].trim()) else fail BadFile.bad_cell(rows.line, column)
 }
 
 type FineLength = Decimal(4)
