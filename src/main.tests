@@ -472,6 +472,28 @@ test "a job's other surveyors can work on it, until they're taken off it" with s
   })
 }
 
+// Signs up under that name, and expects either a refusal or an account that can work on the job.
+fn expect_refused_or_addable(owner: TestClient, job: Str, name: Str) {
+  login = json.object().put("name", name).put("password", "a long password").finish()
+  joined = anonymous().post("/join", login)
+  if joined.status() == 400 {
+    expect joined.text_at("error") == "bad_name"
+    expect anonymous().post("/login", login).status() == 401
+    return
+  }
+
+  (newcomer, path) = (as_user("new").with_login(joined), "{job}/surveyors/{name.percent_encode()}")
+  expect owner.put(path, "").status() == 204 and newcomer.get(job).status() == 200
+  expect owner.delete(path).status() == 204 and newcomer.get(job).status() == 404
+}
+
+test "an email address doesn't give an account that can't be added to a job" with scenarios {
+  with_server(() => {
+    ann = sign_up("ann")
+    expect_refused_or_addable(ann, new_job(ann), "bo@example.com")
+  })
+}
+
 test "a member who deletes their account takes their own jobs, and leaves others'" with scenarios {
   with_server(() => {
     (ann, bo) = (sign_up("ann"), sign_up("bo"))
