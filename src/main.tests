@@ -494,6 +494,33 @@ test "an email address doesn't give an account that can't be added to a job" wit
   })
 }
 
+// What might matter in a name, to an address or to a path.
+table NamePiece | text: Str {
+  letter        | "b"
+  capital       | "B"
+  accent        | "ë"
+  at            | "@"
+  domain        | "@example.com"
+  dot           | "."
+  slash         | "/"
+  space         | " "
+  percent       | "%41"
+  plus          | "+"
+  query         | "?"
+}
+
+type NamePieces = List<NamePiece> where it.size <= 3
+
+test "whoever can sign up can be added to a job, and taken off it" (
+  first: NamePiece,
+  rest: NamePieces,
+) with scenarios {
+  with_server(() => {
+    ann = sign_up("ann")
+    expect_refused_or_addable(ann, new_job(ann), first.text + rest.map(it => it.text).join(""))
+  })
+}
+
 test "a member who deletes their account takes their own jobs, and leaves others'" with scenarios {
   with_server(() => {
     (ann, bo) = (sign_up("ann"), sign_up("bo"))
