@@ -5,6 +5,10 @@
   accepted (rule 10). But if one line has the code `"GS` by mistake, and the next quote in the file
   ends a later code, such as `TREE 12"`, those lines are read as one row. Its bad code shows the
   lines that it took in, but they aren't points. Refusing a line break in a code would catch that.
+- **Should a name be allowed to be an email address?** Sign-up refuses one, since the service can't
+  confirm it, and an owner who added `bo@example.com` might be sharing their job with anyone. An
+  account that already has such a name still works, but can't be added to another's job. If you accept
+  the risk, both can be allowed.
 
 ## Rules that must always hold
 1. Any code text gives a feature, a line number and a marker, or else a named error.
@@ -52,5 +56,6 @@
 - A regeneration that was interrupted is tried again at the next start, and about once a minute.
 - The log gets an upload's first 100 bad codes and first 100 unclosed strings, and a count if there
   are more. An unclosed string is logged with its first point.
-- Anyone who can reach the server may sign up. A job's surveyors may change it or leave it, and only
-  its owner may delete it or choose its surveyors. Deleting an account deletes the jobs that it owns.
+- Anyone who can reach the server may sign up, with a name that has no `@` after its first character.
+- A job's surveyors may change it or leave it, and only its owner may delete it or choose its
+  surveyors. Deleting an account deletes the jobs that it owns.
