@@ -11,7 +11,8 @@ regenerated.
     tmp/main
 
 It listens on `HOST` (127.0.0.1) and `PORT` (8080), and keeps its data in `DATA` (data/). `QUOTA`
-(1GiB) limits the files and results of each owner's jobs. Give it about 3 GiB of memory.
+(1GiB) and `MAX_FILES` (100000) limit what each owner's jobs may store. A day is one file, and a
+job's results are three. Give it about 3 GiB of memory.
 
 ```sh
 url=http://127.0.0.1:8080

@@ -40,9 +40,14 @@ fn main() {
   host = settings.host("HOST") else "127.0.0.1"
   port = settings.port("PORT") else 8080
 
-  // Each owner's point files and results count against this.
-  quota = settings.size("QUOTA", :binary, min: 1, max: 1 << 50, unit: 1) else (1 << 30)
-  options = saved_state.Options { files: attachments.Options { max_bytes_per_owner: quota } }
+  // Each owner's point files and results count against these.
+  quota = attachments.Options {
+    max_bytes_per_owner: settings.size("QUOTA", :binary, min: 1, max: 1 << 50, unit: 1)
+      else (1 << 30),
+    max_files_per_owner: settings.int("MAX_FILES", min: 1) else 100_000,
+  }
+
+  options = saved_state.Options { files: quota }
 
   http_config = http.Config {
     max_body: 65_536,

@@ -277,6 +277,19 @@ test "results that don't fit the quota fail the job, until it's changed" with sc
   })
 }
 
+test "results that would be too many files fail the job, until it's changed" with scenarios {
+  scenarios.run(main, settings: ["MAX_FILES=4"], () => {
+    ann = sign_up("ann")
+    job = new_job(ann)
+    for date in [4, 5] { expect upload(ann, job, date, ridge).status() == 202 }
+    expect becomes_true(20s, () => ann.get(job).text_at("status") == "failed")
+    expect ann.get(job).text_at("failure") == "over_quota"
+
+    expect ann.delete("{job}/days/2027-01-05").status() == 204
+    expect is_soon_ready(ann, job)
+  })
+}
+
 // The same ridge, with its string on another line, so that results show which file they came from.
 fn ridge_on(line: Int) -> Text { ridge.replace("TOB1", "TOB{line}") }
 
