@@ -290,6 +290,24 @@ test "results that would be too many files fail the job, until it's changed" wit
   })
 }
 
+type SmallQuota = Int where 1 <= it <= 2_000
+type FewFiles = Int where 1 <= it <= 10
+
+// Two jobs of two days each take ten files, and about 1,600 bytes.
+test "no quota leaves a job pending" (bytes: SmallQuota, files: FewFiles) with scenarios {
+  scenarios.run(main, settings: ["QUOTA={bytes}", "MAX_FILES={files}"], () => {
+    ann = sign_up("ann")
+    for job in [new_job(ann), new_job(ann)] {
+      for date in [4, 5] {
+        if upload(ann, job, date, ridge).status() != 202 { continue }
+        expect becomes_true(90s, () => ann.get(job).text_at("status") != "pending")
+        summary = ann.get(job)
+        expect summary.text_at("status") == "ready" or summary.text_at("failure") == "over_quota"
+      }
+    }
+  })
+}
+
 // The same ridge, with its string on another line, so that results show which file they came from.
 fn ridge_on(line: Int) -> Text { ridge.replace("TOB1", "TOB{line}") }
 
