@@ -51,8 +51,9 @@
 - A file may have 16 MiB and 100 columns, and a job 200,000 points, 1,000 days and 100 surveyors
   besides its owner. A member may own 1,000 jobs.
 - A job fails as `too_complex` if it takes over 2 minutes of CPU time or 1 GiB, as `over_quota` if
-  its results don't fit its owner's quota, and as `internal_error` at a bug. It's tried again when a
-  day or its interval changes.
+  its results don't fit its owner's `QUOTA` or `MAX_FILES`, and as `internal_error` at a bug. It's
+  tried again when a day or its interval changes.
+- An upload that doesn't fit the owner's `QUOTA` gets 403, and one past `MAX_FILES` gets 507.
 - A regeneration that was interrupted is tried again at the next start, and about once a minute.
 - The log gets an upload's first 100 bad codes and first 100 unclosed strings, and a count if there
   are more. An unclosed string is logged with its first point.

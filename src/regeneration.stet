@@ -101,7 +101,8 @@ fn regenerate(id: Text) {
     return give_up(id, snapshot.job, failure)
   }
 
-  save(id, snapshot.job, rendered else return) catch error.Error { status: 403, .. } {
+  save(id, snapshot.job, rendered else return) catch e {
+    if e.code != "over_quota" and e.code != "too_many_files" { fail e }
     give_up(id, snapshot.job, :over_quota)
   }
 }
