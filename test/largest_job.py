@@ -1,52 +1,11 @@
 #!/usr/bin/env python3
 """Runs the largest job through the built server, and stops the server while it regenerates."""
-import json
-import os
 import random
-import subprocess
-import time
-import urllib.error
-import urllib.request
 
-MAX_POINTS = 200_000
-MAX_FILE_BYTES = 16 << 20
-HEADER = "point,easting,northing,elevation,code\n"
+from client import HEADER, MAX_FILE_BYTES, MAX_POINTS, Member, start
+
 ROWS, COLUMNS = 400, 500
 EAST, NORTH = 500_000, 6_200_000
-token = None
-
-
-def start():
-    server = subprocess.Popen([os.environ["PROGRAM"]], stdout=subprocess.PIPE)
-    assert server.stdout.readline(), "the server didn't start"
-    return server
-
-
-def call(method, path, body=None):
-    headers = {"content-type": "application/json" if isinstance(body, dict) else "text/csv"}
-    if token:
-        headers["authorization"] = f"Bearer {token}"
-    text = json.dumps(body) if isinstance(body, dict) else body
-    sent = text.encode() if isinstance(text, str) else text
-    request = urllib.request.Request(os.environ["URL"] + path, sent, headers, method=method)
-    try:
-        with urllib.request.urlopen(request, timeout=120) as reply:
-            return reply.status, reply.read()
-    except urllib.error.HTTPError as refusal:
-        return refusal.code, refusal.read()
-
-
-def get(path):
-    status, body = call("GET", path)
-    assert status == 200, (path, status, body)
-    return json.loads(body)
-
-
-def wait_for(job, status):
-    deadline = time.monotonic() + 180
-    while get(job)["status"] == "pending" and time.monotonic() < deadline:
-        time.sleep(0.1)
-    assert get(job)["status"] == status, get(job)
 
 
 def elevation(easting, northing):
@@ -86,26 +45,25 @@ def file_filled_with_codes(points, byte):
 
 server = start()
 try:
-    login = {"name": "ann", "password": "a long password"}
-    token = json.loads(call("POST", "/join", login)[1])["token"]
-    job = "/jobs/" + json.loads(call("POST", "/jobs", {"name": "Levee", "interval": 0.08})[1])["id"]
+    ann = Member("ann")
+    job = ann.new_job(0.08)
     file = largest_file()
-    assert call("PUT", f"{job}/days/2027-01-04", file)[0] == 202
+    assert ann.call("PUT", f"{job}/days/2027-01-04", file)[0] == 202
 
-    assert get(job)["status"] == "pending"
+    assert ann.get(job)["status"] == "pending"
     server.terminate()
     assert server.wait(30) == 0, "the server didn't stop cleanly"
     server = start()
-    wait_for(job, "ready")
+    ann.wait_for(job, "ready")
 
-    assert call("PUT", f"{job}/days/2027-01-05", HEADER + "1,0,0,0,GS")[0] == 409
-    assert call("GET", f"{job}/days/2027-01-04") == (200, file.encode())
-    assert len(get(f"{job}/breaklines")["breaklines"]) == ROWS // 2 - 1
-    [problem] = get(f"{job}/problems")["problems"]
+    assert ann.call("PUT", f"{job}/days/2027-01-05", HEADER + "1,0,0,0,GS")[0] == 409
+    assert ann.call("GET", f"{job}/days/2027-01-04") == (200, file.encode())
+    assert len(ann.get(f"{job}/breaklines")["breaklines"]) == ROWS // 2 - 1
+    [problem] = ann.get(f"{job}/problems")["problems"]
     assert (problem["line"], problem["missing"]) == (f"TOB{ROWS - 1}", "end")
 
     # On a plane, each level is one unbroken line.
-    contours = get(f"{job}/contours")["contours"]
+    contours = ann.get(f"{job}/contours")["contours"]
     levels = [round(contour["elevation"] * 1000) for contour in contours]
     assert len(levels) > 1600 and levels == list(range(levels[0], levels[-1] + 1, 80))
     for contour in contours:
@@ -117,16 +75,16 @@ try:
     for points in [1, MAX_POINTS]:
         for byte in [b'"', b"\xb0", b"\x01"]:
             file, code = file_filled_with_codes(points, byte)
-            status, reply = call("PUT", f"{job}/days/2027-01-04", file)
+            status, reply = ann.call("PUT", f"{job}/days/2027-01-04", file)
             assert status == 202, (points, byte, status, reply)
-            wait_for(job, "ready")
-            problems = get(f"{job}/problems")["problems"]
+            ann.wait_for(job, "ready")
+            problems = ann.get(f"{job}/problems")["problems"]
             codes = [problem["code"] for problem in problems if problem["kind"] == "bad_code"]
             assert codes == [code.decode(errors="replace")] * points, (points, byte)
 
-    assert call("PUT", f"{job}/days/2027-01-04", overlapping_file())[0] == 202
-    wait_for(job, "failed")
-    assert get(job)["failure"] == "too_complex"
-    assert call("DELETE", job)[0] == 204
+    assert ann.call("PUT", f"{job}/days/2027-01-04", overlapping_file())[0] == 202
+    ann.wait_for(job, "failed")
+    assert ann.get(job)["failure"] == "too_complex"
+    assert ann.call("DELETE", job)[0] == 204
 finally:
     server.kill()
