@@ -280,6 +280,16 @@ pub State is saved_state.Stored {
       }
 
       proved require if before.has_whole_days() { after.has_whole_days() }
+
+      // The store reads each row that a change edits, and a job's shots can be more than one
+      // change has time for. So it edits one day's at most.
+      proved require every first: (Text, Date) {
+        every second: (Text, Date) {
+          first == second
+            or shots.row(first) == before.shots.row(first)
+            or shots.row(second) == before.shots.row(second)
+        }
+      }
     }
 
     tx.guard_rule(
