@@ -60,3 +60,4 @@
 - Anyone who can reach the server may sign up, with a name that has no `@` after its first character.
 - A job's surveyors may change it or leave it, and only its owner may delete it or choose its
   surveyors. Deleting an account deletes the jobs that it owns.
+- A deleted job is gone at once, and its stored points are erased afterward, a day at a time.

@@ -104,7 +104,10 @@ library for who is signed in, and for what its tables hold.
 - Any change to a job's days or its interval discards its results. They only come back from
   regeneration, for the revision whose days and interval it read, and are only given out while
   the job is `ready`. That each document is saved and sent under its own name is only tested.
-- No change leaves a day's file without its points, or the reverse, or a day without its job.
+- No change leaves a day's file without its points, or a day without its job. Points that have no
+  file are marked to be erased. That they then are is only tested.
+- No change alters the points of more than one day, so a job isn't too large to delete. That it's
+  quick enough is only tested.
 - A route can only read a job or its days by a lookup for the real caller, or else it doesn't
   compile. A lookup gives a stranger the same 404 as for a job that doesn't exist, and a list has
   only the caller's jobs. That nothing else in a reply gives a job away is only tested, and how long

@@ -6,12 +6,13 @@ import streams
 import time { Date }
 import server/attachments
 import server/http { Accepted, Request, Response, SignedIn }
+import server/jobs
 import server/verbs { Verbs }
 import ./access { Member }
 import ./linework { Day, Linework }
 import ./point_file
 import ./regeneration
-import ./state { database, max_points_per_job, Upload }
+import ./state { database, max_points_per_job, State, Upload }
 
 const max_file_bytes = 16 << 20
 
@@ -32,6 +33,7 @@ pub fn add_routes(edit router: http.Router<Text>) {
   router.stream("GET /jobs/:id/days/:date", download)
   router.read("GET /jobs/:id/days", list)
   router.write("DELETE /jobs/:id/days/:date", delete)
+  router.background(() => jobs.when_due(database, State.leftover_times, State.erase_leftover))
 }
 
 data Receipt is Json { date: Date, points: Int, revision: Int }

@@ -83,7 +83,7 @@ fn change(caller: SignedIn<Text>, request: Request, id: Str, changes: Changes) -
 fn delete(caller: SignedIn<Text>, request: Request, id: Str) -> Response {
   database.write(request, caller, (state, tx) => {
     _ = access.owned_job(state, Member.of_change(tx), id)
-    state.remove_job(id)
+    state.remove_job(id, tx.now)
     http.empty(204)
   })
 }

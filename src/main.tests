@@ -354,9 +354,27 @@ test "a job that's deleted while it's being regenerated leaves nothing behind" w
     expect count_files_containing("TOB77") > 0
     expect ann.delete(job).status() == 204
     set_disk_fault(:ok)
+    if each(false, true) {
+      power_loss()
+      start([])
+    }
+
     wait(2 * day)
     expect ann.get(job).status() == 404 and ann.get("/jobs").int_at("jobs.size") == 0
     expect count_files_containing("TOB77") == 0
+  })
+}
+
+test "a job can be deleted when the disk is full" with scenarios {
+  with_server(() => {
+    ann = sign_up("ann")
+    job = new_job(ann)
+    _ = upload(ann, job, 4, ridge)
+    expect is_soon_ready(ann, job)
+    scenarios.main_host().edit_disk(disk => { disk.free_bytes = 0 })
+    expect upload(ann, job, 5, ridge).status() == 507
+    expect ann.post("/jobs", `{"name":"Dike","interval":1}`).status() == 507
+    expect ann.delete(job).status() == 204
   })
 }
 

@@ -64,9 +64,12 @@ fn pending_snapshot(state: State, id: Str) -> Snapshot? {
   // It has all of that job's days, and no others.
   claim if result is some(snapshot) {
     state.jobs.row(id) == snapshot.job
-      and (every day in snapshot.days { state.shots.row((id, day.date)) == day.shots })
+      and (every day in snapshot.days {
+        state.uploads.row((id, day.date)) is not none
+          and state.shots.row((id, day.date)) == day.shots
+      })
       and every date: Date {
-        if state.shots.row((id, date)) is not none {
+        if state.uploads.row((id, date)) is not none {
           any day in snapshot.days { day.date == date }
         }
       }
@@ -74,10 +77,20 @@ fn pending_snapshot(state: State, id: Str) -> Snapshot? {
 
   job = try state.jobs.get(id)
   if job.results is not :pending { return none }
-  Snapshot {
-    job,
-    days: state.shots.all().under(id).to_list().map((((_, date), shots)) => Day { date, shots }),
+  keys = state.uploads.keys_in(:under(id))
+  prove every key in keys { key.0 == id }
+
+  var days = List<Day>()
+  for done, key in keys {
+    invariant days.size == done and every at, day in days {
+      keys[at] == (id, day.date) and state.shots.row(keys[at]) == day.shots
+    }
+
+    shots = state.shots.get(key) else panic("each day has its shots")
+    days.push(Day { date: key.1, shots })
   }
+
+  Snapshot { job, days }
 }
 
 fn regenerate(id: Text) {

@@ -66,11 +66,20 @@ pub JobIndexes is store.Indexes<Text, Job> {
 // A day's point file, as it was sent.
 pub data Upload { file: File, points: Size }
 
-// Both of a day's tables are keyed by its job and its date.
+// A deleted job's day, whose shots are still to be erased.
+pub data Leftover { since: Moment }
+pub data LeftoverIndexes { due: store.Due }
+
+pub LeftoverIndexes is store.Indexes<(Text, Date), Leftover> {
+  fn add_keys(edit self, _key: (Text, Date), leftover: Leftover) { @due.add(leftover.since) }
+}
+
+// A day's tables are keyed by its job and its date. A job's days are those in `uploads`.
 pub type State {
   pub readonly jobs: store.Table<Text, Job, store.InMemory, JobIndexes> = store.Table(),
   pub readonly uploads: store.Table<(Text, Date), Upload> = store.Table(),
   pub readonly shots: store.Table<(Text, Date), List<Shot>, store.OnDisk> = store.Table(),
+  leftovers: store.Table<(Text, Date), Leftover, store.InMemory, LeftoverIndexes> = store.Table(),
 }
 
 pub State is store.Tables
@@ -115,7 +124,8 @@ pub fn State.finish(edit self, id: Str, revision: Int, results: Results) {
   })
 }
 
-pub fn State.remove_job(edit self, id: Str) {
+// Its shots are left to `erase_leftover`, which takes them a day at a time.
+pub fn State.remove_job(edit self, id: Str, now: Moment) {
   // All of that job's days go with it, and no others.
   claim every other: Text {
     @jobs.row(other) == if other == id { none } else { (old @jobs).row(other) }
@@ -126,33 +136,38 @@ pub fn State.remove_job(edit self, id: Str) {
   }
 
   claim every key: (Text, Date) {
-    @shots.row(key) == if key.0 == id { none } else { (old @shots).row(key) }
+    (@leftovers.row(key) is not none)
+      == ((old @leftovers).row(key) is not none
+        or (key.0 == id and (old @uploads).row(key) is not none))
   }
 
-  State { jobs: _, uploads: _, shots: _ } = self  // A new table won't compile until it's listed.
+  // A new table won't compile until it's listed.
+  State { jobs: _, uploads: _, shots: _, leftovers: _ } = self
   @jobs.remove(id)
-  remove_days(edit @uploads, id)
-  remove_days(edit @shots, id)
-}
-
-fn remove_days<V: Copy + Owned, In: store.Place<V>>(
-  edit days: store.Table<(Text, Date), V, In>,
-  id: Str,
-) {
-  claim every key: (Text, Date) {
-    identical(days.row(key), if key.0 == id { none } else { (old days).row(key) })
-  }
-
-  keys = days.keys_in(:under(id))
+  keys = @uploads.keys_in(:under(id))
   prove every key in keys { key.0 == id }
 
   for done, key in keys {
     invariant every each: (Text, Date) {
-      identical(days.row(each), if keys[..done].has(each) { none } else { (old days).row(each) })
+      @uploads.row(each) == if keys[..done].has(each) { none } else { (old @uploads).row(each) }
     }
 
-    days.remove(key)
+    invariant every each: (Text, Date) {
+      (@leftovers.row(each) is not none)
+        == ((old @leftovers).row(each) is not none or keys[..done].has(each))
+    }
+
+    @uploads.remove(key)
+    @leftovers.put(key, Leftover { since: now })
   }
+}
+
+pub fn State.leftover_times(self) -> store.Times<(Text, Date)> { @leftovers.times(it => it.due) }
+
+pub fn State.erase_leftover(edit self, edit _tx: Tx, key: (Text, Date)) {
+  if @uploads.has(key) { panic("a deleted job's id is never used again") }
+  @leftovers.remove(key)
+  @shots.remove(key)
 }
 
 // Takes a removed member off one job, and deletes it if it's theirs. Returns false if none is left.
@@ -161,7 +176,11 @@ pub fn State.remove_member(edit self, edit tx: Tx, _member_id: Str) -> Bool {
   next = @jobs.all_with_key(it => it.surveyor, tx.user_id).limit(1).to_list()
   for (id, job) in next {
     if not job.has_surveyor(tx.user_id) { panic("the index lists a job under its surveyors") }
-    if job.owner == tx.user_id { @remove_job(id) } else { @jobs.put(id, job.without(tx.user_id)) }
+    if job.owner == tx.user_id {
+      @remove_job(id, tx.now)
+    } else {
+      @jobs.put(id, job.without(tx.user_id))
+    }
   }
 
   not next.is_empty()
@@ -205,14 +224,16 @@ fn may_have_results(user_id: Str, old_job: Job?, new_job: Job?) -> Bool {
     or (user_id == "" and was.results is :pending and job.results is :ready(_) | :failed(_))
 }
 
-// Whether each day has both its file and its shots, and belongs to a job.
+// Whether each day has both its file and its shots, and belongs to a job. Any other shots are
+// waiting to be erased.
 spec fn State.has_whole_days(self) -> Bool {
   every id: Text {
     every date: Date {
       match (@uploads.row((id, date)), @shots.row((id, date))) {
         (none, none) => true
         (some(upload), some(taken)) => upload.points == taken.size and @jobs.row(id) is not none
-        else => false
+        (none, some(_)) => @leftovers.row((id, date)) is not none
+        (some(_), none) => false
       }
     }
   }
@@ -225,7 +246,8 @@ pub State is saved_state.Stored {
   keeps_files = true
 
   fn rules(before: State, after: State, edit tx: Tx) {
-    State { jobs, uploads, shots } = after  // A new table won't compile until it's listed here.
+    // A new table won't compile until it's listed here.
+    State { jobs, uploads, shots, leftovers: _ } = after
 
     only_own_jobs = jobs.all_changes(
       before.jobs,
@@ -267,14 +289,16 @@ pub State is saved_state.Stored {
       tx.keeps_rule("only regeneration gives a revision its results", results_are_current)
     proved require kept_results_are_current
 
-    // These are proved and never run, since that would read every day of a job that's deleted.
+    // These are proved and never run, since that would read the shots from disk.
     if not tx.skips_proof {
       proved require every id: Text {
         every date: Date {
           if shots.row((id, date)) != before.shots.row((id, date)) {
-            before.jobs.row(id) is some(job)
-              and job.has_surveyor(tx.user_id)
-              and is_reopened(job, jobs.row(id))
+            is_erased = before.uploads.row((id, date)) is none and shots.row((id, date)) is none
+            is_erased
+              or (before.jobs.row(id) is some(job)
+                and job.has_surveyor(tx.user_id)
+                and is_reopened(job, jobs.row(id)))
           }
         }
       }

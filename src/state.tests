@@ -99,7 +99,9 @@ test "a removed member's jobs are deleted, and nobody else's are" {
   while state.remove_member(edit tx, "ann") {}
   expect state.jobs.all().keys() == ["1"]
   expect state.uploads.all().keys() == [("1", january(1))]
-  expect state.shots.all().keys() == [("1", january(1))]
+
+  for key in state.leftovers.all().keys() { state.erase_leftover(edit tx, key) }
+  expect state.shots.all().keys() == [("1", january(1))] and state.leftovers.size() == 0
 }
 
 test "only regeneration gives a revision its results" {
