@@ -4,7 +4,7 @@ import datetime
 
 from client import HEADER, MAX_FILE_BYTES, Member, start
 
-DAYS = 24
+DAYS = 40
 
 # Each byte that isn't UTF-8 is stored as three.
 file = (HEADER + "1,0,0,0,").encode().ljust(MAX_FILE_BYTES, b"\xb0")
@@ -17,6 +17,9 @@ try:
         date = datetime.date(2027, 1, 1) + datetime.timedelta(day)
         reply = ann.call("PUT", f"{job}/days/{date}", file)
         assert reply[0] == 202, (date, reply)
+
+    ann.wait_for(job, "failed", seconds=90)
+    assert ann.get(job)["failure"] == "too_complex"
 
     reply = ann.call("DELETE", job)
     assert reply[0] == 204, reply
