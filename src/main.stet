@@ -11,6 +11,7 @@ import server/http
 import server/members
 import server/saved_state
 import server/saved_state_disk
+import server/store
 import server/work_queue
 import ./accounts
 import ./crew
@@ -19,6 +20,10 @@ import ./jobs
 import ./regeneration { Regenerations }
 import ./results
 import ./state { database }
+
+// A job's days can be more than fits in memory, so they're never read in the background with no
+// limit.
+claim before store.read_state(_, _) inside regeneration.within_limits { true }
 
 fn add_routes(edit router: http.Router<Text>) {
   accounts.add_routes(edit router)

@@ -106,9 +106,8 @@ fn regenerate(id: Text) {
   }
 
   snapshot = store.read_state(database.state(), state => pending_snapshot(state, id)) else return
-  rendered = tasks.isolated(
-    limits: limits,
-    () => cores.compute(() => render(snapshot)),
+  rendered = within_limits(
+    () => cores.compute(() => render(snapshot))
   ) catch tasks.StopReport(stop) {
     failure = lasting_failure(stop) else fail error.new(503, "regeneration was interrupted")
     return give_up(id, snapshot.job, failure)
@@ -118,6 +117,10 @@ fn regenerate(id: Text) {
     if e.code != "over_quota" and e.code != "too_many_files" { fail e }
     give_up(id, snapshot.job, :over_quota)
   }
+}
+
+pub fn within_limits<T: Copy + Owned, E: Copy>(work: concurrent fn() -> T fails E) -> T {
+  tasks.isolated(limits: limits, work)
 }
 
 // Returns none if the job isn't to blame, so that another try may work.
