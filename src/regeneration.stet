@@ -95,27 +95,30 @@ fn pending_snapshot(state: State, id: Str) -> Snapshot? {
 
 fn regenerate(id: Text) {
   // What's saved is made from a snapshot of this job, and is saved for that snapshot's revision.
-  claim before save(saved_id, job, rendered) {
+  claim before save(saved_id, saved_job, rendered) {
     any pending_snapshot(_, asked) returned found {
       found is some(snapshot)
         and asked == id
         and saved_id == id
-        and job == snapshot.job
+        and saved_job.revision == snapshot.job.revision
         and any render(given) returned made { given == snapshot and made == rendered }
     }
   }
 
-  snapshot = store.read_state(database.state(), state => pending_snapshot(state, id)) else return
-  rendered = within_limits(
-    () => cores.compute(() => render(snapshot))
-  ) catch tasks.StopReport(stop) {
+  job = database.state().jobs.get(id) else return
+  if job.results is not :pending { return }
+  rendered = within_limits(() => {
+    snapshot = try store.read_state(database.state(), state => pending_snapshot(state, id))
+    if snapshot.job.revision != job.revision { return none }
+    cores.compute(() => render(snapshot))
+  }) catch tasks.StopReport(stop) {
     failure = lasting_failure(stop) else fail error.new(503, "regeneration was interrupted")
-    return give_up(id, snapshot.job, failure)
+    return give_up(id, job, failure)
   }
 
-  save(id, snapshot.job, rendered else return) catch e {
+  save(id, job, rendered else return) catch e {
     if e.code != "over_quota" and e.code != "too_many_files" { fail e }
-    give_up(id, snapshot.job, :over_quota)
+    give_up(id, job, :over_quota)
   }
 }
 
