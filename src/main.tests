@@ -4,8 +4,8 @@ import tasks
 import server/access_test { Customer }
 import server/request_search
 import server/scenarios {
-  Reply, TestClient, anonymous, as_user, becomes_true, checkpoint, count_files_containing, day,
-  kill, power_loss, send_sigterm, set_disk_fault, start, wait,
+  Reply, TestClient, anonymous, as_user, becomes_true, checkpoint, count_files_containing,
+  count_writes_containing, day, kill, power_loss, send_sigterm, set_disk_fault, start, wait,
 }
 import server/two_worlds
 import ./report
@@ -484,6 +484,33 @@ test "results are those of the job's latest days and interval, or else are withh
     expect is_soon_ready(ann, job)
     for name, expected in documents_of(files, interval) {
       expect ann.get("{job}/{name}").json_at(name) == expected
+    }
+  })
+}
+
+type Nudge = upload_again | same_interval | other_interval
+type Nudges = List<Nudge> where it.size <= 4
+
+test "however often a job is asked for, no revision is worked out twice" (nudges: Nudges)
+    with scenarios {
+  set_time_limit(2m)
+  with_server(() => {
+    ann = sign_up("ann")
+    job = new_job(ann)
+    set_disk_fault(:slow(100ms))
+    _ = upload(ann, job, 4, ridge)
+    tasks.each_index(nudges.size, at => match nudges[at] {
+      :upload_again => expect upload(ann, job, 4, ridge).status() == 202
+      :same_interval => expect ann.patch(job, `{"interval":1}`).status() == 200
+      :other_interval => expect ann.patch(job, `{"interval":0.5}`).status() == 200
+    })
+
+    expect is_soon_ready(ann, job)
+    wait(2m)
+    latest = ann.get(job).int_at("revision")
+    for revision in 1..=latest {
+      writes = count_writes_containing("\{\"revision\":{revision},\"contours\"")
+      expect writes == 1 or (writes == 0 and revision < latest)
     }
   })
 }
