@@ -9,6 +9,7 @@ import time { Date }
 import server/attachments
 import server/http
 import server/rules
+import server/slots
 import server/store
 import server/work_queue
 import ./linework { Day }
@@ -23,11 +24,12 @@ pub locked port Regenerations = work_queue.Queue<Text, ()>
 pub const queue_capacity = 10_000
 const worker_count = 2
 const sweep_period = 1m
+const staleness_period = 250ms
 const limits = tasks.Limits { cpu: :total(2m), memory: 1 << 30 }
 
 pub fn add_workers(edit router: http.Router<Text>) {
   router.background(
-    () => tasks.each_index(worker_count, _ => work_queue.worker(Regenerations, regenerate))
+    () => tasks.each_index(worker_count, _ => work_queue.worker(Regenerations, take_up))
   )
   router.background(
     () => loop {
@@ -93,7 +95,27 @@ fn pending_snapshot(state: State, id: Str) -> Snapshot? {
   Snapshot { job, days }
 }
 
-fn regenerate(id: Text) {
+fn pending_job(id: Str) -> Job? {
+  job = try database.state().jobs.get(id)
+  if job.results is :pending { job } else { none }
+}
+
+const one_worker = slots.Limit { name: "regeneration", max_per_key: 1 }
+
+// A job can be queued many times. So that a slow one can't hold up everyone else's, a revision
+// gets one worker, and only for as long as it's the latest.
+fn take_up(id: Text) {
+  job = pending_job(id) else return
+  _ = slots.try_run(one_worker, "{id}/{job.revision}", () => regenerate(id, job))
+}
+
+fn wait_until_stale(id: Str, revision: Int) {
+  while pending_job(id)?.revision == revision {
+    if tasks.sleep(staleness_period) is not :woke { return }
+  }
+}
+
+fn regenerate(id: Str, job: Job) {
   // What's saved is made from a snapshot of this job, and is saved for that snapshot's revision.
   claim before save(saved_id, saved_job, rendered) {
     any pending_snapshot(_, asked) returned found {
@@ -105,12 +127,13 @@ fn regenerate(id: Text) {
     }
   }
 
-  job = database.state().jobs.get(id) else return
-  if job.results is not :pending { return }
   rendered = within_limits(() => {
     snapshot = try store.read_state(database.state(), state => pending_snapshot(state, id))
     if snapshot.job.revision != job.revision { return none }
-    cores.compute(() => render(snapshot))
+    tasks.race(
+      () => cores.compute(() => render(snapshot)),
+      () => wait_until_stale(id, job.revision),
+    ).0
   }) catch tasks.StopReport(stop) {
     failure = lasting_failure(stop) else fail error.new(503, "regeneration was interrupted")
     return give_up(id, job, failure)
