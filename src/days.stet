@@ -45,6 +45,13 @@ fn upload(
   date: Date,
   body: http.Body,
 ) -> Accepted<Receipt> {
+  // What's stored for that day is just what was read from the request's body.
+  claim before State.put_day(_, job_id, day_date, _, shots) {
+    job_id == id and day_date == date and any point_file.read(file, _) returned read_shots {
+      file == body.bytes and read_shots == shots
+    }
+  }
+
   owner = access.job(database.state(), Member.of_caller(caller), id).owner
   (day, found) = request.compute(() => read_day(date, body.bytes))
 

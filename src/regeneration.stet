@@ -77,6 +77,11 @@ fn pending_snapshot(state: State, id: Str) -> Snapshot? {
       }
   }
 
+  // Each comes once, in order of date.
+  claim if result is some(snapshot) {
+    every i in 1..snapshot.days.size { snapshot.days[i - 1].date < snapshot.days[i].date }
+  }
+
   job = try state.jobs.get(id)
   if job.results is not :pending { return none }
   keys = state.uploads.keys_in(:under(id))

@@ -87,7 +87,13 @@ pub State is store.Tables
 pub const database = saved_state.Database<State>.new()
 
 pub fn State.add_job(edit self, id: Str, take job: Job) { @jobs.insert(id, job) }
-pub fn State.put_job(edit self, id: Str, take job: Job) { @jobs.put(id, job) }
+
+pub fn State.put_job(edit self, id: Str, take job: Job) {
+  // The rules would let any change that has no user give a job results. Only `finish` may.
+  proved require job.results is :pending or @jobs.row(id)?.results == job.results
+
+  @jobs.put(id, job)
+}
 
 // Adds a day to a job, or replaces the one with that date.
 pub fn State.put_day(edit self, id: Str, date: Date, file: File, shots: [Shot]) {
