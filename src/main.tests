@@ -554,7 +554,7 @@ fn expect_refused_or_addable(owner: TestClient, job: Str, name: Str) {
   joined = anonymous().post("/join", login)
   if joined.status() == 400 {
     expect joined.text_at("error") == "bad_name"
-    expect anonymous().post("/login", login).status() == 401
+    expect anonymous().post("/login", login).status() == if name.is_blank() { 400 } else { 401 }
     return
   }
 
@@ -563,10 +563,10 @@ fn expect_refused_or_addable(owner: TestClient, job: Str, name: Str) {
   expect owner.delete(path).status() == 204 and newcomer.get(job).status() == 404
 }
 
-test "an email address doesn't give an account that can't be added to a job" with scenarios {
+test "an email address or a blank doesn't give an account that can't be added" with scenarios {
   with_server(() => {
     ann = sign_up("ann")
-    expect_refused_or_addable(ann, new_job(ann), "bo@example.com")
+    expect_refused_or_addable(ann, new_job(ann), each("bo@example.com", " "))
   })
 }
 
