@@ -4,11 +4,25 @@
 - **Should a quoted cell be allowed to span lines?** It is, since such files have always been
   accepted (rule 10). But if one line has the code `"GS` by mistake, and the next quote in the file
   ends a later code, such as `TREE 12"`, those lines are read as one row. Its bad code shows the
-  lines that it took in, but they aren't points. Refusing a line break in a code would catch that.
+  lines that it took in, but they aren't points. In an ignored column it's worse: a ditto mark (`"`)
+  as the note on two rows loses the second row and any between, **and no problem is listed**, even if
+  a string began there. That goes against rules 2 and 9. Refusing a line break in any cell would catch
+  both, but would also refuse a real note of two lines.
+- **Should a bad code end the string that it's in?** It doesn't. So in `TOB1 ST`, `TOB1`,
+  `TOB1 STRT`, `TOB1 END`, where an end was forgotten and the next start mistyped, two strings become
+  one breakline, and only the bad code is listed. Cutting there would report both as unclosed, but
+  would change old results (rule 10).
+- **May a contour's ends be rounded?** They are, to a thousandth, so each coordinate can be off by
+  half of one, which may be just outside the triangle (rule 4). More decimal places would shrink
+  that, but would change old results.
+- **Should one member be able to keep both workers busy?** They can, with two slow jobs, and then
+  others wait for minutes. A slow job can be small: 2,000 long, slanting strings side by side take
+  about 40 s, and twice as many are `too_complex`. One worker for each owner would stop the waiting,
+  but halve a lone firm's speed. A faster triangulation may reorder old contours (rule 10).
 - **Should a name be allowed to be an email address?** Sign-up refuses one, since the service can't
   confirm it, and an owner who added `bo@example.com` might be sharing their job with anyone. An
-  account that already has such a name still works, but can't be added to another's job. If you accept
-  the risk, both can be allowed.
+  account that already has such a name still works, but can't be added to another's job. If you
+  accept the risk, both can be allowed.
 
 ## Rules that must always hold
 1. Any code text gives a feature, a line number and a marker, or else a named error.
@@ -26,15 +40,16 @@
 - Lengths are rounded to a thousandth, with a half going away from zero. Coordinates may be up to
   ±100,000,000, elevations ±100,000, an interval 0.001 to 10,000, and a line number 0 to 999,999.
 - A row with a bad name or number refuses the whole file with 400, and the old day stays. A number
-  with an inch mark is bad. Other columns are ignored, whatever they're named, and point names
-  needn't be unique.
+  with an inch mark is bad, and so is one with both a decimal point and an exponent. A row of only
+  commas or spaces refuses it too, but an empty line doesn't.
+- Other columns are ignored, whatever they're named, and point names needn't be unique.
 - Spaces around a cell's text are dropped. A cell that begins with a space isn't a quoted one, so
   the code in `…, "GS"` keeps its quotes, and is a bad code.
 - The list of features is fixed. Any other feature is a bad code, so that a typing slip can't pass
   as a spot height.
 - A string doesn't run on into the next day, so one whose end was forgotten can't be joined to
   another day's.
-- Where two breaklines cross, the crossing is reported, and the surface has a gap there.
+- Where two breaklines cross, one of the segments is reported, and the surface has a gap along it.
 - A point with a bad code, or in an unclosed string, is still a spot height. A string carries on
   past a bad code without that point.
 - A second start on a line leaves the open string unclosed, and begins a new one.
@@ -42,11 +57,14 @@
   breaklines disagree, the earlier is followed.
 - A point that's exactly on a breakline becomes one of its points. To make a loop, end a string on
   the position where it started.
-- A segment that crosses several breaklines is reported once, with the first that it meets.
+- A segment that crosses several breaklines is reported once, with the first of the earlier ones
+  that it meets. So mending one crossing can bring another to light.
+- A closed string whose shots are all at one position is a breakline of one point.
 - The surface reaches the convex hull of the points. Contours are at multiples of the interval, with
   the higher ground on their left, and a loop ends where it starts.
 - A point that's exactly at a contour's level counts as above it. So a lone summit or a flat floor
   at that level has no contour, and a ridge at that level has one along each side.
+- A job whose last day is deleted is regenerated, and has `no_triangles`. It isn't `empty` again.
 - Every upload makes a new revision, even if it repeats a file or an idempotency key.
 - A file may have 16 MiB and 100 columns, and a job 200,000 points, 1,000 days and 100 surveyors
   besides its owner. A member may own 1,000 jobs.
@@ -59,7 +77,7 @@
 - A regeneration that was interrupted is tried again at the next start, and about once a minute.
 - The log gets an upload's first 100 bad codes and first 100 unclosed strings, and a count if there
   are more. An unclosed string is logged with its first point.
-- Anyone who can reach the server may sign up, with a name that has no `@` after its first character.
+- Anyone who can reach the server may sign up. A name can't have an `@` after its first character.
 - A job's surveyors may change it or leave it, and only its owner may delete it or choose its
   surveyors. Deleting an account deletes the jobs that it owns.
 - A deleted job is gone at once, and its stored points are erased afterward, a day at a time.

@@ -132,8 +132,13 @@ jobs.
   reported, and one is only reported where breaklines do cross.
 - Conflicting elevations are reported, and a breakline's points have the right names and elevations.
 - Point files are read correctly: every row is a point with its code as typed, and no code refuses a
-  day unless it's unclear where its cell ends. A file that's strict CSV is read just as CSV says.
+  day unless it's unclear where its cell ends. A file that's strict CSV is read just as CSV says, so
+  two stray quotes can make one row of several (NOTES.md).
 - An accepted upload is kept and its job is regenerated, through races, shutdowns, crashes and a
   failing disk.
 - Three messy jobs give the same results as they did in an earlier version.
-- The built server handles a job of the largest size, which takes it a few seconds.
+- The built server handles a job of 200,000 points, which takes it a few seconds. Some layouts take
+  far longer (NOTES.md).
+- A job that's too large or over a quota fails, and doesn't stay pending. One slow job doesn't hold
+  up another member's, and no revision is worked out twice unless it was interrupted.
+- Whoever can sign up can be added to a job.
