@@ -206,6 +206,74 @@ test "a file is refused if it's a guess where a cell ends, and the old day stays
   })
 }
 
+fn with_notes(rows: Str) -> Text { "point,easting,northing,elevation,code,note\n{rows}\n" }
+
+test "ditto marks refuse a file, and the job stays as it was" with scenarios {
+  with_server(() => {
+    ann = sign_up("ann")
+    job = new_job(ann)
+    _ = upload(ann, job, 4, ridge)
+    expect is_soon_ready(ann, job)
+    paths = ["", "/days", "/days/2027-01-04", "/contours", "/breaklines", "/problems"]
+    before = paths[..].map(path => ann.get("{job}{path}").body)
+
+    rows = """
+      1,0,0,12,TOB1 ST,grass
+      2,50,-4,10,GS,"
+      3,50,4,10,TOE1 ST,mud
+      4,60,5,10,GS,"
+      5,100,0,12,TOB1 END,
+      """
+    file = with_notes(rows).replace("\n", each("\n", "\r\n"))
+    refusal = ann.put("{job}/days/2027-01-04", file, :text)
+    expect refusal.status() == 400 and refusal.text_at("error") == "bad_file"
+    expect refusal.text_at("message") == "line 3: a quote isn't closed on that line"
+    expect paths[..].map(path => ann.get("{job}{path}").body) == before
+  })
+}
+
+test "a quoted cell can't run on to another line, in any column or in the header" with scenarios {
+  with_server(() => {
+    ann = sign_up("ann")
+    job = new_job(ann)
+    files = [
+      (3, with_notes("1,0,0,12,GS,\n2,50,-4,10,\"GS,\n3,60,5,10,TREE 12\",")),
+      (2, Text("point,note,easting,northing,elevation,code\n1,\",0,0,12,GS\n2,\",50,4,10,GS\n")),
+      (3, with_notes("1,0,0,12,GS,\n2,50,4,10,GS,\"soft\nground\"")),
+      (3, with_notes("1,0,0,12,GS,\n2,50,4,10,GS,\"soft\rground\"")),
+      (1, with_notes("1,0,0,12,GS,").replace("note", "\"field\nnote\"")),
+    ]
+
+    for (line, file) in files {
+      refusal = ann.put("{job}/days/2027-01-04", file, :text)
+      expect refusal.status() == 400 and refusal.text_at("error") == "bad_file"
+      expect refusal.text_at("message") == "line {line}: a quote isn't closed on that line"
+    }
+  })
+}
+
+test "quotes that close on their own line are accepted, and so is an empty line" with scenarios {
+  with_server(() => {
+    ann = sign_up("ann")
+    job = new_job(ann)
+    rows = `1,0,0,12,TOB1 ST,"grass, wet"`
+      + "\n\n"
+      + `2,50,4,10,TREE 12",""""`
+      + "\n"
+      + `3,100,0,12,"TOB1 END",`
+    receipt = ann.put("{job}/days/2027-01-04", with_notes(rows), :text)
+    expect receipt.status() == 202 and receipt.int_at("points") == 3
+    expect is_soon_ready(ann, job)
+    expect ann.get("{job}/breaklines").body
+      == `{"revision":1,"breaklines":[{"day":"2027-01-04","line":"TOB1","points":[`
+        + `{"day":"2027-01-04","point":"1","easting":0.000,"northing":0.000,"elevation":12.000},`
+        + `{"day":"2027-01-04","point":"3","easting":100.000,"northing":0.000,"elevation":12.000}]}]}`
+    expect ann.get("{job}/problems").body
+      == `{"revision":1,"problems":[`
+        + `{"kind":"bad_code","day":"2027-01-04","point":"2","code":"TREE 12\"","error":"unknown_feature"}]}`
+  })
+}
+
 test "a new interval regenerates the job, and a new name doesn't" with scenarios {
   with_server(() => {
     ann = sign_up("ann")
