@@ -64,12 +64,15 @@ table Piece | text: Str {
 type Pieces = List<Piece> where it.size <= 8
 data TypedCell { pieces: Pieces, is_quoted: Bool }
 
-fn TypedCell.text(self) -> Text { @pieces.map(piece => piece.text).join("") }
+fn text_of(pieces: [Piece]) -> Text { pieces.map(piece => piece.text).join("") }
+fn in_quotes(text: Str) -> Text { "\"{text.replace("\"", "\"\"")}\"" }
+
+fn TypedCell.text(self) -> Text { text_of(@pieces) }
 
 // A cell has to be put in quotes only if it would otherwise be unclear where it ends.
 fn TypedCell.written(self) -> Text {
   is_unclear = @pieces.first() == some(:quote) or @pieces.any(it => it is :comma | :line_feed | :cr)
-  if @is_quoted or is_unclear { "\"{@text().replace("\"", "\"\"")}\"" } else { @text() }
+  if @is_quoted or is_unclear { in_quotes(@text()) } else { @text() }
 }
 
 fn TypedCell.made_not_blank(self) -> TypedCell {
@@ -103,6 +106,60 @@ test "every row is a point, with its name and code as they were typed" (
 
   if has_last_ending { file.add("\n") }
   expect read(file, rows.size) == expected
+}
+
+// A cell as it's typed, and what it means. One that leaves its quote open has no meaning.
+table RawCell | written: Str | meaning: Str? {
+  plain       | "GS"         | "GS"
+  blank       | ""           | ""
+  inch_mark   | `12"`        | `12"`
+  spaced      | ` "GS`       | `"GS`
+  quoted      | `"a, b"`     | "a, b"
+  lone_quote  | `""""`       | `"`
+  ditto       | `"`          | none
+  opened      | `"GS`        | none
+}
+
+data RawRow { code: RawCell, note: RawCell, follows_empty_line: Bool }
+
+test "every line that isn't empty is one point, or else the file is refused at that line" (
+  rows: List<RawRow>,
+  has_crlf: Bool,
+) {
+  var lines: List<Text> = ["{header.trim()},note"]
+  var expected = List<(Text, Text)>(), bad_lines = List<Size>()
+  for row in rows {
+    if row.follows_empty_line { lines.push("") }
+    name = "P{lines.size}"
+    lines.push("{name},0,0,0,{row.code.written},{row.note.written}")
+    if row.code.meaning is some(code) and row.note.meaning is not none {
+      expected.push((name, Text(code)))
+    } else {
+      bad_lines.push(lines.size)
+    }
+  }
+
+  file = lines.join(if has_crlf { "\r\n" } else { "\n" })
+  if bad_lines.first() is some(line) {
+    expect refusal(file, rows.size).starts_with("line {line}: ")
+  } else {
+    expect read(file, rows.size).map(shot => (Text(shot.name), shot.code)) == expected
+  }
+}
+
+test "a line break in any quoted cell refuses the file, at the line of its opening quote" (
+  before: Pieces,
+  after: Pieces,
+  row: u8,
+  column: u8,
+) {
+  lines: List<Text> = ["{header.trim()},note", "1,0,0,0,GS,", `2,0,0,0,12","a"`, "3,0,0,0,GS,"]
+  var rows = lines.map(line => line.split(',').map(text => Text(text)))
+  at = Int(row) % rows.size
+  text = text_of(before) + each("\n", "\r\n", "\r") + text_of(after)
+  rows[at][Int(column) % rows[at].size] = in_quotes(text)
+  expect refusal(rows.map(cells => cells.join(",")).join("\n"))
+    == "line {at + 1}: a quote isn't closed on that line"
 }
 
 // Its heading is blank, or is one of a few that differ only in case and spaces.
@@ -148,7 +205,7 @@ fn strict_reading(text: Str) -> (List<(Size, List<Text>)>, csv.ParseError?) {
 test "a quote in an unquoted cell is never refused, and all else is read as strict CSV" (
   pieces: List<Piece>,
 ) {
-  text = pieces.map(piece => piece.text).join("")
+  text = text_of(pieces)
   (strict, lenient) = (strict_reading(text), strict_reading(to_strict_csv(text)))
   expect lenient.1?.kind != some(:bare_quote)
   if strict.1?.kind != some(:bare_quote) { expect lenient == strict }
