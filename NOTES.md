@@ -1,13 +1,6 @@
 # Notes
 
 ## Open questions
-- **Should a quoted cell be allowed to span lines?** It is, since such files have always been
-  accepted (rule 10). But if one line has the code `"GS` by mistake, and the next quote in the file
-  ends a later code, such as `TREE 12"`, those lines are read as one row. Its bad code shows the
-  lines that it took in, but they aren't points. In an ignored column it's worse: a ditto mark (`"`)
-  as the note on two rows loses the second row and any between, **and no problem is listed**, even if
-  a string began there. That goes against rules 2 and 9. Refusing a line break in any cell would catch
-  both, but would also refuse a real note of two lines.
 - **Should a bad code end the string that it's in?** It doesn't. So in `TOB1 ST`, `TOB1`,
   `TOB1 STRT`, `TOB1 END`, where an end was forgotten and the next start mistyped, two strings become
   one breakline, and only the bad code is listed. Cutting there would report both as unclosed, but
@@ -33,8 +26,9 @@
 6. I'm never given results that are older than my job's latest upload.
 7. Only a job's surveyors can see it or change it.
 8. No code refuses a day, unless it leaves it unclear where its cell ends.
-9. Every row of an accepted file is counted as a point, with its code as I typed it.
-10. A file that an earlier version accepted gives the same results as before.
+9. In an accepted file, every line after the header that isn't empty is one point, with its code as
+   I typed it.
+10. Data that an earlier version stored still opens.
 
 ## Other rules
 - Lengths are rounded to a thousandth, with a half going away from zero. Coordinates may be up to
@@ -42,6 +36,7 @@
 - A row with a bad name or number refuses the whole file with 400, and the old day stays. A number
   with an inch mark is bad, and so is one with both a decimal point and an exponent. A row of only
   commas or spaces refuses it too, but an empty line doesn't.
+- A file with several faults is refused for the first line that has one. Lines are counted by LFs.
 - Other columns are ignored, whatever they're named, and point names needn't be unique.
 - Spaces around a cell's text are dropped. A cell that begins with a space isn't a quoted one, so
   the code in `…, "GS"` keeps its quotes, and is a bad code.

@@ -41,12 +41,15 @@ A day's file is CSV, whose first row names the columns `point`, `easting`, `nort
 and `code` in any order. Use one unit for every length, including the job's interval.
 
 A double quote is an ordinary character, as in `TREE 12"`, unless it's the very first in its cell.
-Then the cell runs to its closing quote, even on a later line, and a quote inside it is doubled. So
-write a cell that has a comma as `"TREE 12"", oak"`.
+Then the cell runs to its closing quote, and a quote inside it is doubled. So write a cell that has
+a comma as `"TREE 12"", oak"`, and a ditto mark as `""""`.
+
+A row is one line, so no cell can hold a line break (LF, CR LF or a lone CR), even in the header or
+in a column that's ignored. A note of two lines refuses the file.
 
 A bad code doesn't refuse a file, unless it would be a guess where a cell ends. A file gets 400 with
-its line, and the old day stays, if it has an opening quote that's never closed, text after a closing
-quote, a row with too many or too few cells, or a CR outside quotes that has no LF after it.
+its line, and the old day stays, if it has an opening quote that isn't closed on that line, text
+after a closing quote, a row with too many or too few cells, or a CR that has no LF after it.
 
 A code is `GS` for a ground shot, or else a feature, a line number and perhaps a marker: `TOB1 ST`
 starts a string, `TOB1` continues it, and `TOB1 END` ends it. Case doesn't matter, and lines may be
@@ -131,9 +134,8 @@ jobs.
 - The triangles are Delaunay apart from the breaklines. There's a gap just when a crossing is
   reported, and one is only reported where breaklines do cross.
 - Conflicting elevations are reported, and a breakline's points have the right names and elevations.
-- Point files are read correctly: every row is a point with its code as typed, and no code refuses a
-  day unless it's unclear where its cell ends. A file that's strict CSV is read just as CSV says, so
-  two stray quotes can make one row of several (NOTES.md).
+- Point files are read correctly: every line after the header that isn't empty is one point, with
+  its code as typed, and no code refuses a day unless it's unclear where its cell ends.
 - An accepted upload is kept and its job is regenerated, through races, shutdowns, crashes and a
   failing disk.
 - Three messy jobs give the same results as they did in an earlier version.

@@ -192,7 +192,7 @@ test "a file is refused if it's a guess where a cell ends, and the old day stays
     job = new_job(ann)
     _ = upload(ann, job, 4, ridge)
     (rows, message) = each(
-      (ridge.replace("-4,10,GS", `-4,10,"GS`), "line 3: a quote isn't closed"),
+      (ridge.replace("-4,10,GS", `-4,10,"GS`), "line 3: a quote isn't closed on that line"),
       (
         ridge_with_code(`TREE 12", oak`),
         "line 4: a row has a different number of cells than the header",

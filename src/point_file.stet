@@ -1,4 +1,4 @@
-// Reads a day's point file, which is CSV with a header row.
+// Reads a day's point file, which is CSV with a header row, and with each row on one line.
 import csv
 import error
 import ./shots { Coordinate, Elevation, Length, PointName, Shot }
@@ -19,6 +19,8 @@ pub type BadFile =
 
 pub fn BadFile.explanation(self) -> error.Sentence {
   match self {
+    :not_csv(csv.ParseError { line, kind: :unclosed_quote }) =>
+      "line {line}: a quote isn't closed on that line"
     :not_csv(reason) => "line {reason.line}: {reason.kind.message()}"
     :bad_header => "the first row must name point, easting, northing, elevation and code, once each"
     :bad_cell(line, column) => "line {line}: {column} must be {column.expected}"
@@ -39,8 +41,11 @@ pub fn read(file: [u8], max_points: Size) -> List<Shot> {
 const byte_order_mark = "\u{feff}"
 
 // A quote is an ordinary character, such as an inch mark, unless its cell begins with one. The CSV
-// reader refuses such a cell, so this puts it in quotes. Nothing else changes, and no line moves.
-// csv.repair won't do, since it still refuses a quote that has only spaces before it in its cell.
+// reader refuses such a cell, so this puts it in quotes. csv.repair won't do, since it still
+// refuses a quote that has only spaces before it in its cell.
+//
+// The reader would let a quoted cell run on into later rows. So the text ends with the first line
+// that leaves a quote open, which the reader then refuses, unless it finds an earlier fault.
 fn to_strict_csv(file: Str) -> Text {
   if not file.has('"') { return file }
 
@@ -49,7 +54,9 @@ fn to_strict_csv(file: Str) -> Text {
   while start < file.size {
     end = start + first_cell_size(file[start..])
     written = file[start..end]
-    if written.has('"') and not written.starts_with(`"`) {
+    if written.starts_with(`"`) {
+      if written.count(`"`) % 2 == 1 { return strict + file[copied..end] }
+    } else if written.has('"') {
       strict.add(file[copied..start])
       strict.add("\"{written.replace(`"`, `""`)}\"")
       copied = end
@@ -62,13 +69,13 @@ fn to_strict_csv(file: Str) -> Text {
   strict
 }
 
-// A cell ends at the first comma or line break, apart from those inside a quoted cell's quotes.
+// A cell ends at the first line break, or the first comma that isn't inside a quoted cell's quotes.
 fn first_cell_size(text: Str) -> Size {
   is_quoted = text.starts_with(`"`)
   var is_between_quotes = false
   for at, byte in text.bytes {
     if is_quoted and byte == '"' { is_between_quotes = not is_between_quotes }
-    if not is_between_quotes and byte is ',' | '\r' | '\n' { return at }
+    if byte is '\r' | '\n' or (byte == ',' and not is_between_quotes) { return at }
   }
 
   text.size

@@ -34,7 +34,9 @@ test refusal {
   "{header}1,0,NaN,0,GS"                     => "line 2: northing must be a number from -100000000 to 100000000"
   "{header}1,0,0,,GS"                        => "line 2: elevation must be a number from -100000 to 100000"
   "{header}1,0\",0,0,GS"                     => "line 2: easting must be a number from -100000000 to 100000000"
-  "{header}1,0,0,0,1\"\n2,0,0,0,\"GS"        => "line 3: a quote isn't closed"
+  "{header}1,0,0,0,1\"\n2,0,0,0,\"GS"        => "line 3: a quote isn't closed on that line"
+  "{header}1,0,0,high,GS\n2,0,0,0,\"GS\n"    => "line 2: elevation must be a number from -100000 to 100000"
+  "{header}1,0,0,0,\"TREE\" 12\"\n"          => "line 2: there's text after a cell's closing quote"
   "{header}1,0,0,0,1\"\rGS"                  => "line 2: a CR isn't followed by an LF"
   "{header}1,0,0,0,GS\n2,0,0,0,GS", 1        => "the file has more than 1 points"
 }
@@ -61,6 +63,8 @@ table Piece | text: Str {
   bom       | "\u{feff}"
 }
 
+fn Piece.is_line_break(self) -> Bool { self is :line_feed | :cr }
+
 type Pieces = List<Piece> where it.size <= 8
 data TypedCell { pieces: Pieces, is_quoted: Bool }
 
@@ -73,6 +77,10 @@ fn TypedCell.text(self) -> Text { text_of(@pieces) }
 fn TypedCell.written(self) -> Text {
   is_unclear = @pieces.first() == some(:quote) or @pieces.any(it => it is :comma | :line_feed | :cr)
   if @is_quoted or is_unclear { in_quotes(@text()) } else { @text() }
+}
+
+fn TypedCell.on_one_line(self) -> TypedCell {
+  TypedCell { ..self, pieces: @pieces.filter(piece => not piece.is_line_break()) }
 }
 
 fn TypedCell.made_not_blank(self) -> TypedCell {
@@ -88,19 +96,20 @@ test "every row is a point, with its name and code as they were typed" (
   has_last_ending: Bool,
 ) {
   // A U+FEFF at the very start is the file's byte-order mark, so a heading's has to follow one.
-  needs_bom = heading.made_not_blank().written().starts_with("\u{feff}")
+  first_cell = heading.on_one_line().made_not_blank().written()
+  needs_bom = first_cell.starts_with("\u{feff}")
   var file = Text(if has_bom or needs_bom { "\u{feff}" } else { "" }), expected = List<Shot>()
-  file.add("{heading.made_not_blank().written()},easting,northing,elevation,point,code")
+  file.add("{first_cell},easting,northing,elevation,point,code")
   for row in rows {
-    name = row.name.made_not_blank()
+    (name, code) = (row.name.on_one_line().made_not_blank(), row.code.on_one_line())
     file.add(if row.ends_in_crlf { "\r\n" } else { "\n" })
-    file.add("{row.note.written()},1,2,3,{name.written()},{row.code.written()}")
+    file.add("{row.note.on_one_line().written()},1,2,3,{name.written()},{code.written()}")
     expected.push(Shot {
       name: name.text().trim(),
       easting: 1,
       northing: 2,
       elevation: 3,
-      code: row.code.text().trim(),
+      code: code.text().trim(),
     })
   }
 
@@ -173,20 +182,25 @@ test "other columns change nothing, whatever they're named and wherever they are
   var columns = Column.all.map(column => (Text(column.name), Text("{Int(column)}")))
   for other in others {
     heading = headings[Int(other.heading) % headings.size]
-    columns.insert(Int(other.place) % (columns.size + 1), (Text(heading), other.cell.written()))
+    written = other.cell.on_one_line().written()
+    columns.insert(Int(other.place) % (columns.size + 1), (Text(heading), written))
   }
 
   file = "{columns.map(it => it.0).join(",")}\n{columns.map(it => it.1).join(",")}"
   expect read(file, 1) == [Shot { name: "0", easting: 1, northing: 2, elevation: 3, code: "4" }]
 }
 
-test "no short code refuses a day, or takes in the next row" {
+test "no short code takes in the next row, and only one with a line break refuses a day" {
   for first in Piece.all {
     for second in Piece.all {
       for third in Piece.all {
         code = TypedCell { pieces: [first, second, third], is_quoted: false }
-        shots = read("{header}1,0,0,0,{code.written()}\n2,0,0,0,{code.written()}", 10)
-        expect shots.size == 2 and shots.all(shot => shot.code == code.text().trim())
+        file = "{header}1,0,0,0,{code.written()}\n2,0,0,0,{code.written()}"
+        if code.pieces.any(piece => piece.is_line_break()) {
+          expect refusal(file) == "line 2: a quote isn't closed on that line"
+        } else {
+          expect read(file, 10).map(shot => shot.code) == List.filled(2, Text(code.text().trim()))
+        }
       }
     }
   }
@@ -202,18 +216,30 @@ fn strict_reading(text: Str) -> (List<(Size, List<Text>)>, csv.ParseError?) {
   (rows, none)
 }
 
-test "a quote in an unquoted cell is never refused, and all else is read as strict CSV" (
+// The same, for a text that's taken to end at its first line break inside quotes.
+fn one_line_reading(text: Str) -> (List<(Size, List<Text>)>, csv.ParseError?) {
+  for at, byte in text.bytes {
+    if byte is not '\r' | '\n' { continue }
+    so_far = strict_reading(text[..at])
+    if so_far.1?.kind == some(:unclosed_quote) { return so_far }
+  }
+
+  strict_reading(text)
+}
+
+test "a quote in an unquoted cell is never refused, and all else is strict CSV of one-line rows" (
   pieces: List<Piece>,
 ) {
   text = text_of(pieces)
-  (strict, lenient) = (strict_reading(text), strict_reading(to_strict_csv(text)))
+  (strict, lenient) = (one_line_reading(text), strict_reading(to_strict_csv(text)))
   expect lenient.1?.kind != some(:bare_quote)
   if strict.1?.kind != some(:bare_quote) { expect lenient == strict }
 }
 
-test "a quote after a space is ordinary, and one that begins a cell runs on to the next quote" {
+test "a quote after a space is ordinary, and one that begins a cell has to close on its line" {
   expect read("{header}1,0,0,0, \"GS\n2,0,0,0,12\"", 10).map(shot => shot.code) == [`"GS`, `12"`]
-  expect read("{header}1,0,0,0,\"GS\n2,0,0,0,12\"", 10).map(shot => shot.code) == ["GS\n2,0,0,0,12"]
+  expect refusal("{header}1,0,0,0,\"GS\n2,0,0,0,12\"")
+    == "line 2: a quote isn't closed on that line"
 }
 
 test read_length {

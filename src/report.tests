@@ -98,8 +98,7 @@ fn digest_of_messy_job(seed: Int, width: Int) -> Text {
   codec.hex(sha256.sha256(json.encode(drawn) + json.encode(breaklines) + json.encode(found))[..8])
 }
 
-// A job has to give the same results as in earlier versions, which these were recorded from. So if
-// one changes, mend the code.
+// These were recorded from an earlier version. Only change one if a new rule calls for it.
 test digest_of_messy_job {
   1, 12         => "dc1d3fc934519173"
   2, 30         => "99f704ad7d25b767"
