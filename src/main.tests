@@ -317,6 +317,29 @@ test "bad codes and unclosed strings are logged with their job and point" with s
   })
 }
 
+test "each part of a line that's cut is logged and reported" with scenarios {
+  with_server(() => {
+    ann = sign_up("ann")
+    job = new_job(ann)
+    (since, id) = (checkpoint(), job.trim_prefix("/jobs/"))
+    expect upload(ann, job, 4, ridge_with_code("TOB1 STRT")).int_at("points") == 4
+    expect is_soon_ready(ann, job)
+    expect ann.get("{job}/breaklines").body == `{"revision":1,"breaklines":[]}`
+    expect ann.get("{job}/problems").body
+      == `{"revision":1,"problems":[`
+        + `{"kind":"bad_code","day":"2027-01-04","point":"3","code":"TOB1 STRT","error":"unknown_marker"},`
+        + `{"kind":"unclosed_string","day":"2027-01-04","line":"TOB1","missing":"end","points":["1"]},`
+        + `{"kind":"unclosed_string","day":"2027-01-04","line":"TOB1","missing":"start","points":["4"]}]}`
+
+    fields = "job=\"{id}\" day=\"2027-01-04\""
+    expect since.was_logged("unclosed string {fields} point=\"1\" line=\"TOB1\" missing=end")
+    expect since.was_logged("unclosed string {fields} point=\"4\" line=\"TOB1\" missing=start")
+
+    // Point 3 is still a spot height: this contour begins halfway between it and point 4.
+    expect ann.get("{job}/contours").contains("[[75.000,2.000],[75.000,-2.000]]")
+  })
+}
+
 test "the log gets only the first of many bad codes, and the problems have them all"
     with scenarios {
   with_server(() => {

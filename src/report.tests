@@ -26,6 +26,59 @@ test "too many contours are a problem, and the breaklines are still given" {
   expect report.contours.is_empty() and report.breaklines.size == 1
 }
 
+// Describes the breaklines and problems of a day of codes, such as "TOB1 ST,TOB1 END". Its points
+// are named from 1, and no three of them are in a straight line.
+fn outcome_of(codes: Str) -> List<Text> {
+  var rows = List<Text>()
+  for at, code in codes.split(',').list() {
+    n = at + 1
+    rows.push("{n},{10 * n},{n * n},10,{code}")
+  }
+
+  report = generate([day_of(4, rows.join("\n"))], 1)
+  report.breaklines.map(it => "{it.line} {it.points.map(point => point.point).join("-")}")
+    + report.problems.map(problem => match problem {
+      :bad_code(bad) => "{bad.point} {bad.error}"
+      :unclosed_string(string) => "{string.line} {string.points.join("-")} lacks {string.missing}"
+      else => json.encode(problem)
+    })
+}
+
+test "a mistyped start doesn't join two strings" {
+  expect outcome_of("TOB1 ST,TOB1,TOB1 STRT,TOB1,TOB1 END")
+    == ["3 unknown_marker", "TOB1 1-2 lacks end", "TOB1 4-5 lacks start"]
+}
+
+test "text after a marker cuts the line that it names, and no other" {
+  expect outcome_of("TOB1 ST,TOE1 ST,tob01 END X,TOE1 END,TOB1 END")
+    == ["TOE1 2-4", "3 text_after_marker", "TOB1 1 lacks end", "TOB1 5 lacks start"]
+}
+
+test "two cuts in a row have no string between them" {
+  expect outcome_of("TOB1 ST,TOB1 X,TOB1,TOB1 Y,TOB1 Z,TOB1 END") == [
+    "2 unknown_marker",
+    "4 unknown_marker",
+    "5 unknown_marker",
+    "TOB1 1 lacks end",
+    "TOB1 3 lacks start_and_end",
+    "TOB1 6 lacks start",
+  ]
+}
+
+test "a bad code cuts nothing if it names no line, or one with no open string" {
+  expect outcome_of("TOB1 STRT,TOB1 ST,TREE,TBO1,TOB1ST,TOB2 STRT,TOB1 END,TOB1 EDN") == [
+    "TOB1 2-7",
+    "1 unknown_marker", "3 unknown_feature", "4 unknown_feature", "5 bad_line_number",
+    "6 unknown_marker", "8 unknown_marker",
+  ]
+}
+
+// Their order says which of two breaklines is followed where they cross.
+test "a mistyped marker doesn't move its line ahead of another" {
+  expect outcome_of("TOB1 STRT,TOE1 ST,TOE1 END,TOB1 ST,TOB1 END")
+    == ["TOE1 2-3", "TOB1 4-5", "1 unknown_marker"]
+}
+
 type Small = Int where 0 <= it <= 5
 data SmallShot { x: Small, y: Small, z: Small, code: Small }
 
