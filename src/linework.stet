@@ -25,7 +25,7 @@ pub fn Day.linework(self) -> Linework {
 
   // Each code that doesn't parse is reported as it was typed.
   claim every shot in @shots {
-    if codes.parse(shot.code) is :bad(error) {
+    if codes.parse(shot.code) is :bad(error, _) {
       result.bad_codes.has(BadCode { day: @date, point: shot.name, code: shot.code, error })
     }
   }
@@ -56,7 +56,19 @@ pub fn Day.strings(self) -> List<CodeString> {
   claim every line: Line { is_in_shot_order(strings.points_on(line, result)) }
   claim strings.are_cut_at_markers(result)
 
+  // No string runs past a mistyped marker on its own line.
+  claim every string in result {
+    every at in string.points[0].shot..string.points[string.points.size - 1].shot {
+      not @cuts(at, string.line())
+    }
+  }
+
   strings.gather(@line_points())
+}
+
+// Whether that shot's code has a mistyped marker, and names that line.
+spec fn Day.cuts(self, at: Int, line: Line) -> Bool {
+  0 <= at < @shots.size and codes.parse(@shots[at].code) is :bad(_, named) and named == line
 }
 
 spec fn Day.has_coded(self, point: LinePoint) -> Bool {
@@ -126,7 +138,7 @@ pub fn Day.course(self, string: CodeString) -> Course {
 
 fn Day.bad_codes(self) -> List<BadCode> {
   @shots.filter_map(shot => {
-    :bad(error) = codes.parse(shot.code) else return none
+    :bad(error, _) = codes.parse(shot.code) else return none
     BadCode { day: @date, point: shot.name, code: shot.code, error }
   })
 }

@@ -27,6 +27,48 @@ test "a mistyped end is a bad code, and leaves its string apart from the next" {
   expect found.closed.map(course => course.stops.map(stop => stop.x)) == [[2, 3]]
 }
 
+// What follows a line's name in a code. With `no_space`, it names no line.
+table Ending | text: Str {
+  plain      | ""
+  start      | " ST"
+  end        | " END"
+  mistyped   | " STRT"
+  extra_text | " END X"
+  no_space   | "ST"
+}
+
+// This follows a surveyor through the day, with a note of which string is open on each line.
+test "a day's strings and reports agree with a plain model" (day: List<(Bool, Ending)>) {
+  var typed = List<Text>(), model = List<List<Size>>(), open: [Size?; 2] = [none, none]
+  for shot, (is_second, ending) in day {
+    number = if is_second { 1 } else { 0 }
+    typed.push("TOB{number}{ending.text}")
+    if ending is :start | :mistyped | :extra_text { open[number] = none }
+    if ending is :mistyped | :extra_text | :no_space { continue }
+    if open[number] is some(at) {
+      model[at].push(shot)
+    } else {
+      open[number] = model.size
+      model.push([shot])
+    }
+
+    if ending is :end { open[number] = none }
+  }
+
+  var closed = List<List<Int>>(), unclosed = List<List<Text>>()
+  for string in model {
+    if day[string[0]].1 is :start and day[string[string.size - 1]].1 is :end {
+      closed.push(string.map(shot => Int(shot)))
+    } else {
+      unclosed.push(string.map(shot => "P{shot}"))
+    }
+  }
+
+  found = linework_of(typed.join(","))
+  expect found.closed.map(course => course.stops.map(stop => Int(stop.x))).sorted() == closed
+  expect found.unclosed.map(string => string.points).sorted() == unclosed.sorted()
+}
+
 test "unclosed strings each get a report, even if their points have the same name" {
   shots = ["TOB1 ST", "TOE1 END", "TOB1 ST", "TOB1 ST", "TOB1 END"][..].map(code => Shot {
     name: "P",
