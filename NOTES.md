@@ -1,10 +1,6 @@
 # Notes
 
 ## Open questions
-- **Should a bad code end the string that it's in?** It doesn't. So in `TOB1 ST`, `TOB1`,
-  `TOB1 STRT`, `TOB1 END`, where an end was forgotten and the next start mistyped, two strings become
-  one breakline, and only the bad code is listed. Cutting there would report both as unclosed, but
-  would change old results (rule 10).
 - **May a contour's ends be rounded?** They are, to a thousandth, so each coordinate can be off by
   half of one, which may be just outside the triangle (rule 4). More decimal places would shrink
   that, but would change old results.
@@ -19,7 +15,8 @@
 
 ## Rules that must always hold
 1. Any code text gives a feature, a line number and a marker, or else a named error.
-2. Every unclosed string is reported. None is silently dropped, or joined to another.
+2. Every unclosed string is reported. None is silently dropped, or joined to another, and no string
+   runs past a mistyped marker on its own line.
 3. No triangle edge crosses a breakline, except where they share an endpoint.
 4. Each contour segment lies inside one triangle whose vertices straddle its elevation.
 5. An upload that was accepted is kept, and its job is regenerated, even if the server stops.
@@ -45,11 +42,11 @@
 - A string doesn't run on into the next day, so one whose end was forgotten can't be joined to
   another day's.
 - Where two breaklines cross, one of the segments is reported, and the surface has a gap along it.
-- A point with a bad code, or in an unclosed string, is still a spot height. A string carries on
-  past a bad code without that point.
+- A point in an unclosed string is still a spot height.
 - A second start on a line leaves the open string unclosed, and begins a new one.
 - Days are taken in order of date, and points in the order of their file. Where two shots or two
-  breaklines disagree, the earlier is followed.
+  breaklines disagree, the earlier is followed. A day's lines are in the order of their first good
+  codes, so a mistyped marker doesn't move its line ahead of another.
 - A point that's exactly on a breakline becomes one of its points. To make a loop, end a string on
   the position where it started.
 - A segment that crosses several breaklines is reported once, with the first of the earlier ones

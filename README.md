@@ -56,6 +56,12 @@ starts a string, `TOB1` continues it, and `TOB1 END` ends it. Case doesn't matte
 shot in any mix. The features are `TOB` (top of bank), `TOE`, `EOR` (edge of road), `CL`
 (centerline), `KERB`, `DITCH`, `WALL` and `BRK` (any other break).
 
+A mistyped marker, as in `TOB1 STRT` (`unknown_marker`) or `TOB1 END X` (`text_after_marker`), cuts
+the line that it names. That line's points before it and after it are never in one string, and each
+part is closed or unclosed by its own markers. Any other bad code, such as `TBO1` or `TOB1ST`, names
+no line, so it cuts nothing, and a string carries on past it. A point with a bad code is in no
+string, but is still a spot height.
+
 ## Routes
 
 | Route | What it does |
@@ -87,9 +93,12 @@ The contours, breaklines and problems get 409 unless the job is `ready`.
 
 The proofs about results start from a day's points as they were read from its file, and end at the
 JSON that's saved. They cover each regeneration that finishes. That it does finish is only tested.
-- Parsing a code never fails: any text gives a code or a named error. Which one is only tested.
+- Parsing a code never fails: any text gives a code or a named error. A bad code names a line just
+  when its error is `unknown_marker` or `text_after_marker`. Which code, error or line a text gives
+  is only tested.
 - A day's strings are made of just its points that are coded for a line, each once and in the order
-  that they were shot, even if names repeat. A line is cut at each start and end, and nowhere else.
+  that they were shot, even if names repeat. A line is cut at each start, each end and each bad
+  code that names it, and nowhere else. So no string runs past a mistyped marker on its own line.
 - Each unclosed string has one report of its own among the job's problems, with its day, its line,
   what it lacks and its points. Each code that doesn't parse is there too.
 - There's one breakline for each closed string, with its day and its line, and there are no others.

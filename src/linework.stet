@@ -43,8 +43,10 @@ pub fn Day.linework(self) -> Linework {
 pub fn Day.strings(self) -> List<CodeString> {
   // Their points are just the shots that are coded for a line.
   claim every at, shot in @shots {
-    if codes.parse(shot.code) is :on_line(line, marker) {
-      any string in result { string.points.has(LinePoint { shot: at, line, marker }) }
+    if codes.parse(shot.code) is :on_line(_, _) {
+      any string in result {
+        any point in string.points { point.shot == at }
+      }
     }
   }
 
@@ -52,7 +54,8 @@ pub fn Day.strings(self) -> List<CodeString> {
     every point in string.points { @has_coded(point) }
   }
 
-  // Each comes once, in the order that it was shot, and a line is only cut at a marker.
+  // Each comes once, in the order that it was shot, and a line is only cut at a marker, good or
+  // mistyped.
   claim every line: Line { is_in_shot_order(strings.points_on(line, result)) }
   claim strings.are_cut_at_markers(result)
 
@@ -74,6 +77,15 @@ spec fn Day.cuts(self, at: Int, line: Line) -> Bool {
 spec fn Day.has_coded(self, point: LinePoint) -> Bool {
   point.shot < @shots.size
     and codes.parse(@shots[point.shot].code) == :on_line(point.line, point.marker)
+    and @is_last_cut(point.last_cut, point.line, point.shot)
+}
+
+// Whether `found` is the last shot before `end` that cuts the line, or is none if no shot does.
+spec fn Day.is_last_cut(self, found: Size?, line: Line, end: Int) -> Bool {
+  match found {
+    some(cut) => cut < end and @cuts(cut, line) and every at in cut + 1..end { not @cuts(at, line) }
+    none => every at in 0..end { not @cuts(at, line) }
+  }
 }
 
 spec fn is_in_shot_order(points: [LinePoint]) -> Bool {
@@ -84,20 +96,24 @@ spec fn is_in_shot_order(points: [LinePoint]) -> Bool {
 
 fn Day.line_points(self) -> List<LinePoint> {
   claim every at, shot in @shots {
-    if codes.parse(shot.code) is :on_line(line, marker) {
-      result.has(LinePoint { shot: at, line, marker })
+    if codes.parse(shot.code) is :on_line(_, _) {
+      any point in result { point.shot == at }
     }
   }
 
   claim every point in result { @has_coded(point) }
   claim is_in_shot_order(result)
 
-  var points = List<LinePoint>()
+  var points = List<LinePoint>(), last_cuts = Map<Line, Size>()
   for at, shot in @shots {
     invariant every point in points { point.shot < at and @has_coded(point) }
+    invariant every line: Line { @is_last_cut(last_cuts.get(line), line, at) }
 
-    if codes.parse(shot.code) is :on_line(line, marker) {
-      points.push(LinePoint { shot: at, line, marker })
+    match codes.parse(shot.code) {
+      :on_line(line, marker) =>
+        points.push(LinePoint { shot: at, line, marker, last_cut: last_cuts.get(line) })
+      :bad(_, some(line)) => last_cuts[line] = at
+      :bad(_, none) | :ground_shot => {}
     }
   }
 

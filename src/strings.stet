@@ -2,21 +2,23 @@
 // as when a surveyor zigzags between a bank's top and its toe.
 import ./codes { Line, Marker }
 
-// A point whose code puts it on a line. `shot` is its position among the day's shots.
-pub data LinePoint { shot: Size, line: Line, marker: Marker? }
+// A point whose code puts it on a line. `shot` is its position among the day's shots, and
+// `last_cut` is that of the latest mistyped marker before it on its line.
+pub data LinePoint { shot: Size, line: Line, marker: Marker?, last_cut: Size? }
 
 // A run of one line's points, in the order that they were shot.
 pub type CodeString { pub readonly points: List<LinePoint> }
   claim @points.size > 0
-  // Two strings are never joined: a string is on one line, and no start or end is inside it.
+  // Two strings are never joined: a string is on one line, and no start, end or cut is inside it.
   claim every point in @points { point.line == @points[0].line }
+  claim every point in @points { point.last_cut == @points[0].last_cut }
   claim every i in 1..@points.size {
     @points[i - 1].marker is not some(:end) and @points[i].marker is not some(:start)
   }
 
 // Whether one string stops between these two neighbors on a line, and another begins.
 fn is_break(earlier: LinePoint, later: LinePoint) -> Bool {
-  earlier.marker is some(:end) or later.marker is some(:start)
+  earlier.marker is some(:end) or later.marker is some(:start) or earlier.last_cut != later.last_cut
 }
 
 pub fn CodeString.line(self) -> Line { @points[0].line }
@@ -44,7 +46,7 @@ pub spec fn points_on(line: Line, strings: [CodeString]) -> [LinePoint] {
   strings.flat_map(string => string.points).filter(point => point.line == line)
 }
 
-// Whether one string of a line only gives way to another at a marker.
+// Whether one string of a line only gives way to another at a marker, good or mistyped.
 pub spec fn are_cut_at_markers(strings: [CodeString]) -> Bool {
   every j in 0..strings.size {
     every i in 0..j {
@@ -56,7 +58,8 @@ pub spec fn are_cut_at_markers(strings: [CodeString]) -> Bool {
 spec fn is_cut_between(earlier: CodeString, later: CodeString) -> Bool {
   earlier.line() == later.line()
     and (earlier.points[earlier.points.size - 1].marker is some(:end)
-      or later.points[0].marker is some(:start))
+      or later.points[0].marker is some(:start)
+      or earlier.points[0].last_cut != later.points[0].last_cut)
 }
 
 // Returns each line's strings, with the lines in the order that they were first shot.
@@ -149,7 +152,7 @@ fn split(points: [LinePoint]) -> List<CodeString> {
   claim result.flat_map(string => string.points) == points
   claim every string in result { string.line() == points[0].line }
 
-  // It only cuts at a marker.
+  // It only cuts at a marker, good or mistyped.
   claim every i in 1..result.size { is_cut_between(result[i - 1], result[i]) }
 
   var strings = List<CodeString>(), start = 0

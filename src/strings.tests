@@ -2,7 +2,9 @@
 fn strings_in(day: Str) -> Text {
   var points = List<LinePoint>()
   for shot, text in day.split(',').list() {
-    if codes.parse(text) is :on_line(line, marker) { points.push(LinePoint { shot, line, marker }) }
+    if codes.parse(text) is :on_line(line, marker) {
+      points.push(LinePoint { shot, line, marker, last_cut: none })
+    }
   }
 
   gather(points)
@@ -30,7 +32,7 @@ test "the strings agree with a plain model" (day: List<(Bool, Marker?)>) {
   var points = List<LinePoint>(), model = List<List<Size>>(), open: [Size?; 2] = [none, none]
   for shot, (is_second, marker) in day {
     number = if is_second { 1 } else { 0 }
-    points.push(LinePoint { shot, line: Line { feature: :tob, number }, marker })
+    points.push(LinePoint { shot, line: Line { feature: :tob, number }, marker, last_cut: none })
     if open[number] is some(at) and marker is not some(:start) {
       model[at].push(shot)
     } else {
