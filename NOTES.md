@@ -1,24 +1,15 @@
 # Notes
 
 ## Open questions
-- **May a contour's ends be rounded?** They are, to a thousandth, so each coordinate can be off by
-  half of one, which may be just outside the triangle (rule 4). More decimal places would shrink
-  that, but would change old results.
-- **Should one member be able to keep both workers busy?** They can, with two slow jobs, and then
-  others wait for minutes. A slow job can be small: 2,000 long, slanting strings side by side take
-  about 40 s, and twice as many are `too_complex`. One worker for each owner would stop the waiting,
-  but halve a lone firm's speed. A faster triangulation may reorder old contours (rule 10).
-- **Should a name be allowed to be an email address?** Sign-up refuses one, since the service can't
-  confirm it, and an owner who added `bo@example.com` might be sharing their job with anyone. An
-  account that already has such a name still works, but can't be added to another's job. If you
-  accept the risk, both can be allowed.
+None.
 
 ## Rules that must always hold
 1. Any code text gives a feature, a line number and a marker, or else a named error.
 2. Every unclosed string is reported. None is silently dropped, or joined to another, and no string
    runs past a mistyped marker on its own line.
 3. No triangle edge crosses a breakline, except where they share an endpoint.
-4. Each contour segment lies inside one triangle whose vertices straddle its elevation.
+4. Each contour segment lies inside one triangle whose vertices straddle its elevation, except that
+   its ends are rounded to a thousandth, which may put them just outside.
 5. An upload that was accepted is kept, and its job is regenerated, even if the server stops.
 6. I'm never given results that are older than my job's latest upload.
 7. Only a job's surveyors can see it or change it.
@@ -69,7 +60,9 @@
 - A regeneration that was interrupted is tried again at the next start, and about once a minute.
 - The log gets an upload's first 100 bad codes and first 100 unclosed strings, and a count if there
   are more. An unclosed string is logged with its first point.
-- Anyone who can reach the server may sign up. A name can't have an `@` after its first character.
+- Anyone who can reach the server may sign up. A name can't have an `@` after its first character, so
+  it can't be an email address. An older account with such a name still works, but can't be added to
+  another's job.
 - A job's surveyors may change it or leave it, and only its owner may delete it or choose its
   surveyors. Deleting an account deletes the jobs that it owns.
 - A deleted job is gone at once, and its stored points are erased afterward, a day at a time.

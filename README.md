@@ -14,6 +14,10 @@ It listens on `HOST` (127.0.0.1) and `PORT` (8080), and keeps its data in `DATA`
 (1GiB) and `MAX_FILES` (100000) limit what each owner's jobs may store. A day is one file, and a
 job's results are three. Give it about 3 GiB of memory.
 
+Two workers regenerate jobs. One member can keep both busy with two slow jobs, and then others may
+wait for minutes. A slow job can be small: 2,000 long, slanting strings side by side take about 40 s,
+and twice as many fail as `too_complex`.
+
 ```sh
 url=http://127.0.0.1:8080
 field() { python3 -c "import json, sys; print(json.load(sys.stdin)['$1'])"; }
@@ -149,7 +153,7 @@ jobs.
   failing disk.
 - Three messy jobs give the same results as they did in an earlier version.
 - The built server handles a job of 200,000 points, which takes it a few seconds. Some layouts take
-  far longer (NOTES.md).
+  far longer, as "Running it" says.
 - A job that's too large or over a quota fails, and doesn't stay pending. One slow job doesn't hold
   up another member's, and no revision is worked out twice unless it was interrupted.
 - Whoever can sign up can be added to a job.
