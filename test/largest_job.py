@@ -1,6 +1,7 @@
 #!/usr/bin/env python3
 """Runs the largest job through the built server, and stops the server while it regenerates."""
 import random
+from collections import Counter
 
 from client import HEADER, MAX_FILE_BYTES, MAX_POINTS, Member, start
 
@@ -33,6 +34,15 @@ def overlapping_file():
     """Each of 50,000 strings runs through 100,000 points, which is too much for any memory."""
     spots = [f"1,{easting},0,0,GS" for easting in range(100_000)]
     return HEADER + "\n".join(spots + ["2,0,0,0,TOB1 ST", "3,99999,0,0,TOB1 END"] * 50_000)
+
+
+def cut_file():
+    """Each of 50,000 lines has a start, two mistyped markers and an end, with the lines interleaved."""
+    lines, endings = MAX_POINTS // 4, ["ST", "STRT", "END X", "END"]
+    return HEADER + "".join(
+        f'{at},{at % COLUMNS},{at // COLUMNS},0,"TOB{at % lines} {endings[at // lines]}"\n'
+        for at in range(MAX_POINTS)
+    )
 
 
 def file_filled_with_codes(points, byte):
@@ -81,6 +91,16 @@ try:
             problems = ann.get(f"{job}/problems")["problems"]
             codes = [problem["code"] for problem in problems if problem["kind"] == "bad_code"]
             assert codes == [code.decode(errors="replace")] * points, (points, byte)
+
+    assert ann.call("PUT", f"{job}/days/2027-01-04", cut_file())[0] == 202
+    ann.wait_for(job, "ready")
+    assert ann.get(f"{job}/breaklines")["breaklines"] == []
+    found = Counter(problem.get("error") or problem["missing"] for problem in ann.get(f"{job}/problems")["problems"])
+    assert found == dict.fromkeys(["unknown_marker", "text_after_marker", "start", "end"], MAX_POINTS // 4)
+
+    left_open = cut_file().removesuffix('"\n').ljust(MAX_FILE_BYTES - 2) + '\n"'
+    status, reply = ann.call("PUT", f"{job}/days/2027-01-04", left_open)
+    assert status == 400 and f"line {MAX_POINTS + 1}: a quote isn't closed".encode() in reply, reply
 
     assert ann.call("PUT", f"{job}/days/2027-01-04", overlapping_file())[0] == 202
     ann.wait_for(job, "failed")
