@@ -143,6 +143,12 @@ a bad surface. It's proved that none is skipped, and that each means what it say
 Every change to the data is checked against the limits on a job's days and points, and on a member's
 jobs.
 
+**Checked by the compiler**
+
+Data that an earlier version stored still opens: every build compares its types with those in saved/.
+A stored day keeps its points, even if its file would now be refused, and saved results stay until
+the job is next regenerated. No test covers those two.
+
 **Only tested**
 - The triangles are Delaunay apart from the breaklines. There's a gap just when a crossing is
   reported, and one is only reported where breaklines do cross.

@@ -27,6 +27,11 @@ test "a mistyped end is a bad code, and leaves its string apart from the next" {
   expect found.closed.map(course => course.stops.map(stop => stop.x)) == [[2, 3]]
 }
 
+test "a code with a line break, as an earlier version could store, is still reported" {
+  expect linework_of("TOB1 ST\n2 TREE").bad_codes
+    == [BadCode { day: monday, point: "P0", code: "TOB1 ST\n2 TREE", error: :text_after_marker }]
+}
+
 // What follows a line's name in a code. With `no_space`, it names no line.
 table Ending | text: Str {
   plain      | ""
