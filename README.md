@@ -15,8 +15,8 @@ It listens on `HOST` (127.0.0.1) and `PORT` (8080), and keeps its data in `DATA`
 job's results are three. Give it about 3 GiB of memory.
 
 Two workers regenerate jobs. One member can keep both busy with two slow jobs, and then others may
-wait for minutes. A slow job can be small: 2,000 long, slanting strings side by side take about 40 s,
-and twice as many fail as `too_complex`.
+wait for minutes. A slow job can be small: 2,000 long, slanting strings side by side take about
+40 s, and twice as many fail as `too_complex`.
 
 ```sh
 url=http://127.0.0.1:8080
@@ -145,9 +145,9 @@ jobs.
 
 **Checked by the compiler**
 
-Data that an earlier version stored still opens: every build compares its types with those in saved/.
-A stored day keeps its points, even if its file would now be refused, and saved results stay until
-the job is next regenerated. No test covers those two.
+Data that an earlier version stored still opens: every build compares its types with those in
+saved/. A stored day keeps its points, even if its file would now be refused, and saved results stay
+until the job is next regenerated. No test covers those two.
 
 **Only tested**
 - The triangles are Delaunay apart from the breaklines. There's a gap just when a crossing is
