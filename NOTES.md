@@ -4,19 +4,24 @@
 None.
 
 ## Rules that must always hold
-1. Any code text gives a feature, a line number and a marker, or else a named error.
+1. With any code list, any code text gives a point, or a feature, a line number and a marker, or
+   else a named error.
 2. Every unclosed string is reported. None is silently dropped, or joined to another, and no string
    runs past a mistyped marker on its own line.
 3. No triangle edge crosses a breakline, except where they share an endpoint.
 4. Each contour segment lies inside one triangle whose vertices straddle its elevation, except that
    its ends are rounded to a thousandth, which may put them just outside.
 5. An upload that was accepted is kept, and its job is regenerated, even if the server stops.
-6. I'm never given results that are older than my job's latest upload.
+6. I'm never given results that are older than my job's latest upload, or that were made with an
+   earlier code list.
 7. Only a job's surveyors can see it or change it.
 8. No code refuses a day, unless it leaves it unclear where its cell ends.
 9. In an accepted file, every line after the header that isn't empty is one point, with its code as
    I typed it.
 10. Data that an earlier version stored still opens.
+11. Off-ground points never change the contours or the breaklines. Both are just what I'd get with
+    those rows deleted.
+12. Each off-ground point comes back exactly once, in `lines` or in `points`.
 
 ## Other rules
 - Lengths are rounded to a thousandth, with a half going away from zero. Coordinates may be up to
@@ -28,38 +33,41 @@ None.
 - Other columns are ignored, whatever they're named, and point names needn't be unique.
 - Spaces around a cell's text are dropped. A cell that begins with a space isn't a quoted one, so
   the code in `…, "GS"` keeps its quotes, and is a bad code.
-- The list of features is fixed. Any other feature is a bad code, so that a typing slip can't pass
-  as a spot height.
+- A feature that isn't in the job's code list is a bad code, so that a typing slip is reported. It's
+  still a spot height, even if the slip was in the name of a tree or a wire.
+- A code list's kinds have to be in small letters. A request of over 64 KiB gets 413, which leaves
+  room for the longest list, even if it's indented.
 - A string doesn't run on into the next day, so one whose end was forgotten can't be joined to
   another day's.
 - Where two breaklines cross, one of the segments is reported, and the surface has a gap along it.
-- A point in an unclosed string is still a spot height.
+- A point in an unclosed string is still a spot height, unless it's off the ground.
 - A second start on a line leaves the open string unclosed, and begins a new one.
 - Days are taken in order of date, and points in the order of their file. Where two shots or two
   breaklines disagree, the earlier is followed. A day's lines are in the order of their first good
   codes, so a mistyped marker doesn't move its line ahead of another.
-- A point that's exactly on a breakline becomes one of its points. To make a loop, end a string on
-  the position where it started.
+- A point on the ground that's exactly on a breakline becomes one of its points. To make a loop, end
+  a string on the position where it started.
 - A segment that crosses several breaklines is reported once, with the first of the earlier ones
   that it meets. So mending one crossing can bring another to light.
 - A closed string whose shots are all at one position is a breakline of one point.
-- The surface reaches the convex hull of the points. Contours are at multiples of the interval, with
-  the higher ground on their left, and a loop ends where it starts.
+- The surface reaches the convex hull of the points on the ground. Contours are at multiples of the
+  interval, with the higher ground on their left, and a loop ends where it starts.
 - A point that's exactly at a contour's level counts as above it. So a lone summit or a flat floor
   at that level has no contour, and a ridge at that level has one along each side.
 - A job whose last day is deleted is regenerated, and has `no_triangles`. It isn't `empty` again.
 - Every upload makes a new revision, even if it repeats a file or an idempotency key.
-- A file may have 16 MiB and 100 columns, and a job 200,000 points, 1,000 days and 100 surveyors
-  besides its owner. A member may own 1,000 jobs.
+- A file may have 16 MiB and 100 columns, and a job 200,000 points on or off the ground, 1,000 days
+  and 100 surveyors besides its owner. A member may own 1,000 jobs.
 - A job fails as `too_complex` if it takes over 2 minutes of CPU time or 1 GiB, as `over_quota` if
   its results don't fit its owner's `QUOTA` or `MAX_FILES`, and as `internal_error` at a bug. It's
-  tried again when a day or its interval changes.
+  tried again when a day, its interval or its code list changes.
 - An upload that doesn't fit the owner's `QUOTA` gets 403, and one past `MAX_FILES` gets 507.
 - Two jobs are regenerated at a time, and members take turns. A regeneration stops early if its job
   is deleted or gets a new revision.
 - A regeneration that was interrupted is tried again at the next start, and about once a minute.
 - The log gets an upload's first 100 bad codes and first 100 unclosed strings, and a count if there
-  are more. An unclosed string is logged with its first point.
+  are more. An unclosed string is logged with its first point. They follow the code list that the
+  job has as the day is saved. A new list logs nothing.
 - Anyone who can reach the server may sign up. A name can't have an `@` after its first character, so
   it can't be an email address. An older account with such a name still works, but can't be added to
   another's job.
