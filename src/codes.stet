@@ -1,22 +1,12 @@
 // Field codes, such as "TOB12 ST": a feature, the number of its line, and perhaps a marker.
-
-// A point's code names a feature by its abbreviation, in either case.
-pub type Feature =
-  | tob  // top of bank
-  | toe  // toe of bank
-  | eor  // edge of road
-  | cl   // centerline
-  | kerb
-  | ditch
-  | wall
-  | brk  // any other break in the slope
+import ./code_list { CodeList, letters }
 
 pub type LineNumber = Int where 0 <= it <= 999_999
 
-// Which line a point is on, such as TOB12.
-pub data Line { feature: Feature, number: LineNumber }
+// Which line a point is on, such as TOB12. Its feature is in capitals.
+pub data Line { feature: Text, number: LineNumber }
 
-pub fn Line.name(self) -> Text { "{@feature.name.upper_ascii()}{@number}" }
+pub fn Line.name(self) -> Text { "{@feature}{@number}" }
 
 pub type Marker = start | end
 
@@ -35,9 +25,13 @@ pub type Code =
   | on_line(line: Line, marker: Marker?)
   | bad(error: CodeError, named: Line?)
 
-const letters = ascii_set_where(c => c is 'a'..='z')
+// All the letters that the code begins with, in capitals.
+fn feature_of(text: Str) -> Text {
+  name = text.words().first() else ""
+  name.first_bytes(name.skip(0, letters)).upper_ascii()
+}
 
-pub fn parse(text: Str) -> Code {
+pub fn parse(text: Str, list: CodeList) -> Code {
   claim never panics
   claim terminates
 
@@ -46,14 +40,14 @@ pub fn parse(text: Str) -> Code {
     (named is not none) == (error is :unknown_marker | :text_after_marker)
   }
 
-  lower = text.lower_ascii()
-  var words = lower.words()
+  var words = text.words()
   name = words.next() else return :bad(:empty, none)
+  feature = feature_of(text)
+  kind = list.kind_of(feature) else return :bad(:unknown_feature, none)
+  digits = name.bytes[name.skip(0, letters)..]
   marker = words.next()
-  number_at = name.skip(0, letters)
-  (abbreviation, digits) = (name.bytes[..number_at], name.bytes[number_at..])
 
-  if abbreviation == "gs".bytes {
+  if kind is :ground {
     return if digits.is_empty() and marker is none {
       :ground_shot
     } else {
@@ -61,12 +55,10 @@ pub fn parse(text: Str) -> Code {
     }
   }
 
-  feature = Feature.all.first_where(each => each.name.bytes == abbreviation)
-    else return :bad(:unknown_feature, none)
   if digits.is_empty() { return :bad(:missing_line_number, none) }
   line = Line { feature, number: line_number(digits) else return :bad(:bad_line_number, none) }
   word = marker else return :on_line(line, none)
-  known = marker_named(word) else return :bad(:unknown_marker, line)
+  known = marker_named(word.lower_ascii()) else return :bad(:unknown_marker, line)
   if words.next() is none { :on_line(line, known) } else { :bad(:text_after_marker, line) }
 }
 

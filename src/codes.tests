@@ -1,13 +1,18 @@
-fn on(feature: Feature, number: LineNumber, marker: Marker?) -> Code {
+import ./code_list { standard }
+import ./samples { list_of }
+
+fn on(feature: Str, number: LineNumber, marker: Marker?) -> Code {
   :on_line(Line { feature, number }, marker)
 }
 
-test parse {
+fn parse_standard(text: Str) -> Code { parse(text, standard) }
+
+test parse_standard {
   "GS"                         => :ground_shot
-  "TOB1"                       => on(:tob, 1, none)
-  "TOE12 ST"                   => on(:toe, 12, :start)
-  " eor007\tEnd "              => on(:eor, 7, :end)
-  "BRK999999"                  => on(:brk, 999_999, none)
+  "TOB1"                       => on("TOB", 1, none)
+  "TOE12 ST"                   => on("TOE", 12, :start)
+  " eor007\tEnd "              => on("EOR", 7, :end)
+  "BRK999999"                  => on("BRK", 999_999, none)
   ""                           => :bad(:empty, none)
   "  "                         => :bad(:empty, none)
   "TBO1"                       => :bad(:unknown_feature, none)
@@ -23,14 +28,28 @@ test parse {
   "TOB99999999999999999999999" => :bad(:bad_line_number, none)
   "GS1"                        => :bad(:ground_shot_on_line, none)
   "GS ST"                      => :bad(:ground_shot_on_line, none)
-  "TOB1 EDN"                   => :bad(:unknown_marker, Line { feature: :tob, number: 1 })
-  "TOB1 ST END"                => :bad(:text_after_marker, Line { feature: :tob, number: 1 })
+  "TOB1 EDN"                   => :bad(:unknown_marker, Line { feature: "TOB", number: 1 })
+  "TOB1 ST END"                => :bad(:text_after_marker, Line { feature: "TOB", number: 1 })
 }
 
-test "every line's codes read back" (line: Line) {
-  expect parse(line.name()) == :on_line(line, none)
-  expect parse("{line.name()} ST") == :on_line(line, :start)
-  expect parse("{line.name()} END") == :on_line(line, :end)
-  expect parse("{line.name()} STRT") == :bad(:unknown_marker, line)
-  expect parse("{line.name()} END X") == :bad(:text_after_marker, line)
+test "every line's codes read back" (feature: code_list.Feature, number: LineNumber) {
+  (list, line) = (list_of([(feature, :breakline)]), Line { feature: feature.upper_ascii(), number })
+  expect parse(line.name(), list) == :on_line(line, none)
+  expect parse("{line.name()} ST", list) == :on_line(line, :start)
+  expect parse("{line.name()} END", list) == :on_line(line, :end)
+  expect parse("{line.name()} STRT", list) == :bad(:unknown_marker, line)
+  expect parse("{line.name()} END X", list) == :bad(:text_after_marker, line)
+}
+
+fn parse_road(text: Str) -> Code { parse(text, samples.road_list()) }
+
+test parse_road {
+  "ng"      => :ground_shot
+  "ep01 st" => on("EP", 1, :start)
+  "NG2"     => :bad(:ground_shot_on_line, none)
+  "EP"      => :bad(:missing_line_number, none)
+  "GS"      => :bad(:unknown_feature, none)
+  "TOB1"    => :bad(:unknown_feature, none)
+  "E1"      => :bad(:unknown_feature, none)
+  "EPS1"    => :bad(:unknown_feature, none)
 }

@@ -9,6 +9,7 @@ import server/http { Accepted, Request, Response, SignedIn }
 import server/jobs
 import server/verbs { Verbs }
 import ./access { Member }
+import ./code_list
 import ./linework { Day, Linework }
 import ./point_file
 import ./regeneration
@@ -82,7 +83,7 @@ fn read_day(date: Date, file: [u8]) -> (Day, Linework) {
   }
 
   day = Day { date, shots }
-  (day, day.linework())
+  (day, day.linework(code_list.standard))
 }
 
 // One upload in the wrong code list mustn't flood the log. The job's problems list them all.

@@ -1,5 +1,6 @@
 // Turns a day's codes into the strings that become breaklines, and reports the rest.
 import time { Date }
+import ./code_list { CodeList }
 import ./codes { Line }
 import ./geometry { Position }
 import ./problems { BadCode, LineId, Problem, UnclosedString, bad_codes_among, unclosed_among }
@@ -17,33 +18,33 @@ pub fn Linework.problems(self) -> List<Problem> {
     + @unclosed.map(report => Problem.unclosed_string(report))
 }
 
-pub fn Day.linework(self) -> Linework {
+pub fn Day.linework(self, list: CodeList) -> Linework {
   // Each closed string is kept, and each of the others has a report of its own.
   claim result.closed
-    == @strings().filter(string => string.missing() is none).map(string => @course(string))
-  claim result.unclosed == @strings().filter_map(string => @report(string))
+    == @strings(list).filter(string => string.missing() is none).map(string => @course(string))
+  claim result.unclosed == @strings(list).filter_map(string => @report(string))
 
   // Each code that doesn't parse is reported as it was typed.
   claim every shot in @shots {
-    if codes.parse(shot.code) is :bad(error, _) {
+    if codes.parse(shot.code, list) is :bad(error, _) {
       result.bad_codes.has(BadCode { day: @date, point: shot.name, code: shot.code, error })
     }
   }
 
-  all = @strings()
+  all = @strings(list)
   Linework {
     closed: all.filter(string => string.missing() is none).map(string => @course(string)),
     unclosed: all.filter_map(string => @report(string)),
-    bad_codes: @bad_codes(),
+    bad_codes: @bad_codes(list),
   }
 }
 
 // All of the day's strings, closed or not. A point is known by its place among the shots, since
 // names needn't be unique.
-pub fn Day.strings(self) -> List<CodeString> {
+pub fn Day.strings(self, list: CodeList) -> List<CodeString> {
   // Their points are just the shots that are coded for a line.
   claim every at, shot in @shots {
-    if codes.parse(shot.code) is :on_line(_, _) {
+    if codes.parse(shot.code, list) is :on_line(_, _) {
       any string in result {
         any point in string.points { point.shot == at }
       }
@@ -51,7 +52,7 @@ pub fn Day.strings(self) -> List<CodeString> {
   }
 
   claim every string in result {
-    every point in string.points { @has_coded(point) }
+    every point in string.points { @has_coded(list, point) }
   }
 
   // Each comes once, in the order that it was shot, and a line is only cut at a marker, good or
@@ -62,29 +63,31 @@ pub fn Day.strings(self) -> List<CodeString> {
   // No string runs past a mistyped marker on its own line.
   claim every string in result {
     every at in string.points[0].shot..string.points[string.points.size - 1].shot {
-      not @cuts(at, string.line())
+      not @cuts(list, at, string.line())
     }
   }
 
-  strings.gather(@line_points())
+  strings.gather(@line_points(list))
 }
 
 // Whether that shot's code has a mistyped marker, and names that line.
-spec fn Day.cuts(self, at: Int, line: Line) -> Bool {
-  0 <= at < @shots.size and codes.parse(@shots[at].code) is :bad(_, named) and named == line
+spec fn Day.cuts(self, list: CodeList, at: Int, line: Line) -> Bool {
+  0 <= at < @shots.size and codes.parse(@shots[at].code, list) is :bad(_, named) and named == line
 }
 
-spec fn Day.has_coded(self, point: LinePoint) -> Bool {
+spec fn Day.has_coded(self, list: CodeList, point: LinePoint) -> Bool {
   point.shot < @shots.size
-    and codes.parse(@shots[point.shot].code) == :on_line(point.line, point.marker)
-    and @is_last_cut(point.last_cut, point.line, point.shot)
+    and codes.parse(@shots[point.shot].code, list) == :on_line(point.line, point.marker)
+    and @is_last_cut(list, point.last_cut, point.line, point.shot)
 }
 
 // Whether `found` is the last shot before `end` that cuts the line, or is none if no shot does.
-spec fn Day.is_last_cut(self, found: Size?, line: Line, end: Int) -> Bool {
+spec fn Day.is_last_cut(self, list: CodeList, found: Size?, line: Line, end: Int) -> Bool {
   match found {
-    some(cut) => cut < end and @cuts(cut, line) and every at in cut + 1..end { not @cuts(at, line) }
-    none => every at in 0..end { not @cuts(at, line) }
+    some(cut) => cut < end
+      and @cuts(list, cut, line)
+      and every at in cut + 1..end { not @cuts(list, at, line) }
+    none => every at in 0..end { not @cuts(list, at, line) }
   }
 }
 
@@ -94,22 +97,22 @@ spec fn is_in_shot_order(points: [LinePoint]) -> Bool {
   }
 }
 
-fn Day.line_points(self) -> List<LinePoint> {
+fn Day.line_points(self, list: CodeList) -> List<LinePoint> {
   claim every at, shot in @shots {
-    if codes.parse(shot.code) is :on_line(_, _) {
+    if codes.parse(shot.code, list) is :on_line(_, _) {
       any point in result { point.shot == at }
     }
   }
 
-  claim every point in result { @has_coded(point) }
+  claim every point in result { @has_coded(list, point) }
   claim is_in_shot_order(result)
 
   var points = List<LinePoint>(), last_cuts = Map<Line, Size>()
   for at, shot in @shots {
-    invariant every point in points { point.shot < at and @has_coded(point) }
-    invariant every line: Line { @is_last_cut(last_cuts.get(line), line, at) }
+    invariant every point in points { point.shot < at and @has_coded(list, point) }
+    invariant every line: Line { @is_last_cut(list, last_cuts.get(line), line, at) }
 
-    match codes.parse(shot.code) {
+    match codes.parse(shot.code, list) {
       :on_line(line, marker) =>
         points.push(LinePoint { shot: at, line, marker, last_cut: last_cuts.get(line) })
       :bad(_, some(line)) => last_cuts[line] = at
@@ -152,9 +155,9 @@ pub fn Day.course(self, string: CodeString) -> Course {
   }
 }
 
-fn Day.bad_codes(self) -> List<BadCode> {
+fn Day.bad_codes(self, list: CodeList) -> List<BadCode> {
   @shots.filter_map(shot => {
-    :bad(error, _) = codes.parse(shot.code) else return none
+    :bad(error, _) = codes.parse(shot.code, list) else return none
     BadCode { day: @date, point: shot.name, code: shot.code, error }
   })
 }

@@ -1,3 +1,4 @@
+import ./code_list { standard }
 import ./shots { Length }
 
 const monday = Date.of(2027, 1, 4) else panic("that's a date")
@@ -8,7 +9,7 @@ fn linework_of(day: Str) -> Linework {
     shots.push(Shot { name: "P{at}", easting: Length.units(at), northing: 0, elevation: 0, code })
   }
 
-  Day { date: monday, shots }.linework()
+  Day { date: monday, shots }.linework(standard)
 }
 
 test "an unclosed string is reported with all of its points, and isn't a breakline" {
@@ -83,7 +84,7 @@ test "unclosed strings each get a report, even if their points have the same nam
     code,
   })
 
-  expect Day { date: monday, shots }.linework().unclosed == [
+  expect Day { date: monday, shots }.linework(standard).unclosed == [
     UnclosedString { day: monday, line: "TOB1", missing: :end, points: ["P"] },
     UnclosedString { day: monday, line: "TOB1", missing: :end, points: ["P"] },
     UnclosedString { day: monday, line: "TOE1", missing: :start, points: ["P"] },

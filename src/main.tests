@@ -8,6 +8,7 @@ import server/scenarios {
   count_writes_containing, day, kill, power_loss, send_sigterm, set_disk_fault, start, wait,
 }
 import server/two_worlds
+import ./code_list { standard }
 import ./report
 import ./samples { ridge }
 import ./shots { Interval }
@@ -609,7 +610,7 @@ test "however often a job is asked for, no revision is worked out twice" (nudges
 // What's generated from the files of January 4 and 5, with no server in between.
 fn documents_of(files: [Text?], interval: Interval) -> Map<Text, Text> {
   days = [0, 1][..].filter_map(at => samples.day_of(4 + at, try files[at]))
-  generated = report.generate(days, interval)
+  generated = report.generate(days, standard, interval)
   Map.of_pairs([
     (Text("contours"), json.encode(generated.contours)),
     (Text("breaklines"), json.encode(generated.breaklines)),

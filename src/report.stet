@@ -1,5 +1,6 @@
 // What a job's surveyors get back.
 import json { Json }
+import ./code_list { CodeList }
 import ./contours
 import ./linework { Day }
 import ./problems { Problem, TooManyContours, bad_codes_among, unclosed_among }
@@ -23,17 +24,25 @@ fn Contour.of(line: contours.Contour) -> Contour {
 
 pub data Report { contours: List<Contour>, breaklines: List<Breakline>, problems: List<Problem> }
 
-pub fn generate(days: [Day], interval: Interval, max_segments: Int = 2_000_000) -> Report {
+pub fn generate(
+  days: [Day],
+  list: CodeList,
+  interval: Interval,
+  max_segments: Int = 2_000_000,
+) -> Report {
   // Each unclosed string and each bad code is reported once, whatever else is wrong with the job.
-  claim unclosed_among(result.problems) == days.flat_map(day => day.linework().unclosed)
-  claim bad_codes_among(result.problems) == days.flat_map(day => day.linework().bad_codes)
+  claim unclosed_among(result.problems) == days.flat_map(day => day.linework(list).unclosed)
+  claim bad_codes_among(result.problems) == days.flat_map(day => day.linework(list).bad_codes)
 
   // Each closed string is a breakline, and nothing else is.
-  claim surface.are_breaklines_of(result.breaklines, days.flat_map(day => day.linework().closed))
+  claim surface.are_breaklines_of(
+    result.breaklines,
+    days.flat_map(day => day.linework(list).closed),
+  )
 
   // The breaklines are those that the triangles were checked against. The contours are all that
   // are drawn through those triangles, unless it's reported that there would be too many.
-  spec checked = surface.build(days)
+  spec checked = surface.build(days, list)
   spec step = interval.units
   claim result.breaklines == checked.breaklines
   claim if contours.segment_count(checked.triangles, step) <= max_segments {
@@ -45,7 +54,7 @@ pub fn generate(days: [Day], interval: Interval, max_segments: Int = 2_000_000) 
   claim checked.problems.is_prefix_of(result.problems)
   claim if checked.triangles.is_empty() { result.problems.has(:no_triangles) }
 
-  built = surface.build(days)
+  built = surface.build(days, list)
   var report = Report { contours: [], breaklines: built.breaklines, problems: built.problems }
   if built.triangles.is_empty() { report.problems.push(:no_triangles) }
   segments = contours.segment_count(built.triangles, interval.units)

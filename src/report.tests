@@ -1,11 +1,12 @@
 import codec
 import random
 import sha256
+import ./code_list { standard }
 import ./contours { Node, Triangle }
 import ./samples { day_of, ridge }
 
 test "contours go around a ridge, and don't cut through it" {
-  report = generate([day_of(4, ridge)], 1)
+  report = generate([day_of(4, ridge)], standard, 1)
   expect report.contours.map(contour => json.encode(contour)) == [
     `{"elevation":11.000,"points":[[75.000,2.000],[25.000,2.000]]}`,
     `{"elevation":11.000,"points":[[25.000,-2.000],[75.000,-2.000]]}`,
@@ -15,13 +16,14 @@ test "contours go around a ridge, and don't cut through it" {
 }
 
 test "points that cover no ground are a problem" {
-  report = generate([day_of(4, each("", "1,0,0,0,GS", "1,0,0,0,GS\n2,1,1,5,GS\n3,2,2,9,GS"))], 1)
+  report =
+    generate([day_of(4, each("", "1,0,0,0,GS", "1,0,0,0,GS\n2,1,1,5,GS\n3,2,2,9,GS"))], standard, 1)
   expect report.contours.is_empty() and report.problems == [:no_triangles]
 }
 
 test "too many contours are a problem, and the breaklines are still given" {
-  expect generate([day_of(4, ridge)], 1, max_segments: 4).problems.is_empty()
-  report = generate([day_of(4, ridge)], 1, max_segments: 3)
+  expect generate([day_of(4, ridge)], standard, 1, max_segments: 4).problems.is_empty()
+  report = generate([day_of(4, ridge)], standard, 1, max_segments: 3)
   expect report.problems == [:too_many_contours(TooManyContours { segments: 4, limit: 3 })]
   expect report.contours.is_empty() and report.breaklines.size == 1
 }
@@ -35,7 +37,7 @@ fn outcome_of(codes: Str) -> List<Text> {
     rows.push("{n},{10 * n},{n * n},10,{code}")
   }
 
-  report = generate([day_of(4, rows.join("\n"))], 1)
+  report = generate([day_of(4, rows.join("\n"))], standard, 1)
   report.breaklines.map(it => "{it.line} {it.points.map(point => point.point).join("-")}")
     + report.problems.map(problem => match problem {
       :bad_code(bad) => "{bad.point} {bad.error}"
@@ -116,14 +118,14 @@ test "the contours have exactly one segment for each triangle that straddles eac
     taken.map(shot => "P,{shot.x},{shot.y},{shot.z - 3},{codes[shot.code]}").join("\n"),
   )
   var expected = List<(Int, List<(Int, Int)>)>(), found = List<(Int, List<(Int, Int)>)>()
-  for triangle in surface.build([day]).triangles {
+  for triangle in surface.build([day], standard).triangles {
     for level in -3_000..=3_000 by 500 {
       ends = model_segment(triangle, level)
       if ends.size == 2 { expected.push((level, ends)) }
     }
   }
 
-  for contour in generate([day], 0.5).contours {
+  for contour in generate([day], standard, 0.5).contours {
     path = contour.points.map(([x, y]) => (x.units, y.units))
     for i in 1..path.size {
       found.push((contour.elevation.units, path[i - 1..=i].sorted()))
@@ -147,7 +149,7 @@ fn digest_of_messy_job(seed: Int, width: Int) -> Text {
     days.push(day_of(date, rows.join("\n")))
   }
 
-  Report { contours: drawn, breaklines, problems: found } = generate(days, 0.5)
+  Report { contours: drawn, breaklines, problems: found } = generate(days, standard, 0.5)
   codec.hex(sha256.sha256(json.encode(drawn) + json.encode(breaklines) + json.encode(found))[..8])
 }
 

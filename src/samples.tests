@@ -1,5 +1,6 @@
-// Days of points for other modules' tests.
+// Days of points and code lists for other modules' tests.
 import time { Date }
+import ./code_list { CodeList, Entry, Kind }
 import ./linework { Day }
 import ./point_file
 
@@ -19,3 +20,10 @@ pub const ridge = """
   3,50,4,10,GS
   4,100,0,12,TOB1 END
   """
+
+pub fn list_of(codes: [(Str, Kind)]) -> CodeList {
+  CodeList.from_entries(codes.map(((code, kind)) => Entry { code, kind }))
+    else panic("no code is there twice")
+}
+
+pub fn road_list() -> CodeList { list_of([("EP", :breakline), ("NG", :ground)]) }

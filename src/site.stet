@@ -15,13 +15,13 @@ type Site {
     vertex < @points.size and @points[vertex].position() == position
   }
 
-fn Site.add_day(edit self, day: Day) {
-  claim unclosed_among(@problems) == unclosed_among(old @problems) + day.linework().unclosed
-  claim bad_codes_among(@problems) == bad_codes_among(old @problems) + day.linework().bad_codes
-  claim @courses == old @courses + day.linework().closed
+fn Site.add_day(edit self, day: Day, list: CodeList) {
+  claim unclosed_among(@problems) == unclosed_among(old @problems) + day.linework(list).unclosed
+  claim bad_codes_among(@problems) == bad_codes_among(old @problems) + day.linework(list).bad_codes
+  claim @courses == old @courses + day.linework(list).closed
   claim @shots == old @shots + day.shots
 
-  found = day.linework()
+  found = day.linework(list)
   @problems.append(found.problems())
   for shot in day.shots { @add_shot(day.date, shot) }
 

@@ -1,8 +1,10 @@
+import ./code_list { standard }
+
 // Describes the strings in a day of codes, such as "TOB1 ST,TOB1 END".
 fn strings_in(day: Str) -> Text {
   var points = List<LinePoint>()
   for shot, text in day.split(',').list() {
-    if codes.parse(text) is :on_line(line, marker) {
+    if codes.parse(text, standard) is :on_line(line, marker) {
       points.push(LinePoint { shot, line, marker, last_cut: none })
     }
   }
@@ -32,7 +34,7 @@ test "the strings agree with a plain model" (day: List<(Bool, Marker?)>) {
   var points = List<LinePoint>(), model = List<List<Size>>(), open: [Size?; 2] = [none, none]
   for shot, (is_second, marker) in day {
     number = if is_second { 1 } else { 0 }
-    points.push(LinePoint { shot, line: Line { feature: :tob, number }, marker, last_cut: none })
+    points.push(LinePoint { shot, line: Line { feature: "TOB", number }, marker, last_cut: none })
     if open[number] is some(at) and marker is not some(:start) {
       model[at].push(shot)
     } else {

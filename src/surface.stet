@@ -3,6 +3,7 @@ part site
 
 import json { Json }
 import time { Date }
+import ./code_list { CodeList }
 import ./contours { Node, Triangle }
 import ./coverage { Spanning }
 import ./crossings
@@ -137,30 +138,31 @@ pub spec fn Surface.has_no_needless_gap(self) -> Bool {
 }
 
 // Where two shots or two breaklines disagree, the earlier one in `days` is followed.
-pub fn build(days: [Day]) -> Surface {
+pub fn build(days: [Day], list: CodeList) -> Surface {
   claim result.spans_no_breakline()
 
   // No ground is left out, but for triangles that would span one.
   claim result.covers(shots_of(days)) and result.has_no_needless_gap()
 
   // The days' reports are all passed on, once each.
-  claim unclosed_among(result.problems) == days.flat_map(day => day.linework().unclosed)
-  claim bad_codes_among(result.problems) == days.flat_map(day => day.linework().bad_codes)
+  claim unclosed_among(result.problems) == days.flat_map(day => day.linework(list).unclosed)
+  claim bad_codes_among(result.problems) == days.flat_map(day => day.linework(list).bad_codes)
 
   // The breaklines are just the closed strings.
-  claim are_breaklines_of(result.breaklines, days.flat_map(day => day.linework().closed))
+  claim are_breaklines_of(result.breaklines, days.flat_map(day => day.linework(list).closed))
 
   var site = Site {}
   for at, day in days {
-    invariant unclosed_among(site.problems) == days[..at].flat_map(done => done.linework().unclosed)
+    invariant unclosed_among(site.problems)
+      == days[..at].flat_map(done => done.linework(list).unclosed)
     invariant bad_codes_among(site.problems)
-      == days[..at].flat_map(done => done.linework().bad_codes)
+      == days[..at].flat_map(done => done.linework(list).bad_codes)
 
-    invariant site.courses == days[..at].flat_map(done => done.linework().closed)
+    invariant site.courses == days[..at].flat_map(done => done.linework(list).closed)
 
     invariant site.shots == shots_of(days[..at])
 
-    site.add_day(day)
+    site.add_day(day, list)
   }
 
   surface = site.triangulate()

@@ -1,3 +1,4 @@
+import ./code_list { standard }
 import ./problems { LineId, UnclosedString }
 import ./samples { day_of, january, ridge }
 
@@ -12,21 +13,21 @@ fn is_ridge_spanned(surface: Surface) -> Bool {
 fn names(breakline: Breakline) -> Text { breakline.points.map(point => point.point).join(" ") }
 
 test "a closed string is a breakline, which the triangles follow" {
-  surface = build([day_of(4, ridge)])
+  surface = build([day_of(4, ridge)], standard)
   expect surface.breaklines.map(breakline => names(breakline)) == ["1 4"]
   expect surface.triangles.size == 2 and not is_ridge_spanned(surface)
   expect surface.problems.is_empty()
 }
 
 test "the points of a bad code and an unclosed string are still spot heights" {
-  surface = build([day_of(4, ridge.replace("END", "EDN"))])
+  surface = build([day_of(4, ridge.replace("END", "EDN"))], standard)
   expect surface.breaklines.is_empty()
   expect surface.triangles.size == 2 and is_ridge_spanned(surface)
   expect surface.problems is [:bad_code(_), :unclosed_string(_)]
 }
 
 test "a string isn't joined to another day's" {
-  surface = build([day_of(4, "1,0,0,1,TOB1 ST"), day_of(5, "2,9,9,1,TOB1 END")])
+  surface = build([day_of(4, "1,0,0,1,TOB1 ST"), day_of(5, "2,9,9,1,TOB1 END")], standard)
   expect surface.breaklines.is_empty()
   expect surface.problems == [
     :unclosed_string(UnclosedString {
@@ -45,25 +46,26 @@ test "a string isn't joined to another day's" {
 }
 
 test "a point that's exactly on a breakline becomes part of it" {
-  surface = build([day_of(4, ridge), day_of(5, "5,30,0,12,GS")])
+  surface = build([day_of(4, ridge), day_of(5, "5,30,0,12,GS")], standard)
   expect names(surface.breaklines[0]) == "1 5 4"
 }
 
 test "a position that's shot twice is only reported if the elevations differ" {
-  surface = build([day_of(4, ridge), day_of(5, "5,0,0,12,GS\n6,50,4,10.001,GS")])
+  surface = build([day_of(4, ridge), day_of(5, "5,0,0,12,GS\n6,50,4,10.001,GS")], standard)
   used = PointId { day: january(4), point: "3" }
   expect surface.problems
     == [:conflicting_elevation(ConflictingElevation { day: january(5), point: "6", used })]
-  expect surface.triangles == build([day_of(4, ridge)]).triangles
+  expect surface.triangles == build([day_of(4, ridge)], standard).triangles
 }
 
 test "a string may end where it started" {
-  surface = build([day_of(4, "1,0,0,1,BRK1 ST\n2,9,0,1,BRK1\n3,0,9,1,BRK1\n4,0,0,1,BRK1 END")])
+  surface =
+    build([day_of(4, "1,0,0,1,BRK1 ST\n2,9,0,1,BRK1\n3,0,9,1,BRK1\n4,0,0,1,BRK1 END")], standard)
   expect names(surface.breaklines[0]) == "1 2 3 1" and surface.problems.is_empty()
 }
 
 test "breaklines that cross are both kept, and are reported" {
-  surface = build([day_of(4, ridge), day_of(5, "5,50,-4,10,TOE2 ST\n6,50,4,10,TOE2 END")])
+  surface = build([day_of(4, ridge), day_of(5, "5,50,-4,10,TOE2 ST\n6,50,4,10,TOE2 END")], standard)
   expect surface.breaklines.size == 2 and surface.triangles.is_empty()
   expect surface.problems == [
     :crossing_breaklines(CrossingBreaklines {
@@ -91,7 +93,7 @@ test "no job fails the checks on its surface, and only a reported crossing leave
     "P,{(shot.x - 3) * scale}{nudge},{(shot.y - 3) * scale},0,{codes[shot.code]}"
   })
 
-  surface = build([day_of(4, rows.join("\n")), day_of(5, rows.reversed().join("\n"))])
+  surface = build([day_of(4, rows.join("\n")), day_of(5, rows.reversed().join("\n"))], standard)
   expect surface.gap.is_empty()
     != surface.problems.any(problem => problem is :crossing_breaklines(_))
 }
