@@ -1,6 +1,11 @@
 // A job's code list, which says what kind of thing each feature is.
 
-pub type Kind = ground | breakline
+pub table Kind     | is_off_ground: Bool {
+  ground           | false
+  breakline        | false
+  off_ground_point | true  // such as a tree or a pipe invert
+  off_ground_line  | true  // such as a wire or a fence top
+}
 
 pub const letters = ascii_set_where(c => c is 'a'..='z' | 'A'..='Z')
 

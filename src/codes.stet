@@ -18,10 +18,12 @@ pub type CodeError =
   | ground_shot_on_line
   | unknown_marker
   | text_after_marker
+  | marker_on_point
 
-// A ground shot is a spot height, which is on no line. Nor is a bad code, but it may name one.
+// A bad code is on no line, but it may name one.
 pub type Code =
   | ground_shot
+  | off_ground_point
   | on_line(line: Line, marker: Marker?)
   | bad(error: CodeError, named: Line?)
 
@@ -29,6 +31,11 @@ pub type Code =
 fn feature_of(text: Str) -> Text {
   name = text.words().first() else ""
   name.first_bytes(name.skip(0, letters)).upper_ascii()
+}
+
+// Only the feature decides this, so a slip in the rest of a tree's code can't make it a hill.
+pub fn is_off_ground(text: Str, list: CodeList) -> Bool {
+  list.kind_of(feature_of(text)) is some(kind) and kind.is_off_ground
 }
 
 pub fn parse(text: Str, list: CodeList) -> Code {
@@ -47,12 +54,13 @@ pub fn parse(text: Str, list: CodeList) -> Code {
   digits = name.bytes[name.skip(0, letters)..]
   marker = words.next()
 
-  if kind is :ground {
-    return if digits.is_empty() and marker is none {
-      :ground_shot
-    } else {
-      :bad(:ground_shot_on_line, none)
-    }
+  match kind {
+    :ground if digits.is_empty() and marker is none => return :ground_shot
+    :ground => return :bad(:ground_shot_on_line, none)
+    :off_ground_point if marker is some(word) and marker_named(word.lower_ascii()) is not none =>
+      return :bad(:marker_on_point, none)
+    :off_ground_point => return :off_ground_point
+    :breakline | :off_ground_line => {}
   }
 
   if digits.is_empty() { return :bad(:missing_line_number, none) }

@@ -44,12 +44,33 @@ test "every line's codes read back" (feature: code_list.Feature, number: LineNum
 fn parse_road(text: Str) -> Code { parse(text, samples.road_list()) }
 
 test parse_road {
-  "ng"      => :ground_shot
-  "ep01 st" => on("EP", 1, :start)
-  "NG2"     => :bad(:ground_shot_on_line, none)
-  "EP"      => :bad(:missing_line_number, none)
-  "GS"      => :bad(:unknown_feature, none)
-  "TOB1"    => :bad(:unknown_feature, none)
-  "E1"      => :bad(:unknown_feature, none)
-  "EPS1"    => :bad(:unknown_feature, none)
+  "ng"            => :ground_shot
+  "ep01 st"       => on("EP", 1, :start)
+  "NG2"           => :bad(:ground_shot_on_line, none)
+  "EP"            => :bad(:missing_line_number, none)
+  "GS"            => :bad(:unknown_feature, none)
+  "TOB1"          => :bad(:unknown_feature, none)
+  "E1"            => :bad(:unknown_feature, none)
+  "EPS1"          => :bad(:unknown_feature, none)
+  "tree7"         => :off_ground_point
+  `TREE 12" oak`  => :off_ground_point
+  "TREE-2 oak ST" => :off_ground_point
+  "TREE3ST"       => :off_ground_point
+  "TREE STUMP"    => :off_ground_point
+  "TREE3 st"      => :bad(:marker_on_point, none)
+  "TREE END oak"  => :bad(:marker_on_point, none)
+  "TREES"         => :bad(:unknown_feature, none)
+  "wire01 END"    => on("WIRE", 1, :end)
+  "WIRE"          => :bad(:missing_line_number, none)
+  "WIRE1 X"       => :bad(:unknown_marker, Line { feature: "WIRE", number: 1 })
+}
+
+test "whatever follows a feature's letters, its kind says if it's off the ground" (
+  feature: code_list.Feature,
+  kind: code_list.Kind,
+  rest: Text,
+) {
+  has_more_letters = rest.skip(0, letters) > 0
+  expect is_off_ground(feature + rest, list_of([(feature, kind)]))
+    == (kind is :off_ground_point | :off_ground_line and not has_more_letters)
 }

@@ -1,6 +1,6 @@
 // Turns a day's codes into the strings that become breaklines, and reports the rest.
 import time { Date }
-import ./code_list { CodeList }
+import ./code_list { CodeList, Kind }
 import ./codes { Line }
 import ./geometry { Position }
 import ./problems { BadCode, LineId, Problem, UnclosedString, bad_codes_among, unclosed_among }
@@ -9,6 +9,8 @@ import ./strings { CodeString, LinePoint }
 
 pub data Day { date: Date, shots: List<Shot> }
 
+// An off-ground line's string is reported like any other if it's unclosed, but is never in
+// `closed`.
 pub data Linework { closed: List<Course>, unclosed: List<UnclosedString>, bad_codes: List<BadCode> }
 
 pub fn Linework.problems(self) -> List<Problem> {
@@ -18,10 +20,16 @@ pub fn Linework.problems(self) -> List<Problem> {
     + @unclosed.map(report => Problem.unclosed_string(report))
 }
 
+// Whether the string is closed, and its feature is of that kind.
+pub fn is_closed(string: CodeString, kind: Kind, list: CodeList) -> Bool {
+  string.missing() is none and list.kind_of(string.line().feature) == kind
+}
+
 pub fn Day.linework(self, list: CodeList) -> Linework {
-  // Each closed string is kept, and each of the others has a report of its own.
-  claim result.closed
-    == @strings(list).filter(string => string.missing() is none).map(string => @course(string))
+  // Each closed string of a breakline is kept, and each unclosed one has a report of its own.
+  claim result.closed == @strings(list)
+    .filter(string => is_closed(string, :breakline, list))
+    .map(string => @course(string))
   claim result.unclosed == @strings(list).filter_map(string => @report(string))
 
   // Each code that doesn't parse is reported as it was typed.
@@ -33,7 +41,9 @@ pub fn Day.linework(self, list: CodeList) -> Linework {
 
   all = @strings(list)
   Linework {
-    closed: all.filter(string => string.missing() is none).map(string => @course(string)),
+    closed: all
+      .filter(string => is_closed(string, :breakline, list))
+      .map(string => @course(string)),
     unclosed: all.filter_map(string => @report(string)),
     bad_codes: @bad_codes(list),
   }
@@ -116,7 +126,7 @@ fn Day.line_points(self, list: CodeList) -> List<LinePoint> {
       :on_line(line, marker) =>
         points.push(LinePoint { shot: at, line, marker, last_cut: last_cuts.get(line) })
       :bad(_, some(line)) => last_cuts[line] = at
-      :bad(_, none) | :ground_shot => {}
+      :bad(_, none) | :ground_shot | :off_ground_point => {}
     }
   }
 

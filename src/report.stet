@@ -34,7 +34,7 @@ pub fn generate(
   claim unclosed_among(result.problems) == days.flat_map(day => day.linework(list).unclosed)
   claim bad_codes_among(result.problems) == days.flat_map(day => day.linework(list).bad_codes)
 
-  // Each closed string is a breakline, and nothing else is.
+  // Each closed string of that kind is a breakline, and nothing else is.
   claim surface.are_breaklines_of(
     result.breaklines,
     days.flat_map(day => day.linework(list).closed),

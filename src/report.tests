@@ -3,7 +3,7 @@ import random
 import sha256
 import ./code_list { standard }
 import ./contours { Node, Triangle }
-import ./samples { day_of, ridge }
+import ./samples { RoadShot, day_of, ridge, road_day, road_list }
 
 test "contours go around a ridge, and don't cut through it" {
   report = generate([day_of(4, ridge)], standard, 1)
@@ -133,6 +133,38 @@ test "the contours have exactly one segment for each triangle that straddles eac
   }
 
   expect found.sorted() == expected.sorted()
+}
+
+fn road_report(
+  monday: [RoadShot],
+  tuesday: [RoadShot],
+  keeps: fn(samples.RoadCode) -> Bool,
+) -> Report {
+  generate([road_day(4, monday, keeps), road_day(5, tuesday, keeps)], road_list(), 0.5)
+}
+
+fn is_about_codes(problem: Problem) -> Bool { problem is :bad_code(_) | :unclosed_string(_) }
+
+test "the contours and breaklines are those that I'd get with the off-ground rows deleted" (
+  monday: List<RoadShot>,
+  tuesday: List<RoadShot>,
+) {
+  whole = road_report(monday, tuesday, _ => true)
+  ground = road_report(monday, tuesday, code => not code.is_off_ground)
+  expect whole.contours == ground.contours and whole.breaklines == ground.breaklines
+  expect whole.problems.filter(problem => not is_about_codes(problem))
+    == ground.problems.filter(problem => not is_about_codes(problem))
+}
+
+test "an off-ground line is reported just as a breakline is" (drawn: List<RoadShot>) {
+  day = road_day(4, drawn, _ => true)
+  (as_wire, as_breakline) = (
+    samples.list_of([("EP", :breakline), ("WIRE", :off_ground_line)]),
+    samples.list_of([("EP", :breakline), ("WIRE", :breakline)]),
+  )
+
+  expect generate([day], as_wire, 1).problems.filter(is_about_codes)
+    == generate([day], as_breakline, 1).problems.filter(is_about_codes)
 }
 
 // Two days of short strings and bad codes. A small `width` gives many ties, repeats and crossings.

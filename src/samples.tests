@@ -26,4 +26,56 @@ pub fn list_of(codes: [(Str, Kind)]) -> CodeList {
     else panic("no code is there twice")
 }
 
-pub fn road_list() -> CodeList { list_of([("EP", :breakline), ("NG", :ground)]) }
+pub fn road_list() -> CodeList {
+  list_of([
+    ("WIRE", :off_ground_line),
+    ("EP", :breakline),
+    ("TREE", :off_ground_point),
+    ("NG", :ground),
+  ])
+}
+
+// The edge of a road, a ground shot and a tree, in the codes of `road_list`.
+pub const road = """
+  1,0,0,10.5,EP1 ST
+  2,100,0,10.5,EP1 END
+  3,50,100,12.5,NG
+  4,50,50,16.5,TREE 12"
+  """
+
+// A code of each kind in `road_list`, good and bad.
+pub table RoadCode | text: Str    | is_off_ground: Bool {
+  ground           | "NG"         | false
+  unknown          | "TREES"      | false
+  edge_start       | "EP1 ST"     | false
+  edge             | "EP1"        | false
+  edge_end         | "EP1 END"    | false
+  edge_cut         | "EP1 X"      | false
+  other_edge_start | "EP2 ST"     | false
+  other_edge_end   | "EP2 END"    | false
+  tree             | "tree-2 oak" | true
+  marked_tree      | "TREE1 END"  | true
+  wire_start       | "WIRE1 ST"   | true
+  wire             | "WIRE1"      | true
+  wire_end         | "wire01 end" | true
+  wire_cut         | "WIRE1 X"    | true
+  other_wire_start | "WIRE2 ST"   | true
+  other_wire_end   | "WIRE2 END"  | true
+  unnumbered_wire  | "WIRE"       | true
+}
+
+// So small a grid puts many shots at one position, or on each other's lines.
+type Small = Int where 0 <= it <= 4
+pub data RoadShot { x: Small, y: Small, z: Small, code: RoadCode }
+
+// Each point is named for its place among `drawn`, and is left out unless `keeps` its code.
+pub fn road_day(day: Int, drawn: [RoadShot], keeps: fn(RoadCode) -> Bool) -> Day {
+  var rows = List<Text>()
+  for at, shot in drawn {
+    if keeps(shot.code) {
+      rows.push("{at},{shot.x},{shot.y},{shot.z},{shot.code.text}")
+    }
+  }
+
+  day_of(day, rows.join("\n"))
+}

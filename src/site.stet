@@ -19,11 +19,13 @@ fn Site.add_day(edit self, day: Day, list: CodeList) {
   claim unclosed_among(@problems) == unclosed_among(old @problems) + day.linework(list).unclosed
   claim bad_codes_among(@problems) == bad_codes_among(old @problems) + day.linework(list).bad_codes
   claim @courses == old @courses + day.linework(list).closed
-  claim @shots == old @shots + day.shots
+  claim @shots == old @shots + ground_shots(day.shots, list)
 
   found = day.linework(list)
   @problems.append(found.problems())
-  for shot in day.shots { @add_shot(day.date, shot) }
+  for shot in day.shots {
+    if not codes.is_off_ground(shot.code, list) { @add_shot(day.date, shot) }
+  }
 
   @courses.append(found.closed)
 }

@@ -4,6 +4,7 @@ part site
 import json { Json }
 import time { Date }
 import ./code_list { CodeList }
+import ./codes
 import ./contours { Node, Triangle }
 import ./coverage { Spanning }
 import ./crossings
@@ -91,7 +92,14 @@ pub data Surface {
 // Its triangles, and those that are left out.
 pub spec fn Surface.faces(self) -> [Triangle] { @triangles + @gap.map(each => each.triangle) }
 
-pub spec fn shots_of(days: [Day]) -> [Shot] { days.flat_map(day => day.shots) }
+spec fn ground_shots(taken: [Shot], list: CodeList) -> [Shot] {
+  taken.filter(shot => not codes.is_off_ground(shot.code, list))
+}
+
+// The shots that the surface is made from.
+pub spec fn shots_of(days: [Day], list: CodeList) -> [Shot] {
+  days.flat_map(day => ground_shots(day.shots, list))
+}
 
 spec fn is_shot(node: Node, shots: [Shot]) -> Bool {
   any shot in shots {
@@ -141,14 +149,14 @@ pub spec fn Surface.has_no_needless_gap(self) -> Bool {
 pub fn build(days: [Day], list: CodeList) -> Surface {
   claim result.spans_no_breakline()
 
-  // No ground is left out, but for triangles that would span one.
-  claim result.covers(shots_of(days)) and result.has_no_needless_gap()
+  // No ground is left out, but for triangles that would span one, and nothing else is let in.
+  claim result.covers(shots_of(days, list)) and result.has_no_needless_gap()
 
   // The days' reports are all passed on, once each.
   claim unclosed_among(result.problems) == days.flat_map(day => day.linework(list).unclosed)
   claim bad_codes_among(result.problems) == days.flat_map(day => day.linework(list).bad_codes)
 
-  // The breaklines are just the closed strings.
+  // The breaklines are just the closed strings of that kind.
   claim are_breaklines_of(result.breaklines, days.flat_map(day => day.linework(list).closed))
 
   var site = Site {}
@@ -160,7 +168,7 @@ pub fn build(days: [Day], list: CodeList) -> Surface {
 
     invariant site.courses == days[..at].flat_map(done => done.linework(list).closed)
 
-    invariant site.shots == shots_of(days[..at])
+    invariant site.shots == shots_of(days[..at], list)
 
     site.add_day(day, list)
   }
