@@ -1,5 +1,5 @@
-// Who may do what. A job's surveyors may see it and change its days, its name and its interval.
-// Only its owner may delete it, or choose its other surveyors.
+// Who may do what. A job's surveyors may see it and change its days, its name, its interval and
+// its code list. Only its owner may delete it, or choose its other surveyors.
 //
 // package.stet keeps the routes from reading the tables themselves, so all that they can learn of a
 // job comes from here.

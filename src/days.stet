@@ -9,7 +9,7 @@ import server/http { Accepted, Request, Response, SignedIn }
 import server/jobs
 import server/verbs { Verbs }
 import ./access { Member }
-import ./code_list
+import ./code_list { CodeList }
 import ./linework { Day, Linework }
 import ./point_file
 import ./regeneration
@@ -53,13 +53,13 @@ fn upload(
     }
   }
 
-  owner = access.job(database.state(), Member.of_caller(caller), id).owner
-  (day, found) = request.compute(() => read_day(date, body.bytes))
+  job = access.job(database.state(), Member.of_caller(caller), id)
+  (day, found) = request.compute(() => read_day(date, body.bytes, job.codes))
 
   var sent: Size = 0
-  revision = attachments.create(
+  saved = attachments.create(
     caller,
-    owner,
+    job.owner,
     database.upload_folder(),
     max_file_bytes,
     () => streams.next_from(body.bytes, edit sent),
@@ -68,22 +68,24 @@ fn upload(
       // It may have gone while the file was being saved.
       _ = access.job(state, Member.of_change(tx), id)
       state.put_day(id, date, file, day.shots)
-      access.job(state, Member.of_change(tx), id).revision
+      access.job(state, Member.of_change(tx), id)
     },
   )
 
   regeneration.request(id)
-  log_code_problems(id, found)
-  Accepted(Receipt { date, points: day.shots.size, revision })
+
+  // The list may have changed too, and the log has to agree with this revision's problems.
+  log_code_problems(id, if saved.codes == job.codes { found } else { day.linework(saved.codes) })
+  Accepted(Receipt { date, points: day.shots.size, revision: saved.revision })
 }
 
-fn read_day(date: Date, file: [u8]) -> (Day, Linework) {
+fn read_day(date: Date, file: [u8], codes: CodeList) -> (Day, Linework) {
   shots = point_file.read(file, max_points_per_job) catch reason {
     fail error.bad_request(reason.explanation(), code: "bad_file")
   }
 
   day = Day { date, shots }
-  (day, day.linework(code_list.standard))
+  (day, day.linework(codes))
 }
 
 // One upload in the wrong code list mustn't flood the log. The job's problems list them all.

@@ -16,6 +16,7 @@ import server/work_queue
 import ./accounts
 import ./crew
 import ./days
+import ./job_codes
 import ./jobs
 import ./regeneration { Regenerations }
 import ./results
@@ -28,6 +29,7 @@ claim before store.read_state(_, _) inside regeneration.within_limits { true }
 fn add_routes(edit router: http.Router<Text>) {
   accounts.add_routes(edit router)
   jobs.add_routes(edit router)
+  job_codes.add_routes(edit router)
   crew.add_routes(edit router)
   days.add_routes(edit router)
   results.add_routes(edit router)

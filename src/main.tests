@@ -8,9 +8,9 @@ import server/scenarios {
   count_writes_containing, day, kill, power_loss, send_sigterm, set_disk_fault, start, wait,
 }
 import server/two_worlds
-import ./code_list { standard }
+import ./code_list { CodeList, standard }
 import ./report
-import ./samples { ridge }
+import ./samples { ridge, road }
 import ./shots { Interval }
 
 fn with_server(scenario: fn()) { scenarios.run(main, scenario) }
@@ -288,6 +288,178 @@ test "a new interval regenerates the job, and a new name doesn't" with scenarios
   })
 }
 
+// The JSON of a list that's written as "EP breakline,NG ground".
+fn codes_json(codes: Str) -> Text {
+  entries = codes.split(',').map(entry => {
+    (code, kind) = entry.cut(' ')
+    json.object().put("code", code).put("kind", kind else panic("each has a kind")).finish()
+  })
+
+  `{"codes":[` + entries.join(",") + "]}"
+}
+
+const standard_codes = "BRK breakline,CL breakline,DITCH breakline,EOR breakline,GS ground,"
+  + "KERB breakline,TOB breakline,TOE breakline,WALL breakline"
+
+const road_codes = "wire off_ground_line,EP breakline,Tree off_ground_point,NG ground"
+const sorted_road_codes = "EP breakline,NG ground,TREE off_ground_point,WIRE off_ground_line"
+
+fn put_codes(client: TestClient, job: Str, codes: Str) -> Reply {
+  client.put("{job}/codes", codes_json(codes))
+}
+
+// Expects the contours and the breakline of `road`, as its own list gives them.
+fn expect_road_results(client: TestClient, job: Str) {
+  expect is_soon_ready(client, job)
+  expect client.get("{job}/contours").json_at("contours")
+    == `[{"elevation":11.000,"points":[[12.500,25.000],[87.500,25.000]]},`
+      + `{"elevation":12.000,"points":[[37.500,75.000],[62.500,75.000]]}]`
+  expect client.get("{job}/breaklines").json_at("breaklines")
+    == `[{"day":"2027-01-04","line":"EP1","points":[`
+      + `{"day":"2027-01-04","point":"1","easting":0.000,"northing":0.000,"elevation":10.500},`
+      + `{"day":"2027-01-04","point":"2","easting":100.000,"northing":0.000,"elevation":10.500}]}]`
+}
+
+// That field of each item in the reply's list, as in "1 2 3".
+fn column(reply: Reply, list: Str, field: Str) -> Text {
+  List
+    .filled_by(reply.int_at("{list}.size"), at => reply.json_at("{list}.{at}.{field}"))
+    .join(" ")
+    .replace(`"`, "")
+}
+
+test "a new code list regenerates its job from the stored days, and no other job" with scenarios {
+  with_server(() => {
+    ann = sign_up("ann")
+    (job, other) = (new_job(ann), new_job(ann))
+    expect ann.get("{job}/codes").body == codes_json(standard_codes)
+    expect upload(ann, job, 4, road).int_at("revision") == 1
+    expect is_soon_ready(ann, job)
+    expect column(ann.get("{job}/problems"), "problems", "error")
+      == "unknown_feature unknown_feature unknown_feature unknown_feature"
+    expect ann.get("{job}/breaklines").body == `{"revision":1,"breaklines":[]}`
+    expect column(ann.get("{job}/contours"), "contours", "elevation")
+      == "11.000 12.000 13.000 14.000 15.000 16.000"
+
+    reply = put_codes(ann, job, road_codes)
+    expect reply.status() == 200 and reply.body == codes_json(sorted_road_codes)
+    expect ann.get("{job}/codes").body == reply.body
+    expect_road_results(ann, job)
+    expect ann.get("{job}/problems").body == `{"revision":2,"problems":[]}`
+    expect ann.get("{other}/codes").body == codes_json(standard_codes)
+  })
+}
+
+// That many codes of 12 letters, with the longest kind.
+fn longest_codes(count: Size) -> Text {
+  letter = "ABCDEFGHIJKLMNOPQRSTUVWXYZ".char_list()
+  List
+    .filled_by(count, at => "LONGESTONE{letter[at / 26]}{letter[at % 26]} off_ground_point")
+    .join(",")
+}
+
+test "the same list or a bad one changes nothing, and nor does a restart" with scenarios {
+  with_server(() => {
+    ann = sign_up("ann")
+    job = new_job(ann)
+    _ = upload(ann, job, 4, road)
+    _ = put_codes(ann, job, road_codes)
+    expect is_soon_ready(ann, job) and ann.get(job).int_at("revision") == 2
+    paths = ["", "/codes", "/contours", "/breaklines", "/problems"]
+    before = paths[..].map(path => ann.get("{job}{path}").body)
+
+    same = put_codes(ann, job, "ng ground,tree off_ground_point,ep breakline,wire off_ground_line")
+    expect same.status() == 200 and same.body == codes_json(sorted_road_codes)
+    expect paths[..].map(path => ann.get("{job}{path}").body) == before
+
+    bad_lists = [
+      Text(`{"codes":[]}`),
+      codes_json(longest_codes(501)),
+      codes_json("EP breakline,NG ground,ep breakline"),
+      codes_json("EP1 breakline"),
+      codes_json("É breakline"),
+      codes_json(" breakline"),
+      codes_json("ABCDEFGHIJKLM breakline"),
+      codes_json("TREE tree"),
+      codes_json("EP BREAKLINE"),
+      Text(`{"codes":[{"code":"EP"}]}`),
+      Text(`{"codes":null}`),
+      Text("\{}"),
+      Text("EP"),
+    ]
+
+    for body in bad_lists {
+      expect ann.put("{job}/codes", body).status() == 400
+      expect paths[..].map(path => ann.get("{job}{path}").body) == before
+    }
+
+    power_loss()
+    start([])
+    expect paths[..].map(path => ann.get("{job}{path}").body) == before
+  })
+}
+
+test "an empty job takes the longest list, and stays empty" with scenarios {
+  with_server(() => {
+    ann = sign_up("ann")
+    job = new_job(ann)
+    (before, longest) = (ann.get(job).body, codes_json(longest_codes(500)))
+    expect ann.put("{job}/codes", json.pretty(longest)).status() == 200
+    expect ann.get("{job}/codes").body == longest and ann.get(job).body == before
+  })
+}
+
+test "a job's other surveyors may change its list, and a stranger gets 404" with scenarios {
+  with_server(() => {
+    (ann, bo) = (sign_up("ann"), sign_up("bo"))
+    job = new_job(ann)
+    _ = upload(ann, job, 4, road)
+    expect is_soon_ready(ann, job)
+    names = ["contours", "breaklines", "problems"]
+    first = names[..].map(name => ann.get("{job}/{name}").json_at(name))
+    _ = put_codes(ann, job, road_codes)
+
+    missing = bo.get("/jobs/none")
+    for reply in [
+      bo.get("{job}/codes"),
+      put_codes(bo, job, "GS ground"),
+      put_codes(bo, job, "1 2"),
+    ] {
+      expect reply.status() == 404 and reply.body == missing.body
+    }
+
+    _ = ann.put("{job}/surveyors/bo", "")
+    expect bo.get("{job}/codes").body == codes_json(sorted_road_codes)
+    expect put_codes(bo, job, standard_codes).status() == 200
+    expect is_soon_ready(bo, job) and bo.get(job).int_at("revision") == 3
+    expect names[..].map(name => bo.get("{job}/{name}").json_at(name)) == first
+  })
+}
+
+test "when an upload races a new list, its log follows the list that it's saved under"
+    with scenarios {
+  with_server(() => {
+    (ann, bo) = (sign_up("ann"), sign_up("bo"))
+    job = new_job(ann)
+    _ = ann.put("{job}/surveyors/bo", "")
+    _ = upload(ann, job, 4, "")
+    (since, delay) = (checkpoint(), each(0ms, 150ms, 2s))
+    set_disk_fault(:slow(100ms))
+    (receipt, _) = tasks.all(
+      () => upload(ann, job, 4, road),
+      () => {
+        wait(delay)
+        put_codes(bo, job, road_codes)
+      },
+    )
+
+    is_after_the_list = receipt.int_at("revision") == 3
+    expect since.log_lines().count(line => line.contains("bad code"))
+      == if is_after_the_list { 0 } else { 4 }
+    expect_road_results(ann, job)
+  })
+}
+
 test "a job is made from all of its days, in order of date, until one is deleted" with scenarios {
   with_server(() => {
     ann = sign_up("ann")
@@ -526,11 +698,19 @@ test "whatever fails, an accepted upload is kept and its job is regenerated" wit
 }
 
 type Few = Int where 0 <= it <= 1
-type Action = put_day(Few, line: Few) | delete_day(Few) | set_interval(Few) | pause | crash
+
+type Action =
+  | put_day(Few, line: Few)
+  | delete_day(Few)
+  | set_interval(Few)
+  | set_codes(Few)
+  | pause
+  | crash
+
 type Actions = List<Action> where it.size <= 8
 
 // The slow disk lets the actions come while a regeneration is under way.
-test "results are those of the job's latest days and interval, or else are withheld" (
+test "results are those of the job's latest days, interval and list, or else are withheld" (
   actions: Actions,
   is_slow: Bool,
 ) with scenarios {
@@ -538,7 +718,7 @@ test "results are those of the job's latest days and interval, or else are withh
   with_server(() => {
     ann = sign_up("ann")
     job = new_job(ann)
-    var files: [Text?; 2] = [ridge, none], interval: Interval = 1
+    var files: [Text?; 2] = [ridge, none], interval: Interval = 1, list = standard
     _ = upload(ann, job, 4, ridge)
     if is_slow { set_disk_fault(:slow(100ms)) }
     for action in actions {
@@ -556,6 +736,11 @@ test "results are those of the job's latest days and interval, or else are withh
           interval = if choice == 0 { 1 } else { 0.5 }
           expect ann.patch(job, "\{\"interval\":{interval}}").status() == 200
         }
+        :set_codes(choice) => {
+          list = if choice == 0 { standard } else { samples.list_of([("TOB", :off_ground_line)]) }
+          codes = if choice == 0 { standard_codes[..] } else { "TOB off_ground_line" }
+          expect put_codes(ann, job, codes).status() == 200
+        }
         :pause => wait(300ms)
         :crash => {
           power_loss()
@@ -563,7 +748,7 @@ test "results are those of the job's latest days and interval, or else are withh
         }
       }
 
-      for name, expected in documents_of(files, interval) {
+      for name, expected in documents_of(files, list, interval) {
         reply = ann.get("{job}/{name}")
         if reply.status() == 200 {
           expect reply.json_at(name) == expected
@@ -574,13 +759,13 @@ test "results are those of the job's latest days and interval, or else are withh
     }
 
     expect is_soon_ready(ann, job)
-    for name, expected in documents_of(files, interval) {
+    for name, expected in documents_of(files, list, interval) {
       expect ann.get("{job}/{name}").json_at(name) == expected
     }
   })
 }
 
-type Nudge = upload_again | same_interval | other_interval
+type Nudge = upload_again | same_interval | other_interval | same_codes | other_codes
 type Nudges = List<Nudge> where it.size <= 4
 
 test "however often a job is asked for, no revision is worked out twice" (nudges: Nudges)
@@ -595,6 +780,8 @@ test "however often a job is asked for, no revision is worked out twice" (nudges
       :upload_again => expect upload(ann, job, 4, ridge).status() == 202
       :same_interval => expect ann.patch(job, `{"interval":1}`).status() == 200
       :other_interval => expect ann.patch(job, `{"interval":0.5}`).status() == 200
+      :same_codes => expect put_codes(ann, job, standard_codes).status() == 200
+      :other_codes => expect put_codes(ann, job, road_codes).status() == 200
     })
 
     expect is_soon_ready(ann, job)
@@ -608,9 +795,9 @@ test "however often a job is asked for, no revision is worked out twice" (nudges
 }
 
 // What's generated from the files of January 4 and 5, with no server in between.
-fn documents_of(files: [Text?], interval: Interval) -> Map<Text, Text> {
+fn documents_of(files: [Text?], list: CodeList, interval: Interval) -> Map<Text, Text> {
   days = [0, 1][..].filter_map(at => samples.day_of(4 + at, try files[at]))
-  generated = report.generate(days, standard, interval)
+  generated = report.generate(days, list, interval)
   Map.of_pairs([
     (Text("contours"), json.encode(generated.contours)),
     (Text("breaklines"), json.encode(generated.breaklines)),
@@ -632,7 +819,9 @@ test "a job's other surveyors can work on it, until they're taken off it" with s
     expect ann.delete("{job}/surveyors/ann").status() == 409
 
     expect (if each(false, true) { ann } else { bo }).delete("{job}/surveyors/bo").status() == 204
-    for path in ["", "/contours", "/breaklines", "/problems", "/days", "/days/2027-01-05"] {
+    for path in [
+      "", "/contours", "/breaklines", "/problems", "/codes", "/days", "/days/2027-01-05",
+    ] {
       expect bo.get("{job}{path}").status() == 404
     }
 
@@ -711,9 +900,16 @@ fn set_up_customer(name: Str) -> Customer {
     expect owner.put("{job}/surveyors/{name}_{role}", "").status() == 204
   }
 
+  expect put_codes(owner, job, "GS ground,TOB breakline,X{name} off_ground_point").status() == 200
+
   // Contours are only numbers, so each customer's ground reaches to a place of its own.
   far = 1_000 + name.bytes.sum(byte => Int(byte))
-  _ = upload(owner, job, 4, "{ridge}\n{name}-point,30,0,12,{name}-code\n6,{far},0,9,GS")
+  _ = upload(
+    owner,
+    job,
+    4,
+    "{ridge}\n{name}-point,30,0,12,{name}-code\n6,{far},0,9,GS\n7,9,9,9,X{name}",
+  )
   expect is_soon_ready(owner, job)
   Customer {
     people: [owner, helper],

@@ -12,7 +12,6 @@ import server/rules
 import server/slots
 import server/store
 import server/work_queue
-import ./code_list
 import ./linework { Day }
 import ./problems { Problem }
 import ./report { Contour }
@@ -173,7 +172,7 @@ data Rendered { contours: Text, breaklines: Text, problems: Text }
 
 fn render(snapshot: Snapshot) -> Rendered {
   // Each document reads back as its part of the job's report.
-  spec whole = report.generate(snapshot.days, code_list.standard, snapshot.job.interval)
+  spec whole = report.generate(snapshot.days, snapshot.job.codes, snapshot.job.interval)
   claim json.try_decode<ContoursDocument>(result.contours)
     == ContoursDocument { revision: snapshot.job.revision, contours: whole.contours }
   claim json.try_decode<BreaklinesDocument>(result.breaklines)
@@ -181,7 +180,7 @@ fn render(snapshot: Snapshot) -> Rendered {
   claim json.try_decode<ProblemsDocument>(result.problems)
     == ProblemsDocument { revision: snapshot.job.revision, problems: whole.problems }
 
-  generated = report.generate(snapshot.days, code_list.standard, snapshot.job.interval)
+  generated = report.generate(snapshot.days, snapshot.job.codes, snapshot.job.interval)
   revision = snapshot.job.revision
   Rendered {
     contours: json.encode(ContoursDocument { revision, contours: generated.contours }),

@@ -3,6 +3,7 @@ import time { Date }
 import server/attachments { File }
 import server/saved_state { Tx }
 import server/store
+import ./code_list { CodeList }
 import ./shots { Interval, Shot }
 
 pub type JobName = Text where 1 <= it.size <= 200
@@ -21,6 +22,7 @@ pub data Job {
   crew: List<Text> = [],  // The ids of its other surveyors.
   revision: Int = 0,
   results: Results = :empty,
+  codes: CodeList = code_list.standard,
 }
 
 pub fn Job.surveyors(self) -> List<Text> { [@owner] + @crew }
@@ -42,6 +44,12 @@ fn Job.discard_results(edit self) {
 pub fn Job.set_interval(edit self, interval: Interval) {
   if interval == @interval { return }
   @interval = interval
+  if @results is not :empty { @discard_results() }
+}
+
+pub fn Job.set_codes(edit self, codes: CodeList) {
+  if codes == @codes { return }
+  @codes = codes
   if @results is not :empty { @discard_results() }
 }
 
@@ -286,6 +294,16 @@ pub State is saved_state.Stored {
     kept_interval_is_followed =
       tx.keeps_rule("a new interval discards a job's results", interval_is_followed)
     proved require kept_interval_is_followed
+
+    codes_are_followed = jobs.all_changes(before.jobs, (_, old_job, new_job) => {
+      old_job?.codes == new_job?.codes
+        or new_job?.results is some(:empty)
+        or is_reopened(old_job, new_job)
+    })
+
+    kept_codes_are_followed =
+      tx.keeps_rule("a new code list discards a job's results", codes_are_followed)
+    proved require kept_codes_are_followed
 
     results_are_current = jobs.all_changes(
       before.jobs,

@@ -65,6 +65,15 @@ test "a new interval discards a job's results" {
   })
 }
 
+test "a new code list discards a job's results" {
+  var before = State {}, tx = saved_state.fake_tx("ann", Moment.epoch())
+  before.jobs.put("0", Job { name: "Levee", interval: 1, owner: "ann", results: :pending })
+  var after = copy before
+  _ = after.jobs.update("0", job => { job.codes = samples.road_list() })
+  saved_state.run_rules(before, after, edit tx)
+  expect tx.broken_rule is not none
+}
+
 test "results are only saved for the job's latest revision" {
   var state = State {}
   add_job(edit state, "ann", 0)
