@@ -17,7 +17,7 @@ import ./problems {
 }
 import ./shots { Coordinate, Elevation, Shot }
 
-// A shot that the surface goes through.
+// A shot that the surface or a line goes through.
 pub data Point {
   day: Date,
   point: Text,
@@ -26,7 +26,7 @@ pub data Point {
   elevation: Elevation,
 }
 
-fn Point.of_shot(day: Date, shot: Shot) -> Point {
+pub fn Point.of_shot(day: Date, shot: Shot) -> Point {
   Point {
     day,
     point: shot.name,
