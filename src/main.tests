@@ -333,8 +333,12 @@ test "a new code list regenerates its job from the stored days, and no other job
     ann = sign_up("ann")
     (job, other) = (new_job(ann), new_job(ann))
     expect ann.get("{job}/codes").body == codes_json(standard_codes)
+    refusal = ann.get("{job}/off-ground")
+    expect refusal.status() == 409 and refusal.body == ann.get("{job}/contours").body
+
     expect upload(ann, job, 4, road).int_at("revision") == 1
     expect is_soon_ready(ann, job)
+    expect ann.get("{job}/off-ground").body == `{"revision":1,"lines":[],"points":[]}`
     expect column(ann.get("{job}/problems"), "problems", "error")
       == "unknown_feature unknown_feature unknown_feature unknown_feature"
     expect ann.get("{job}/breaklines").body == `{"revision":1,"breaklines":[]}`
@@ -346,6 +350,9 @@ test "a new code list regenerates its job from the stored days, and no other job
     expect ann.get("{job}/codes").body == reply.body
     expect_road_results(ann, job)
     expect ann.get("{job}/problems").body == `{"revision":2,"problems":[]}`
+    expect ann.get("{job}/off-ground").body
+      == `{"revision":2,"lines":[],"points":[`
+        + `{"day":"2027-01-04","point":"4","easting":50.000,"northing":50.000,"elevation":16.500,"code":"TREE 12\""}]}`
     expect ann.get("{other}/codes").body == codes_json(standard_codes)
   })
 }
@@ -365,7 +372,7 @@ test "the same list or a bad one changes nothing, and nor does a restart" with s
     _ = upload(ann, job, 4, road)
     _ = put_codes(ann, job, road_codes)
     expect is_soon_ready(ann, job) and ann.get(job).int_at("revision") == 2
-    paths = ["", "/codes", "/contours", "/breaklines", "/problems"]
+    paths = ["", "/codes", "/contours", "/breaklines", "/problems", "/off-ground"]
     before = paths[..].map(path => ann.get("{job}{path}").body)
 
     same = put_codes(ann, job, "ng ground,tree off_ground_point,ep breakline,wire off_ground_line")
@@ -422,6 +429,7 @@ test "a job's other surveyors may change its list, and a stranger gets 404" with
     missing = bo.get("/jobs/none")
     for reply in [
       bo.get("{job}/codes"),
+      bo.get("{job}/off-ground"),
       put_codes(bo, job, "GS ground"),
       put_codes(bo, job, "1 2"),
     ] {
@@ -433,6 +441,7 @@ test "a job's other surveyors may change its list, and a stranger gets 404" with
     expect put_codes(bo, job, standard_codes).status() == 200
     expect is_soon_ready(bo, job) and bo.get(job).int_at("revision") == 3
     expect names[..].map(name => bo.get("{job}/{name}").json_at(name)) == first
+    expect bo.get("{job}/off-ground").body == `{"revision":3,"lines":[],"points":[]}`
   })
 }
 
@@ -457,6 +466,104 @@ test "when an upload races a new list, its log follows the list that it's saved 
     expect since.log_lines().count(line => line.contains("bad code"))
       == if is_after_the_list { 0 } else { 4 }
     expect_road_results(ann, job)
+  })
+}
+
+// Makes a job with the road's list, and waits for the results of those rows. Returns its path.
+fn road_job(client: TestClient, rows: Str) -> Text {
+  job = new_job(client)
+  expect put_codes(client, job, road_codes).status() == 200
+  expect client.get(job).text_at("status") == "empty" and client.get(job).int_at("revision") == 0
+  receipt = upload(client, job, 4, rows)
+  expect receipt.status() == 202 and receipt.int_at("points") == rows.lines().size
+  expect is_soon_ready(client, job)
+  job
+}
+
+test "a tree doesn't move a point, join a breakline or widen the surface" with scenarios {
+  with_server(() => {
+    (ann, since) = (sign_up("ann"), checkpoint())
+    job = road_job(ann, "0,0,0,14,tree7\n{road}\n5,40,0,13,TREE-2 oak\n6,500,500,30,TREE3 st")
+    expect_road_results(ann, job)
+    expect ann.get("{job}/problems").json_at("problems")
+      == `[{"kind":"bad_code","day":"2027-01-04","point":"6","code":"TREE3 st","error":"marker_on_point"}]`
+    expect since.log_lines().count(line => line.contains("bad code")) == 1
+    expect since.was_logged(`point="6" error=marker_on_point`)
+    expect column(ann.get("{job}/off-ground"), "points", "point") == "0 4 5 6"
+  })
+}
+
+test "a wire may cross a breakline, and comes back as it was shot" with scenarios {
+  with_server(() => {
+    ann = sign_up("ann")
+    job = road_job(ann, "{road}\n5,30,-20,18,WIRE1 ST\n6,30,20,17,WIRE1\n7,30,20,19,wire01 END")
+    expect_road_results(ann, job)
+    expect ann.get("{job}/problems").json_at("problems") == "[]"
+    reply = ann.get("{job}/off-ground")
+    expect reply.json_at("lines")
+      == `[{"day":"2027-01-04","line":"WIRE1","points":[`
+        + `{"day":"2027-01-04","point":"5","easting":30.000,"northing":-20.000,"elevation":18.000},`
+        + `{"day":"2027-01-04","point":"6","easting":30.000,"northing":20.000,"elevation":17.000},`
+        + `{"day":"2027-01-04","point":"7","easting":30.000,"northing":20.000,"elevation":19.000}]}]`
+    expect column(reply, "points", "point") == "4"
+  })
+}
+
+test "a wire that's cut is reported, and its points stay off the ground" with scenarios {
+  with_server(() => {
+    ann = sign_up("ann")
+    wire = "5,30,-20,18,WIRE1 ST\n6,30,20,17,WIRE1 X\n7,30,40,19,WIRE1 END\n8,60,20,19,WIRE"
+    job = road_job(ann, "{road}\n{wire}")
+    expect_road_results(ann, job)
+    expect ann.get("{job}/problems").json_at("problems")
+      == `[{"kind":"bad_code","day":"2027-01-04","point":"6","code":"WIRE1 X","error":"unknown_marker"},`
+        + `{"kind":"bad_code","day":"2027-01-04","point":"8","code":"WIRE","error":"missing_line_number"},`
+        + `{"kind":"unclosed_string","day":"2027-01-04","line":"WIRE1","missing":"end","points":["5"]},`
+        + `{"kind":"unclosed_string","day":"2027-01-04","line":"WIRE1","missing":"start","points":["7"]}]`
+    reply = ann.get("{job}/off-ground")
+    expect reply.json_at("lines") == "[]" and column(reply, "points", "point") == "4 5 6 7 8"
+  })
+}
+
+test "a feature that isn't listed is a spot height, even GS" with scenarios {
+  with_server(() => {
+    ann = sign_up("ann")
+    job = road_job(ann, "{road}\n5,50,20,13.5,GS\n6,50,100,12.5,NG2\n7,0,0,10.5,TREES")
+    problems = ann.get("{job}/problems")
+    expect column(problems, "problems", "point") == "5 6 7"
+    expect column(problems, "problems", "error")
+      == "unknown_feature ground_shot_on_line unknown_feature"
+
+    contours = ann.get("{job}/contours")
+    expect column(contours, "contours", "elevation") == "11.000 12.000 13.000"
+    ring = List.filled_by(4, at => contours.json_at("contours.2.points.{at}"))
+    expect contours.int_at("contours.2.points.size") == 4 and ring[0] == ring[3]
+    expect ring[1..].sorted() == ["[41.667,16.667]", "[50.000,60.000]", "[58.333,16.667]"]
+    expect column(ann.get("{job}/off-ground"), "points", "point") == "4"
+  })
+}
+
+test "a job of only a tree has no surface, and gives the tree back" with scenarios {
+  with_server(() => {
+    ann = sign_up("ann")
+    job = road_job(ann, `4,50,50,16.5,TREE 12"`)
+    expect ann.get("{job}/problems").json_at("problems") == `[{"kind":"no_triangles"}]`
+    expect column(ann.get("{job}/off-ground"), "points", "point") == "4"
+  })
+}
+
+test "only a job with something off the ground needs a fourth file for its results" with scenarios {
+  scenarios.run(main, settings: ["MAX_FILES=4"], () => {
+    ann = sign_up("ann")
+    job = new_job(ann)
+    _ = put_codes(ann, job, road_codes)
+    _ = upload(ann, job, 4, road)
+    expect becomes_true(20s, () => ann.get(job).text_at("status") == "failed")
+    expect ann.get(job).text_at("failure") == "over_quota"
+    expect ann.get("{job}/off-ground").text_at("error") == "failed"
+
+    _ = put_codes(ann, job, standard_codes)
+    expect is_soon_ready(ann, job)
   })
 }
 
@@ -600,7 +707,7 @@ test "old results aren't given out while a job is being regenerated" with scenar
     expect is_soon_ready(ann, job)
 
     begin_slow_regeneration(ann, job, 2)
-    for document in ["contours", "breaklines", "problems"] {
+    for document in ["contours", "breaklines", "problems", "off-ground"] {
       reply = ann.get("{job}/{document}")
       expect reply.status() == 409 and reply.text_at("error") == "pending"
     }
@@ -748,10 +855,10 @@ test "results are those of the job's latest days, interval and list, or else are
         }
       }
 
-      for name, expected in documents_of(files, list, interval) {
+      for (name, field), expected in documents_of(files, list, interval) {
         reply = ann.get("{job}/{name}")
         if reply.status() == 200 {
-          expect reply.json_at(name) == expected
+          expect reply.json_at(field) == expected
         } else {
           expect reply.text_at("error") == "pending"
         }
@@ -759,8 +866,8 @@ test "results are those of the job's latest days, interval and list, or else are
     }
 
     expect is_soon_ready(ann, job)
-    for name, expected in documents_of(files, list, interval) {
-      expect ann.get("{job}/{name}").json_at(name) == expected
+    for (name, field), expected in documents_of(files, list, interval) {
+      expect ann.get("{job}/{name}").json_at(field) == expected
     }
   })
 }
@@ -794,14 +901,17 @@ test "however often a job is asked for, no revision is worked out twice" (nudges
   })
 }
 
-// What's generated from the files of January 4 and 5, with no server in between.
-fn documents_of(files: [Text?], list: CodeList, interval: Interval) -> Map<Text, Text> {
+// What's generated from the files of January 4 and 5, with no server in between. Each key
+// is a document and one of its fields.
+fn documents_of(files: [Text?], list: CodeList, interval: Interval) -> Map<(Text, Text), Text> {
   days = [0, 1][..].filter_map(at => samples.day_of(4 + at, try files[at]))
   generated = report.generate(days, list, interval)
   Map.of_pairs([
-    (Text("contours"), json.encode(generated.contours)),
-    (Text("breaklines"), json.encode(generated.breaklines)),
-    (Text("problems"), json.encode(generated.problems)),
+    ((Text("contours"), Text("contours")), json.encode(generated.contours)),
+    ((Text("breaklines"), Text("breaklines")), json.encode(generated.breaklines)),
+    ((Text("problems"), Text("problems")), json.encode(generated.problems)),
+    ((Text("off-ground"), Text("lines")), json.encode(generated.off_ground.lines)),
+    ((Text("off-ground"), Text("points")), json.encode(generated.off_ground.points)),
   ])
 }
 
@@ -820,7 +930,8 @@ test "a job's other surveyors can work on it, until they're taken off it" with s
 
     expect (if each(false, true) { ann } else { bo }).delete("{job}/surveyors/bo").status() == 204
     for path in [
-      "", "/contours", "/breaklines", "/problems", "/codes", "/days", "/days/2027-01-05",
+      "", "/contours", "/breaklines", "/problems", "/off-ground", "/codes", "/days",
+      "/days/2027-01-05",
     ] {
       expect bo.get("{job}{path}").status() == 404
     }

@@ -13,6 +13,7 @@ import server/slots
 import server/store
 import server/work_queue
 import ./linework { Day }
+import ./off_ground { CodedPoint }
 import ./problems { Problem }
 import ./report { Contour }
 import ./state { database, Documents, Failure, Job, State }
@@ -168,7 +169,13 @@ data ContoursDocument is Json { revision: Int, contours: List<Contour> }
 data BreaklinesDocument is Json { revision: Int, breaklines: List<Breakline> }
 data ProblemsDocument is Json { revision: Int, problems: List<Problem> }
 
-data Rendered { contours: Text, breaklines: Text, problems: Text }
+pub data OffGroundDocument is Json {
+  revision: Int,
+  lines: List<Breakline>,
+  points: List<CodedPoint>,
+}
+
+data Rendered { contours: Text, breaklines: Text, problems: Text, off_ground: Text? }
 
 fn render(snapshot: Snapshot) -> Rendered {
   // Each document reads back as its part of the job's report.
@@ -179,6 +186,14 @@ fn render(snapshot: Snapshot) -> Rendered {
     == BreaklinesDocument { revision: snapshot.job.revision, breaklines: whole.breaklines }
   claim json.try_decode<ProblemsDocument>(result.problems)
     == ProblemsDocument { revision: snapshot.job.revision, problems: whole.problems }
+  claim (result.off_ground is none) == whole.off_ground.is_empty()
+  claim if result.off_ground is some(text) {
+    json.try_decode<OffGroundDocument>(text) == OffGroundDocument {
+      revision: snapshot.job.revision,
+      lines: whole.off_ground.lines,
+      points: whole.off_ground.points,
+    }
+  }
 
   generated = report.generate(snapshot.days, snapshot.job.codes, snapshot.job.interval)
   revision = snapshot.job.revision
@@ -186,6 +201,15 @@ fn render(snapshot: Snapshot) -> Rendered {
     contours: json.encode(ContoursDocument { revision, contours: generated.contours }),
     breaklines: json.encode(BreaklinesDocument { revision, breaklines: generated.breaklines }),
     problems: json.encode(ProblemsDocument { revision, problems: generated.problems }),
+    off_ground: if generated.off_ground.is_empty() {
+      none
+    } else {
+      json.encode(OffGroundDocument {
+        revision,
+        lines: generated.off_ground.lines,
+        points: generated.off_ground.points,
+      })
+    },
   }
 }
 
@@ -194,7 +218,12 @@ fn save(id: Str, job: Job, rendered: Rendered) {
     finished == id and revision == job.revision
   }
 
-  contents = [rendered.contours.bytes, rendered.breaklines.bytes, rendered.problems.bytes]
+  var contents: List<[u8]> = [
+    rendered.contours.bytes,
+    rendered.breaklines.bytes,
+    rendered.problems.bytes,
+  ]
+  if rendered.off_ground is some(text) { contents.push(text.bytes) }
   attachments.create_many(
     rules.no_caller(),
     job.owner,
@@ -202,7 +231,13 @@ fn save(id: Str, job: Job, rendered: Rendered) {
     contents,
     database,
     (state, _, files) => {
-      documents = Documents { contours: files[0], breaklines: files[1], problems: files[2] }
+      documents = Documents {
+        contours: files[0],
+        breaklines: files[1],
+        problems: files[2],
+        off_ground: files.get(3),
+      }
+
       state.finish(id, job.revision, :ready(documents))
     },
   )

@@ -3,6 +3,7 @@ import json { Json }
 import ./code_list { CodeList }
 import ./contours
 import ./linework { Day }
+import ./off_ground { OffGround }
 import ./problems { Problem, TooManyContours, bad_codes_among, unclosed_among }
 import ./shots { Interval, Length }
 import ./surface { Breakline }
@@ -22,7 +23,12 @@ fn Contour.of(line: contours.Contour) -> Contour {
   }
 }
 
-pub data Report { contours: List<Contour>, breaklines: List<Breakline>, problems: List<Problem> }
+pub data Report {
+  contours: List<Contour>,
+  breaklines: List<Breakline>,
+  problems: List<Problem>,
+  off_ground: OffGround,
+}
 
 pub fn generate(
   days: [Day],
@@ -53,9 +59,16 @@ pub fn generate(
 
   claim checked.problems.is_prefix_of(result.problems)
   claim if checked.triangles.is_empty() { result.problems.has(:no_triangles) }
+  claim result.off_ground == off_ground.gather(days, list)
 
   built = surface.build(days, list)
-  var report = Report { contours: [], breaklines: built.breaklines, problems: built.problems }
+  var report = Report {
+    contours: [],
+    breaklines: built.breaklines,
+    problems: built.problems,
+    off_ground: off_ground.gather(days, list),
+  }
+
   if built.triangles.is_empty() { report.problems.push(:no_triangles) }
   segments = contours.segment_count(built.triangles, interval.units)
   if segments > max_segments {

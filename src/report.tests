@@ -181,7 +181,7 @@ fn digest_of_messy_job(seed: Int, width: Int) -> Text {
     days.push(day_of(date, rows.join("\n")))
   }
 
-  Report { contours: drawn, breaklines, problems: found } = generate(days, standard, 0.5)
+  Report { contours: drawn, breaklines, problems: found, .. } = generate(days, standard, 0.5)
   codec.hex(sha256.sha256(json.encode(drawn) + json.encode(breaklines) + json.encode(found))[..8])
 }
 

@@ -9,7 +9,12 @@ import ./shots { Interval, Shot }
 pub type JobName = Text where 1 <= it.size <= 200
 
 // The JSON that a job's surveyors get back. It can be large, so it's kept in files.
-pub data Documents { contours: File, breaklines: File, problems: File }
+pub data Documents {
+  contours: File,
+  breaklines: File,
+  problems: File,
+  off_ground: File? = none,  // With nothing off the ground, no file counts against the quota.
+}
 
 pub type Failure = too_complex | over_quota | internal_error
 pub type Results = empty | pending | ready(Documents) | failed(Failure)
