@@ -20,6 +20,8 @@ pub type Entries = List<Entry> where 1 <= it.size <= 500
 pub data CodeList { entries: Entries } where is_rising(entries)
 
 fn is_rising(entries: [Entry]) -> Bool {
+  claim result == every i in 1..entries.size { entries[i - 1].code < entries[i].code }
+
   for i in 1..entries.size {
     if entries[i - 1].code >= entries[i].code { return false }
   }
@@ -36,8 +38,14 @@ pub fn CodeList.from_entries(typed: Entries) -> CodeList? {
 
 // The feature has to be in capitals. Returns none if it isn't listed.
 pub fn CodeList.kind_of(self, feature: Str) -> Kind? {
-  entry = try @entries.get(@entries.partition_point(each => each.code < feature))
-  if entry.code == feature { entry.kind } else { none }
+  claim every entry in @entries {
+    if entry.code == feature { result == entry.kind }
+  }
+
+  claim (result is none) == not @entries.any(entry => entry.code == feature)
+
+  found = try @entries.get(@entries.partition_point(each => each.code < feature))
+  if found.code == feature { found.kind } else { none }
 }
 
 // Jobs that were stored before they had lists are read with this one, so it mustn't change.

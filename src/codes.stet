@@ -35,6 +35,10 @@ fn feature_of(text: Str) -> Text {
 
 // Only the feature decides this, so a slip in the rest of a tree's code can't make it a hill.
 pub fn is_off_ground(text: Str, list: CodeList) -> Bool {
+  claim result == any entry in list.entries {
+    entry.code == feature_of(text) and entry.kind is :off_ground_point | :off_ground_line
+  }
+
   list.kind_of(feature_of(text)) is some(kind) and kind.is_off_ground
 }
 
@@ -46,6 +50,9 @@ pub fn parse(text: Str, list: CodeList) -> Code {
   claim if result is :bad(error, named) {
     (named is not none) == (error is :unknown_marker | :text_after_marker)
   }
+
+  // So a string's points are all on the ground, or all off it.
+  claim if result is :on_line(line, _) { line.feature == feature_of(text) }
 
   var words = text.words()
   name = words.next() else return :bad(:empty, none)

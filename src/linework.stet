@@ -85,7 +85,7 @@ spec fn Day.cuts(self, list: CodeList, at: Int, line: Line) -> Bool {
   0 <= at < @shots.size and codes.parse(@shots[at].code, list) is :bad(_, named) and named == line
 }
 
-spec fn Day.has_coded(self, list: CodeList, point: LinePoint) -> Bool {
+pub spec fn Day.has_coded(self, list: CodeList, point: LinePoint) -> Bool {
   point.shot < @shots.size
     and codes.parse(@shots[point.shot].code, list) == :on_line(point.line, point.marker)
     and @is_last_cut(list, point.last_cut, point.line, point.shot)
@@ -101,7 +101,7 @@ spec fn Day.is_last_cut(self, list: CodeList, found: Size?, line: Line, end: Int
   }
 }
 
-spec fn is_in_shot_order(points: [LinePoint]) -> Bool {
+pub spec fn is_in_shot_order(points: [LinePoint]) -> Bool {
   every j in 0..points.size {
     every i in 0..j { points[i].shot < points[j].shot }
   }

@@ -57,7 +57,7 @@ fn Site.triangulate(take self) -> Surface {
   claim unclosed_among(result.problems) == unclosed_among(old @problems)
   claim bad_codes_among(result.problems) == bad_codes_among(old @problems)
   claim are_breaklines_of(result.breaklines, old @courses)
-  claim result.covers(old @shots)
+  claim result.covers(old @shots) and go_through_only(result.breaklines, old @shots)
 
   positions = @points.map(point => point.position())
   var triangulation = Mesh(positions)
@@ -124,6 +124,7 @@ fn Site.lay_breakline(
   require number < @courses.size
   claim result.day == @courses[number].id.day and result.line == @courses[number].id.line
   claim follows(path_of(result.points), @courses[number].stops)
+  claim every point in result.points { is_shot(point.node(), @shots) }
 
   Course { id, stops } = @courses[number]
   var points: List<Point> = [@points[@vertex_at[stops[0]]]]
@@ -153,6 +154,7 @@ fn Site.lay_breakline(
 // way.
 fn Site.points_along(self, pieces: [Piece], start: Position, end: Position) -> List<Point> {
   claim goes_straight_to(end, [start] + path_of(result))
+  claim every point in result { is_shot(point.node(), @shots) }
 
   var points = List<Point>(), at = start
   for piece in pieces {

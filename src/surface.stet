@@ -72,6 +72,12 @@ spec fn goes_straight_to(end: Position, path: [Position]) -> Bool {
     and every i in 1..path.size { Segment { start: path[i - 1], end }.has(path[i]) }
 }
 
+pub spec fn go_through_only(breaklines: [Breakline], shots: [Shot]) -> Bool {
+  every breakline in breaklines {
+    every point in breakline.points { is_shot(point.node(), shots) }
+  }
+}
+
 // Whether there's one breakline for each course, which has its name and follows it.
 pub spec fn are_breaklines_of(breaklines: [Breakline], courses: [Course]) -> Bool {
   breaklines.size == courses.size and every i, course in courses {
@@ -158,6 +164,9 @@ pub fn build(days: [Day], list: CodeList) -> Surface {
 
   // The breaklines are just the closed strings of that kind.
   claim are_breaklines_of(result.breaklines, days.flat_map(day => day.linework(list).closed))
+
+  // Nothing that's off the ground joins one.
+  claim go_through_only(result.breaklines, shots_of(days, list))
 
   var site = Site {}
   for at, day in days {
