@@ -9,6 +9,12 @@ import urllib.request
 MAX_POINTS = 200_000
 MAX_FILE_BYTES = 16 << 20
 HEADER = "point,easting,northing,elevation,code\n"
+ROAD_CODES = [
+    {"code": "wire", "kind": "off_ground_line"},
+    {"code": "EP", "kind": "breakline"},
+    {"code": "Tree", "kind": "off_ground_point"},
+    {"code": "NG", "kind": "ground"},
+]
 
 
 def start(**settings):
@@ -20,9 +26,9 @@ def start(**settings):
 class Member:
     token = None
 
-    def __init__(self, name):
+    def __init__(self, name, by="/join"):
         login = {"name": name, "password": "a long password"}
-        self.token = json.loads(self.call("POST", "/join", login)[1])["token"]
+        self.token = json.loads(self.call("POST", by, login)[1])["token"]
 
     def call(self, method, path, body=None):
         headers = {"content-type": "application/json" if isinstance(body, dict) else "text/csv"}
