@@ -110,6 +110,15 @@ fn places(day: Day, list: CodeList) -> Places {
     == day.strings(list).filter(string => is_closed(string, :off_ground_line, list))
   claim result.points.is_sorted()
 
+  // This saves stringing the day again, when that would find nothing.
+  if not day.shots.any(shot => codes.is_off_ground(shot.code, list)) {
+    prove every string in day.strings(list) { not is_closed(string, :off_ground_line, list) } by {
+      prove day.has_coded(list, string.points[0])
+    }
+
+    return Places { lines: [], points: [] }
+  }
+
   all = day.strings(list)
   lines = all.filter(string => is_closed(string, :off_ground_line, list))
   strung = Set.of(lines.flat_map(string => string.points).map(point => point.shot))
