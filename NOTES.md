@@ -66,8 +66,8 @@ None.
   is deleted or gets a new revision.
 - A regeneration that was interrupted is tried again at the next start, and about once a minute.
 - The log gets an upload's first 100 bad codes and first 100 unclosed strings, and a count if there
-  are more. An unclosed string is logged with its first point. They follow the code list that the
-  job has as the day is saved. A new list logs nothing.
+  are more. An unclosed string is logged with its first point. They follow the code list that
+  the job has as the day is saved. A new list logs nothing.
 - Anyone who can reach the server may sign up. A name can't have an `@` after its first character, so
   it can't be an email address. An older account with such a name still works, but can't be added to
   another's job.

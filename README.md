@@ -2,8 +2,8 @@
 
 An HTTP service for land surveyors. Upload each day's coded points to a job, and it joins them into
 breaklines, triangulates the surface so that no triangle spans one, and draws contours. You get back
-the contours, the breaklines and a list of problems. Upload a corrected day, and the job is
-regenerated.
+the contours, the breaklines, a list of problems and whatever you shot off the ground. Upload a
+corrected day or change the job's code list, and the job is regenerated.
 
 ## Running it
 
@@ -12,7 +12,8 @@ regenerated.
 
 It listens on `HOST` (127.0.0.1) and `PORT` (8080), and keeps its data in `DATA` (data/). `QUOTA`
 (1GiB) and `MAX_FILES` (100000) limit what each owner's jobs may store. A day is one file, and a
-job's results are three. Give it about 3 GiB of memory.
+job's results are three, or four if it has anything off the ground. Give it about 3 GiB of
+memory.
 
 Two workers regenerate jobs. One member can keep both busy with two slow jobs, and then others may
 wait for minutes. A slow job can be small: 2,000 long, slanting strings side by side take about
@@ -55,16 +56,59 @@ A bad code doesn't refuse a file, unless it would be a guess where a cell ends. 
 its line, and the old day stays, if it has an opening quote that isn't closed on that line, text
 after a closing quote, a row with too many or too few cells, or a CR that has no LF after it.
 
-A code is `GS` for a ground shot, or else a feature, a line number and perhaps a marker: `TOB1 ST`
-starts a string, `TOB1` continues it, and `TOB1 END` ends it. Case doesn't matter, and lines may be
-shot in any mix. The features are `TOB` (top of bank), `TOE`, `EOR` (edge of road), `CL`
-(centerline), `KERB`, `DITCH`, `WALL` and `BRK` (any other break).
+A job starts with the standard code list. There a code is `GS` for a ground shot, or else a feature,
+a line number and perhaps a marker: `TOB1 ST` starts a string, `TOB1` continues it, and `TOB1 END`
+ends it. Case doesn't matter, and lines may be shot in any mix. The features are `TOB` (top of
+bank), `TOE`, `EOR` (edge of road), `CL` (centerline), `KERB`, `DITCH`, `WALL` and `BRK` (any other
+break).
 
 A mistyped marker, as in `TOB1 STRT` (`unknown_marker`) or `TOB1 END X` (`text_after_marker`), cuts
 the line that it names. That line's points before it and after it are never in one string, and each
 part is closed or unclosed by its own markers. Any other bad code, such as `TBO1` or `TOB1ST`, names
 no line, so it cuts nothing, and a string carries on past it. A point with a bad code is in no
-string, but is still a spot height.
+string, but is still a spot height, unless it's off the ground.
+
+## Your own code list
+
+```sh
+job=$url/jobs/$(api $url/jobs --json '{"name": "Road", "interval": 1}' | field id)
+api -X PUT $job/codes --json '{"codes": [
+  {"code": "EP", "kind": "breakline"},
+  {"code": "NG", "kind": "ground"},
+  {"code": "TREE", "kind": "off_ground_point"},
+  {"code": "WIRE", "kind": "off_ground_line"}
+]}'
+api -X PUT $job/days/2027-01-04 --data-binary @- <<CSV
+point,easting,northing,elevation,code
+1,0,0,10.5,EP1 ST
+2,100,0,10.5,EP1 END
+3,50,100,12.5,NG
+4,50,50,16.5,TREE 12"
+5,30,-20,18,WIRE1 ST
+6,30,20,17,WIRE1 END
+CSV
+
+while [ "$(api $job | field status)" = pending ]; do sleep 1; done
+api $job/contours     # Only 11 and 12, since the tree isn't a hill.
+api $job/off-ground   # WIRE1 is in `lines`, and the tree is in `points`.
+```
+
+A list has 1 to 500 codes of 1 to 12 ASCII letters each, in any case, and none twice. It replaces
+the whole of the old one, and a job that isn't `empty` is regenerated from its stored days. The same
+list again, in any order or case, changes nothing.
+
+A point's feature is all the letters that its code begins with. One that isn't listed, even `GS`, is
+an `unknown_feature` and a spot height.
+
+| Kind | How it's coded |
+|-|-|
+| `ground` | As `GS` is, with nothing after its letters |
+| `breakline` | As `TOB` is |
+| `off_ground_point` | With anything after its letters, as in `INV3` or `TREE 12" oak`. But a second word of `ST` or `END` is the bad code `marker_on_point` |
+| `off_ground_line` | As `TOB` is, and it's cut and reported in the same way. But it's never a breakline, and may cross anything |
+
+A point of the last two kinds is off the ground, even if its code is bad or its string is unclosed.
+The contours and breaklines are just what you'd get with its row deleted.
 
 ## Routes
 
@@ -73,22 +117,24 @@ string, but is still a spot height.
 | `POST /join`, `/login`, `/logout`, `DELETE /me` | Accounts. Send the `token` as a bearer token |
 | `POST /jobs`, `PATCH /jobs/:id` | Makes or changes a job, from its `name` and `interval` |
 | `GET /jobs`, `GET` or `DELETE /jobs/:id` | A job's `status` is `empty`, `pending`, `ready` or `failed`. Pass the list's `next` as `?from=` |
+| `GET` or `PUT /jobs/:id/codes` | The job's code list, which comes back in capitals and alphabetical order |
 | `PUT`, `GET` or `DELETE /jobs/:id/days/:date` | A day's point file. `GET /jobs/:id/days` lists them |
 | `GET /jobs/:id/contours` | Each has an `elevation`, and `points` as `[easting, northing]` |
 | `GET /jobs/:id/breaklines` | Each has its `day`, its `line` and its `points` |
 | `GET /jobs/:id/problems` | Each has a `kind`, as below |
+| `GET /jobs/:id/off-ground` | `lines` has each closed off-ground string, in the form and order of breaklines, with just its own shots. `points` has every other off-ground point with its `code`, by date and then in its file's order |
 | `PUT` or `DELETE /jobs/:id/surveyors/:name` | The owner adds or removes a surveyor. `GET /jobs/:id/surveyors` lists them |
 | `GET /healthz` | Whether the server is up |
 
-The contours, breaklines and problems get 409 unless the job is `ready`.
+The contours, breaklines, problems and what's off the ground get 409 unless the job is `ready`.
 
 | Problem | Meaning |
 |-|-|
-| `bad_code` | Its `error` is `empty`, `unknown_feature`, `missing_line_number`, `bad_line_number`, `ground_shot_on_line`, `unknown_marker` or `text_after_marker` |
-| `unclosed_string` | The string is `missing` its `start`, its `end` or its `start_and_end`, so it isn't a breakline |
+| `bad_code` | Its `error` is `empty`, `unknown_feature`, `missing_line_number`, `bad_line_number`, `ground_shot_on_line`, `unknown_marker`, `text_after_marker` or `marker_on_point` |
+| `unclosed_string` | The string is `missing` its `start`, its `end` or its `start_and_end`, so it isn't a breakline or an off-ground line |
 | `crossing_breaklines` | A segment crosses a breakline, so the contours have a gap along it |
 | `conflicting_elevation` | A position was shot again with another elevation. The first is used |
-| `no_triangles` | There's no surface, as when all the points are in one line |
+| `no_triangles` | There's no surface, as when all the points on the ground are in one line |
 | `too_many_contours` | The contours would have over 2,000,000 segments, so none were drawn |
 
 ## How sure it is
@@ -96,30 +142,40 @@ The contours, breaklines and problems get 409 unless the job is `ready`.
 **Proved**
 
 The proofs about results start from a day's points as they were read from its file, and end at the
-JSON that's saved. They cover each regeneration that finishes. That it does finish is only tested.
+JSON that's saved. They cover any code list, and each regeneration that finishes. That it does
+finish is only tested.
 - Parsing a code never fails: any text gives a code or a named error. A bad code names a line just
   when its error is `unknown_marker` or `text_after_marker`. Which code, error or line a text gives
   is only tested.
+- A point is off the ground just when the job's list has its feature as an `off_ground_point` or an
+  `off_ground_line`. Which letters are its feature, and that the job's list is the one that you
+  sent, are only tested.
 - A day's strings are made of just its points that are coded for a line, each once and in the order
   that they were shot, even if names repeat. A line is cut at each start, each end and each bad
   code that names it, and nowhere else. So no string runs past a mistyped marker on its own line.
 - Each unclosed string has one report of its own among the job's problems, with its day, its line,
   what it lacks and its points. Each code that doesn't parse is there too.
-- There's one breakline for each closed string, with its day and its line, and there are no others.
+- There's one breakline for each closed string whose kind is `breakline`, with its day and its line,
+  and there are no others. Each of its points has the position and elevation of a shot that's on the
+  ground.
+- Each off-ground point comes back exactly once, as it was shot, and no other point does. It's in
+  `lines` if it's in a closed string, and otherwise in `points` with its code, in order. That the
+  route gives two empty lists when there are none is only tested.
 - Each segment of a contour is that of a triangle whose vertices straddle its elevation, which is a
   multiple of the interval. It runs between the two sides that pass through that elevation, with its
   ends rounded to the nearest thousandth. Every such segment is drawn, unless it rounds to a point or
   `too_many_contours` is reported. That none is drawn twice, and that lines are unbroken, is only
   tested.
-- A triangle's vertices are shots, at the elevations that they were shot at. That the earlier of two
-  at one position is used is only tested.
+- A triangle's vertices are shots on the ground, at the elevations that they were shot at. That the
+  earlier of two at one position is used is only tested.
 
 The proofs about saved data cover every route, and regeneration. They take the word of the server
 library for who is signed in, and for what its tables hold.
 - Only a job's surveyors can change it or its days. Regeneration can only fill in its results.
-- Any change to a job's days or its interval discards its results. They only come back from
-  regeneration, for the revision whose days and interval it read, and are only given out while
-  the job is `ready`. That each document is saved and sent under its own name is only tested.
+- Any change to a job's days, its interval or its code list discards its results. They only come
+  back from regeneration, for the revision whose days, interval and list it read, and are only given
+  out while the job is `ready`. That each document is saved and sent under its own name is only
+  tested.
 - No change leaves a day's file without its points, or a day without its job. Points that have no
   file are marked to be erased. That they then are is only tested.
 - No change alters the points of more than one day, so a job isn't too large to delete. That it's
@@ -137,8 +193,8 @@ a bad surface. It's proved that none is skipped, and that each means what it say
   being that segment.
 - Each breakline goes straight from each of its string's shots to the next.
 - A triangle is only left out if it would span a breakline. With those, the triangles have just the
-  area of the points' convex hull, and a vertex at every shot's position unless that area is zero.
-  That they don't overlap is only tested.
+  area of the convex hull of the shots on the ground, and a vertex at each one's position unless
+  that area is zero. That they don't overlap is only tested.
 
 Every change to the data is checked against the limits on a job's days and points, and on a member's
 jobs.
@@ -147,11 +203,15 @@ jobs.
 
 Data that an earlier version stored still opens: every build compares its types with those in
 saved/. A stored day keeps its points, even if its file would now be refused, and saved results stay
-until the job is next regenerated. No test covers those two.
+until the job is next regenerated. No test covers the first of those. One starts the server on a job
+that was stored before there were code lists, and checks its results and its list.
 
 **Only tested**
 - The triangles are Delaunay apart from the breaklines. There's a gap just when a crossing is
   reported, and one is only reported where breaklines do cross.
+- The contours and breaklines are exactly those that you'd get with the off-ground rows deleted, and
+  no off-ground point is in a conflict or a crossing.
+- A bad list, or the same one again, changes nothing. An upload's log follows the job's list.
 - Conflicting elevations are reported, and a breakline's points have the right names and elevations.
 - Point files are read correctly: every line after the header that isn't empty is one point, with
   its code as typed, and no code refuses a day unless it's unclear where its cell ends.
