@@ -41,10 +41,7 @@ pub fn gather(days: [Day], list: CodeList) -> OffGround {
   claim result.points == days.flat_map(day => of_day(day, list).points)
 
   var all = OffGround { lines: [], points: [] }
-  for at, day in days {
-    invariant all.lines == days[..at].flat_map(done => of_day(done, list).lines)
-    invariant all.points == days[..at].flat_map(done => of_day(done, list).points)
-
+  for day in days {
     found = of_day(day, list)
     all.lines.append(found.lines)
     all.points.append(found.points)

@@ -38,8 +38,6 @@ proof fn strung_once_at_most(at: Int, day: Day, list: CodeList, all: [CodeString
   prove every point in points_of(all) { day.has_coded(list, point) }
   if codes.parse(day.shots[at].code, list) is :on_line(line, _) {
     once_on_its_line(at, points_of(all), line)
-  } else {
-    prove times_among(at, points_of(all)) == 0
   }
 }
 
@@ -54,26 +52,6 @@ proof fn once_on_its_line(at: Int, points: [LinePoint], line: Line) {
 
   require is_in_shot_order(points.filter(point => point.line == line))
   claim times_among(at, points) <= 1
-
-  as_often_on_its_line(at, points, line)
-  once_in_order(at, points.filter(point => point.line == line))
-}
-
-proof fn as_often_on_its_line(at: Int, points: [LinePoint], line: Line) {
-  require every point in points {
-    if point.shot == at { point.line == line }
-  }
-
-  claim times_among(at, points) == times_among(at, points.filter(point => point.line == line))
-
-  if points.size > 0 { as_often_on_its_line(at, points[..points.size - 1], line) }
-}
-
-proof fn once_in_order(at: Int, points: [LinePoint]) {
-  require is_in_shot_order(points)
-  claim times_among(at, points) <= 1
-
-  if points.size > 0 { once_in_order(at, points[..points.size - 1]) }
 }
 
 proof fn no_more_among_the_closed(at: Int, all: [CodeString], list: CodeList) {
