@@ -110,6 +110,10 @@ pub fn gather(points: [LinePoint]) -> List<CodeString> {
     invariant are_cut_at_markers(strings)
 
     next = split(on_line)
+    prove every point in on_line {
+      any string in next { string.points.has(point) }
+    }
+
     prove every string in strings { string.line() != on_line[0].line }
     proof another_line_keeps_cuts(strings, next, on_line[0].line)
     prove on_line == points.filter(point => point.line == on_line[0].line)
