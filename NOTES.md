@@ -22,6 +22,9 @@ None.
 11. Off-ground points never change the contours or the breaklines. Both are just what I'd get with
     those rows deleted.
 12. Each off-ground point comes back exactly once, in `lines` or in `points`.
+13. A breakline that ends in `CLS` has just the points, and gives just the contours, that I'd get by
+    ending it on a copy of its first shot instead.
+14. A job with no `CLS` gets every answer that it did before there was that marker.
 
 ## Other rules
 - Lengths are rounded to a thousandth, with a half going away from zero. Coordinates may be up to
@@ -45,11 +48,15 @@ None.
 - Days are taken in order of date, and points in the order of their file. Where two shots or two
   breaklines disagree, the earlier is followed. A day's lines are in the order of their first good
   codes, so a mistyped marker doesn't move its line ahead of another.
-- A point on the ground that's exactly on a breakline becomes one of its points. To make a loop, end
-  a string on the position where it started.
+- A point on the ground that's exactly on a breakline becomes one of its points.
+- An off-ground line that ends in `CLS` has `"loop": true`, but its first point isn't repeated, since
+  each off-ground point comes back once.
+- A string that ends in `CLS` and has no start is unclosed, and isn't a loop.
+- A loop of two shots has two sides, out and back, so a crossing may be reported for each.
 - A segment that crosses several breaklines is reported once, with the first of the earlier ones
   that it meets. So mending one crossing can bring another to light.
-- A closed string whose shots are all at one position is a breakline of one point.
+- A closed string whose shots are all at one position is a breakline of one point, even if it's a
+  loop.
 - The surface reaches the convex hull of the points on the ground. Contours are at multiples of the
   interval, with the higher ground on their left, and a loop ends where it starts.
 - A point that's exactly at a contour's level counts as above it. So a lone summit or a flat floor
