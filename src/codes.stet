@@ -8,7 +8,8 @@ pub data Line { feature: Text, number: LineNumber }
 
 pub fn Line.name(self) -> Text { "{@feature}{@number}" }
 
-pub type Marker = start | end
+// `close_loop` ends a string as `end` does, and also joins it back to its first point.
+pub type Marker = start | end | close_loop
 
 pub type CodeError =
   | empty
@@ -82,5 +83,6 @@ fn line_number(digits: [u8]) -> LineNumber? { LineNumber.of(try digits.to_u64())
 table marker_named(word: Str) -> Marker? {
   "st"  => :start
   "end" => :end
+  "cls" => :close_loop
   else  => none
 }

@@ -12,6 +12,8 @@ test parse_standard {
   "TOB1"                       => on("TOB", 1, none)
   "TOE12 ST"                   => on("TOE", 12, :start)
   " eor007\tEnd "              => on("EOR", 7, :end)
+  "TOB1 CLS"                   => on("TOB", 1, :close_loop)
+  "tob01 cLs"                  => on("TOB", 1, :close_loop)
   "BRK999999"                  => on("BRK", 999_999, none)
   ""                           => :bad(:empty, none)
   "  "                         => :bad(:empty, none)
@@ -28,6 +30,11 @@ test parse_standard {
   "TOB99999999999999999999999" => :bad(:bad_line_number, none)
   "GS1"                        => :bad(:ground_shot_on_line, none)
   "GS ST"                      => :bad(:ground_shot_on_line, none)
+  "GS CLS"                     => :bad(:ground_shot_on_line, none)
+  "TOB1CLS"                    => :bad(:bad_line_number, none)
+  "TOB1 CLOSE"                 => :bad(:unknown_marker, Line { feature: "TOB", number: 1 })
+  "TOB1 CLS X"                 => :bad(:text_after_marker, Line { feature: "TOB", number: 1 })
+  "TOB1 END CLS"               => :bad(:text_after_marker, Line { feature: "TOB", number: 1 })
   "TOB1 EDN"                   => :bad(:unknown_marker, Line { feature: "TOB", number: 1 })
   "TOB1 ST END"                => :bad(:text_after_marker, Line { feature: "TOB", number: 1 })
 }
@@ -37,6 +44,7 @@ test "every line's codes read back" (feature: code_list.Feature, number: LineNum
   expect parse(line.name(), list) == :on_line(line, none)
   expect parse("{line.name()} ST", list) == :on_line(line, :start)
   expect parse("{line.name()} END", list) == :on_line(line, :end)
+  expect parse("{line.name()} CLS", list) == :on_line(line, :close_loop)
   expect parse("{line.name()} STRT", list) == :bad(:unknown_marker, line)
   expect parse("{line.name()} END X", list) == :bad(:text_after_marker, line)
 }
@@ -59,8 +67,11 @@ test parse_road {
   "TREE STUMP"    => :off_ground_point
   "TREE3 st"      => :bad(:marker_on_point, none)
   "TREE END oak"  => :bad(:marker_on_point, none)
+  "TREE cls"      => :bad(:marker_on_point, none)
+  "TREE CLOSE"    => :off_ground_point
   "TREES"         => :bad(:unknown_feature, none)
   "wire01 END"    => on("WIRE", 1, :end)
+  "WIRE1 CLS"     => on("WIRE", 1, :close_loop)
   "WIRE"          => :bad(:missing_line_number, none)
   "WIRE1 X"       => :bad(:unknown_marker, Line { feature: "WIRE", number: 1 })
 }

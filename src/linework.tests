@@ -38,6 +38,7 @@ table Ending | text: Str {
   plain      | ""
   start      | " ST"
   end        | " END"
+  close_loop | " CLS"
   mistyped   | " STRT"
   extra_text | " END X"
   no_space   | "ST"
@@ -58,12 +59,12 @@ test "a day's strings and reports agree with a plain model" (day: List<(Bool, En
       model.push([shot])
     }
 
-    if ending is :end { open[number] = none }
+    if ending is :end | :close_loop { open[number] = none }
   }
 
   var closed = List<List<Int>>(), unclosed = List<List<Text>>()
   for string in model {
-    if day[string[0]].1 is :start and day[string[string.size - 1]].1 is :end {
+    if day[string[0]].1 is :start and day[string[string.size - 1]].1 is :end | :close_loop {
       closed.push(string.map(shot => Int(shot)))
     } else {
       unclosed.push(string.map(shot => "P{shot}"))

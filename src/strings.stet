@@ -13,12 +13,14 @@ pub type CodeString { pub readonly points: List<LinePoint> }
   claim every point in @points { point.line == @points[0].line }
   claim every point in @points { point.last_cut == @points[0].last_cut }
   claim every i in 1..@points.size {
-    @points[i - 1].marker is not some(:end) and @points[i].marker is not some(:start)
+    @points[i - 1].marker is not some(:end | :close_loop) and @points[i].marker is not some(:start)
   }
 
 // Whether one string stops between these two neighbors on a line, and another begins.
 fn is_break(earlier: LinePoint, later: LinePoint) -> Bool {
-  earlier.marker is some(:end) or later.marker is some(:start) or earlier.last_cut != later.last_cut
+  earlier.marker is some(:end | :close_loop)
+    or later.marker is some(:start)
+    or earlier.last_cut != later.last_cut
 }
 
 pub fn CodeString.line(self) -> Line { @points[0].line }
@@ -29,14 +31,16 @@ pub type Missing = start | end | start_and_end
 // Returns none if the string is closed.
 pub fn CodeString.missing(self) -> Missing? {
   claim (result is none)
-    == (@points[0].marker is some(:start) and @points[@points.size - 1].marker is some(:end))
+    == (@points[0].marker is some(:start)
+      and @points[@points.size - 1].marker is some(:end | :close_loop))
   claim (result is none | some(:end)) == (@points[0].marker is some(:start))
-  claim (result is none | some(:start)) == (@points[@points.size - 1].marker is some(:end))
+  claim (result is none | some(:start))
+    == (@points[@points.size - 1].marker is some(:end | :close_loop))
 
   match (@points[0].marker, @points[@points.size - 1].marker) {
-    (some(:start), some(:end)) => none
+    (some(:start), some(:end | :close_loop)) => none
     (some(:start), _) => :end
-    (_, some(:end)) => :start
+    (_, some(:end | :close_loop)) => :start
     _ => :start_and_end
   }
 }
@@ -57,7 +61,7 @@ pub spec fn are_cut_at_markers(strings: [CodeString]) -> Bool {
 
 spec fn is_cut_between(earlier: CodeString, later: CodeString) -> Bool {
   earlier.line() == later.line()
-    and (earlier.points[earlier.points.size - 1].marker is some(:end)
+    and (earlier.points[earlier.points.size - 1].marker is some(:end | :close_loop)
       or later.points[0].marker is some(:start)
       or earlier.points[0].last_cut != later.points[0].last_cut)
 }

@@ -25,6 +25,7 @@ test strings_in {
   "CL1 ST,CL1"                        => "CL1 [0, 1] lacks end"
   "CL1 ST,CL1,CL1 ST,CL1 END"         => "CL1 [0, 1] lacks end; CL1 [2, 3] closed"
   "CL1 ST,CL1 END,CL1,CL1 END"        => "CL1 [0, 1] closed; CL1 [2, 3] lacks start"
+  "CL1 ST,CL1 CLS,CL1,CL1 CLS"        => "CL1 [0, 1] closed; CL1 [2, 3] lacks start"
   "CL1 ST,CL2 END"                    => "CL1 [0] lacks end; CL2 [1] lacks start"
   "CL1 END,CL1,CL1 ST"                => "CL1 [0] lacks start; CL1 [1] lacks start_and_end; CL1 [2] lacks end"
 }
@@ -42,7 +43,7 @@ test "the strings agree with a plain model" (day: List<(Bool, Marker?)>) {
       model.push([shot])
     }
 
-    if marker is some(:end) { open[number] = none }
+    if marker is some(:end | :close_loop) { open[number] = none }
   }
 
   expect gather(points).map(string => string.points.map(point => point.shot)).sorted() == model
