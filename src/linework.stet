@@ -151,18 +151,23 @@ pub fn Day.report(self, string: CodeString) -> UnclosedString? {
   }
 }
 
-// The way that a string goes, straight from each of its shots to the next.
-pub data Course { id: LineId, stops: List<Position> }
+// The way that a string goes, straight from each of its shots to the next. A loop has its first
+// stop again at the end.
+pub data Course { id: LineId, stops: List<Position>, is_loop: Bool }
 
 pub fn Day.course(self, string: CodeString) -> Course {
   claim result.id.day == @date and result.id.line == string.line().name()
-  claim result.stops.size == string.points.size
+  claim result.is_loop == string.is_loop()
+  claim result.stops.size == string.points.size + Int(string.is_loop())
   claim every i, point in string.points { result.stops[i] == @shots[point.shot].position() }
-
-  Course {
-    id: LineId { day: @date, line: string.line().name() },
-    stops: string.points.map(point => @shots[point.shot].position()),
+  claim if string.is_loop() {
+    result.stops.last() == @shots[string.points[0].shot].position()
   }
+
+  is_loop = string.is_loop()
+  var stops = string.points.map(point => @shots[point.shot].position())
+  if is_loop { stops.push(stops[0]) }
+  Course { id: LineId { day: @date, line: string.line().name() }, stops, is_loop }
 }
 
 fn Day.bad_codes(self, list: CodeList) -> List<BadCode> {

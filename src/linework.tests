@@ -65,7 +65,9 @@ test "a day's strings and reports agree with a plain model" (day: List<(Bool, En
   var closed = List<List<Int>>(), unclosed = List<List<Text>>()
   for string in model {
     if day[string[0]].1 is :start and day[string[string.size - 1]].1 is :end | :close_loop {
-      closed.push(string.map(shot => Int(shot)))
+      var stops = string.map(shot => Int(shot))
+      if day[string[string.size - 1]].1 is :close_loop { stops.push(string[0]) }
+      closed.push(stops)
     } else {
       unclosed.push(string.map(shot => "P{shot}"))
     }

@@ -81,6 +81,16 @@ test "a mistyped marker doesn't move its line ahead of another" {
     == ["TOE1 2-3", "TOB1 4-5", "1 unknown_marker"]
 }
 
+test "CLS ends its string, and makes a loop only of one that was started" {
+  expect outcome_of("TOB1 ST,TOB1,TOB1 CLS,TOB1,TOB1 CLS,TOB1 ST,TOB1 X,TOB1 CLS") == [
+    "TOB1 1-2-3-1",
+    "7 unknown_marker",
+    "TOB1 4-5 lacks start",
+    "TOB1 6 lacks end",
+    "TOB1 8 lacks start",
+  ]
+}
+
 type Small = Int where 0 <= it <= 5
 data SmallShot { x: Small, y: Small, z: Small, code: Small }
 
@@ -134,6 +144,40 @@ test "the contours have exactly one segment for each triangle that straddles eac
 
   expect found.sorted() == expected.sorted()
 }
+
+data Spot { x: Small, y: Small, z: Small }
+data DrawnString { first: Spot, between: List<Spot>, last: Spot, is_loop: Bool }
+
+fn Spot.row(self, code: Str) -> Text { "P{@x}{@y}{@z},{@x},{@y},{@z},{code}" }
+
+// So small a grid has loops that cross, double back, run through spots or are already closed.
+test "a loop has the points and contours that I'd get by ending it on a copy of its first shot" (
+  spots: List<Spot>,
+  drawn: List<DrawnString>,
+) {
+  var with_cls = spots.map(spot => spot.row("GS")), by_hand = spots.map(spot => spot.row("GS"))
+  for string in drawn {
+    rows = [string.first.row("TOB1 ST")] + string.between.map(spot => spot.row("TOB1"))
+    with_cls.extend(rows)
+    by_hand.extend(rows)
+    if string.is_loop {
+      with_cls.push(string.last.row("TOB1 CLS"))
+      by_hand.extend([string.last.row("TOB1"), string.first.row("TOB1 END")])
+    } else {
+      with_cls.push(string.last.row("TOB1 END"))
+      by_hand.push(string.last.row("TOB1 END"))
+    }
+  }
+
+  found = generate([day_of(4, with_cls.join("\n"))], standard, 0.5)
+  expected = generate([day_of(4, by_hand.join("\n"))], standard, 0.5)
+  expect found.breaklines.map(it => Breakline { ..it, is_loop: false }) == expected.breaklines
+  expect found.breaklines.map(it => it.is_loop) == drawn.map(string => string.is_loop)
+  expect found.contours == expected.contours
+  expect found.problems.filter(is_crossing) == expected.problems.filter(is_crossing)
+}
+
+fn is_crossing(problem: Problem) -> Bool { problem is :crossing_breaklines(_) }
 
 fn road_report(
   monday: [RoadShot],

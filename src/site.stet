@@ -123,10 +123,11 @@ fn Site.lay_breakline(
 ) -> Breakline {
   require number < @courses.size
   claim result.day == @courses[number].id.day and result.line == @courses[number].id.line
+  claim result.is_loop == @courses[number].is_loop
   claim follows(path_of(result.points), @courses[number].stops)
   claim every point in result.points { is_shot(point.node(), @shots) }
 
-  Course { id, stops } = @courses[number]
+  Course { id, stops, is_loop } = @courses[number]
   var points: List<Point> = [@points[@vertex_at[stops[0]]]]
   for i in 1..stops.size {
     invariant points.size > 0 and points[points.size - 1].position() == stops[i - 1]
@@ -147,7 +148,7 @@ fn Site.lay_breakline(
     }
   }
 
-  Breakline { day: id.day, line: id.line, points }
+  Breakline { day: id.day, line: id.line, points, is_loop }
 }
 
 // The point at the end of each piece. The mesh isn't proved, so this checks that they're on the

@@ -45,6 +45,14 @@ pub fn CodeString.missing(self) -> Missing? {
   }
 }
 
+// Whether the string is closed, and goes on from its last point back to its first.
+pub fn CodeString.is_loop(self) -> Bool {
+  claim result
+    == (@points[0].marker is some(:start) and @points[@points.size - 1].marker is some(:close_loop))
+
+  @missing() is none and @points[@points.size - 1].marker is some(:close_loop)
+}
+
 // The points of those strings that are on the line, one string after another.
 pub spec fn points_on(line: Line, strings: [CodeString]) -> [LinePoint] {
   strings.flat_map(string => string.points).filter(point => point.line == line)

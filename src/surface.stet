@@ -40,7 +40,13 @@ fn Point.id(self) -> PointId { PointId { day: @day, point: @point } }
 fn Point.position(self) -> Position { Position { x: @easting.units, y: @northing.units } }
 fn Point.node(self) -> Node { Node { position: @position(), height: @elevation.units } }
 
-pub data Breakline is Json { day: Date, line: Text, points: List<Point> }
+// It's only a loop if its string ends in CLS, and not just because it ends where it began.
+pub data Breakline { day: Date, line: Text, points: List<Point>, is_loop: Bool = false }
+
+pub Breakline is Json {
+  is_loop as "loop"
+  omits_defaults = true
+}
 
 fn Breakline.segments(self) -> List<Segment> {
   claim result.size == max(@points.size - 1, 0)
@@ -78,11 +84,13 @@ pub spec fn go_through_only(breaklines: [Breakline], shots: [Shot]) -> Bool {
   }
 }
 
-// Whether there's one breakline for each course, which has its name and follows it.
+// Whether there's one breakline for each course, which has its name, is a loop if it is, and
+// follows it.
 pub spec fn are_breaklines_of(breaklines: [Breakline], courses: [Course]) -> Bool {
   breaklines.size == courses.size and every i, course in courses {
     breaklines[i].day == course.id.day
       and breaklines[i].line == course.id.line
+      and breaklines[i].is_loop == course.is_loop
       and follows(path_of(breaklines[i].points), course.stops)
   }
 }

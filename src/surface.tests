@@ -64,6 +64,30 @@ test "a string may end where it started" {
   expect names(surface.breaklines[0]) == "1 2 3 1" and surface.problems.is_empty()
 }
 
+test "a loop whose shots are all at one position has one point" {
+  surface = build([day_of(4, "1,0,0,1,BRK1 ST\n2,0,0,1,BRK1 CLS")], standard)
+  expect names(surface.breaklines[0]) == "1" and surface.breaklines[0].is_loop
+}
+
+test "a loop's closing side is reported if it crosses the loop itself" {
+  rows = "1,0,0,1,BRK1 ST\n2,9,0,1,BRK1\n3,0,9,1,BRK1\n4,9,9,1,BRK1 CLS"
+  surface = build([day_of(4, rows)], standard)
+  expect names(surface.breaklines[0]) == "1 2 3 4 1"
+  expect crossed_in(surface) == ["BRK1 4-1 crosses BRK1"]
+}
+
+test "a loop of two shots crosses an earlier breakline on the way out, and on the way back" {
+  surface = build([day_of(4, ridge), day_of(5, "5,50,-4,10,TOE2 ST\n6,50,4,10,TOE2 CLS")], standard)
+  expect crossed_in(surface) == ["TOE2 2-3 crosses TOB1", "TOE2 3-2 crosses TOB1"]
+}
+
+fn crossed_in(surface: Surface) -> List<Text> {
+  surface.problems.map(problem => {
+    :crossing_breaklines(it) = problem else panic("there's no other problem")
+    "{it.line} {it.from.point}-{it.to.point} crosses {it.crosses.line}"
+  })
+}
+
 test "breaklines that cross are both kept, and are reported" {
   surface = build([day_of(4, ridge), day_of(5, "5,50,-4,10,TOE2 ST\n6,50,4,10,TOE2 END")], standard)
   expect surface.breaklines.size == 2 and surface.triangles.is_empty()
@@ -79,14 +103,15 @@ test "breaklines that cross are both kept, and are reported" {
 }
 
 type Small = Int where 0 <= it <= 6
-data DrawnShot { x: Small, y: Small, code: Small, is_nudged: Bool }
+type DrawnCode = Int where 0 <= it <= 8
+data DrawnShot { x: Small, y: Small, code: DrawnCode, is_nudged: Bool }
 
 // At the largest scale, a nudge of a thousandth makes slivers and near ties.
 test "no job fails the checks on its surface, and only a reported crossing leaves a gap" (
   drawn: List<DrawnShot>,
   is_huge: Bool,
 ) {
-  codes = ["GS", "TOB1 ST", "TOB1", "TOB1 END", "CL2 ST", "CL2", "CL2 END"]
+  codes = ["GS", "TOB1 ST", "TOB1", "TOB1 END", "CL2 ST", "CL2", "CL2 END", "TOB1 CLS", "CL2 CLS"]
   scale = if is_huge { 33_000_000 } else { 1 }
   rows = drawn.map(shot => {
     nudge = if shot.is_nudged { ".001" } else { "" }
