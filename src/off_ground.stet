@@ -31,7 +31,8 @@ fn CodedPoint.of_shot(day: Date, shot: Shot) -> CodedPoint {
   }
 }
 
-// Its lines have the form of breaklines, but the surface doesn't follow them.
+// Its lines have the form of breaklines, but the surface doesn't follow them. Each point comes back
+// once, so a loop doesn't repeat its first.
 pub data OffGround { lines: List<Breakline>, points: List<CodedPoint> }
 
 pub fn OffGround.is_empty(self) -> Bool { @lines.is_empty() and @points.is_empty() }
@@ -69,6 +70,7 @@ fn of_day(day: Day, list: CodeList) -> OffGround {
   claim result.lines.size == placed.lines.size and every i, string in placed.lines {
     result.lines[i].day == day.date
       and result.lines[i].line == string.line().name()
+      and result.lines[i].is_loop == string.is_loop()
       and result.lines[i].points.size == string.points.size
       and every j, point in string.points { is_as_shot(result.lines[i].points[j], day, point.shot) }
   }
@@ -84,6 +86,7 @@ fn of_day(day: Day, list: CodeList) -> OffGround {
       day: day.date,
       line: string.line().name(),
       points: string.points.map(point => Point.of_shot(day.date, day.shots[point.shot])),
+      is_loop: string.is_loop(),
     }),
     points: points.map(at => CodedPoint.of_shot(day.date, day.shots[at])),
   }

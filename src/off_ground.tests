@@ -18,10 +18,19 @@ test gathered {
   "EP1 ST,EP1 END,NG", "TREES"                                  => []
   "tree7,WIRE1 ST,WIRE1 END", "TREE ST"                         => ["WIRE1 a1-a2", "a0 tree7", "b0 TREE ST"]
   "WIRE1 ST", "WIRE1 END"                                       => ["a0 WIRE1 ST", "b0 WIRE1 END"]
+  "WIRE1 ST", "WIRE1 CLS"                                       => ["a0 WIRE1 ST", "b0 WIRE1 CLS"]
   "WIRE1 ST,WIRE1ST,WIRE1 END", "NG"                            => ["WIRE1 a0-a2", "a1 WIRE1ST"]
   "WIRE2 ST,WIRE1 ST,WIRE1 END,WIRE2 END", "WIRE0 ST,WIRE0 END" => [
     "WIRE2 a0-a3", "WIRE1 a1-a2", "WIRE0 b0-b1",
   ]
+}
+
+test "a line that ends in CLS is a loop of just its own shots, wherever the last one is" {
+  last = each("3,0,9,9", "3,0,0,9")
+  rows = "1,0,0,9,WIRE1 ST\n2,9,0,9,WIRE1\n{last},WIRE1 CLS\n4,0,0,9,WIRE1 ST\n5,0,0,9,WIRE1 END"
+  found = gather([day_of(4, rows)], road_list())
+  expect found.lines.map(line => line.points.map(it => it.point).join("-")) == ["1-2-3", "4-5"]
+  expect found.lines.map(line => line.is_loop) == [true, false] and found.points.is_empty()
 }
 
 test "two rows that are just alike both come back" {
@@ -49,12 +58,17 @@ test "each off-ground point comes back once, as it was shot" (
   expect strung.is_empty() and found.points == loose
 }
 
-// No three of these points are in a straight line, so a breakline has only its own shots too.
+// No three of these points are in a straight line, so a breakline has only its own shots too. But
+// only a breakline repeats a loop's first point.
 test "the lines are those that would be breaklines, in the same order" (
   typed: List<samples.RoadCode>,
 ) {
   rows = List.filled_by(typed.size, at => "{at},{at},{at * at},{at % 7},{typed[at].text}")
   day = day_of(4, rows.join("\n"))
-  expect gather([day], road_list()).lines
-    == report.generate([day], samples.list_of([("WIRE", :breakline)]), 1).breaklines
+  var lines = gather([day], road_list()).lines
+  for edit line in lines {
+    if line.is_loop { line.points.push(line.points[0]) }
+  }
+
+  expect lines == report.generate([day], samples.list_of([("WIRE", :breakline)]), 1).breaklines
 }

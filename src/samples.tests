@@ -50,6 +50,7 @@ pub table RoadCode | text: Str    | is_off_ground: Bool {
   edge_start       | "EP1 ST"     | false
   edge             | "EP1"        | false
   edge_end         | "EP1 END"    | false
+  edge_loop        | "EP1 CLS"    | false
   edge_cut         | "EP1 X"      | false
   other_edge_start | "EP2 ST"     | false
   other_edge_end   | "EP2 END"    | false
@@ -58,6 +59,7 @@ pub table RoadCode | text: Str    | is_off_ground: Bool {
   wire_start       | "WIRE1 ST"   | true
   wire             | "WIRE1"      | true
   wire_end         | "wire01 end" | true
+  wire_loop        | "WIRE1 cls"  | true
   wire_cut         | "WIRE1 X"    | true
   other_wire_start | "WIRE2 ST"   | true
   other_wire_end   | "WIRE2 END"  | true
