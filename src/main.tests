@@ -469,10 +469,12 @@ test "when an upload races a new list, its log follows the list that it's saved 
   })
 }
 
-// Makes a job with the road's list, and waits for the results of those rows. Returns its path.
-fn road_job(client: TestClient, rows: Str) -> Text {
+fn road_job(client: TestClient, rows: Str) -> Text { ready_job(client, road_codes, rows) }
+
+// Makes a job with that list, and waits for the results of those rows. Returns its path.
+fn ready_job(client: TestClient, codes: Str, rows: Str) -> Text {
   job = new_job(client)
-  expect put_codes(client, job, road_codes).status() == 200
+  expect put_codes(client, job, codes).status() == 200
   expect client.get(job).text_at("status") == "empty" and client.get(job).int_at("revision") == 0
   receipt = upload(client, job, 4, rows)
   expect receipt.status() == 202 and receipt.int_at("points") == rows.lines().size
@@ -564,6 +566,154 @@ test "only a job with something off the ground needs a fourth file for its resul
 
     _ = put_codes(ann, job, standard_codes)
     expect is_soon_ready(ann, job)
+  })
+}
+
+const pond = """
+  1,0,0,12.5,TOB1 ST
+  2,50,100,12.5,TOB1
+  3,100,0,12.5,TOB1 CLS
+  4,50,4,10.5,GS
+  5,50,-4,10.5,GS
+  """
+
+// Makes a job whose list also has trees and wires, and waits for the results of those rows.
+fn pond_job(client: TestClient, rows: Str) -> Text {
+  ready_job(client, "{standard_codes},TREE off_ground_point,WIRE off_ground_line", rows)
+}
+
+// Describes each line in the reply's list, as in "TOB1 1 2 3 1 loop=true".
+fn lines_in(reply: Reply, list: Str) -> List<Text> {
+  List.filled_by(reply.int_at("{list}.size"), at => {
+    line = json.parse(reply.json_at("{list}.{at}"))
+    names = column(reply, "{list}.{at}.points", "point")
+    field = if line.root().get("loop") is some(value) { " loop={value.json()}" } else { "" }
+    "{line.at("line").text()} {names}{field}"
+  })
+}
+
+fn breaklines_of(client: TestClient, job: Str) -> List<Text> {
+  lines_in(client.get("{job}/breaklines"), "breaklines")
+}
+
+// Describes each contour. A loop may start anywhere, so its points are sorted.
+fn contours_of(client: TestClient, job: Str) -> List<Text> {
+  contours = json.decode<List<report.Contour>>(client.get("{job}/contours").json_at("contours"))
+  described = contours.map(contour => {
+    path = contour.points.map(([x, y]) => "({F64(x.units) / 1000.0}, {F64(y.units) / 1000.0})")
+    if path.first() == path.last() {
+      "{contour.elevation} around {path[1..].sorted().join(" ")}"
+    } else {
+      "{contour.elevation} along {path.join(" ")}"
+    }
+  })
+
+  described.sorted()
+}
+
+const pond_contours: List<Text> = [
+  "11.000 along (37.5, -3) (62.5, -3)",
+  "11.000 around (37.5, 3) (50, 28) (62.5, 3)",
+  "12.000 along (12.5, -1) (87.5, -1)",
+  "12.000 around (12.5, 1) (50, 76) (87.5, 1)",
+]
+
+test "CLS closes a pond, even if its shot is already at the first one's position" with scenarios {
+  with_server(() => {
+    (ann, since) = (sign_up("ann"), checkpoint())
+    job = pond_job(ann, each(pond, pond.replace(" CLS", "") + "\n6,0,0,12.5,TOB1 CLS"))
+    expect not since.was_logged("bad code") and not since.was_logged("unclosed string")
+    expect ann.get("{job}/problems").json_at("problems") == "[]"
+    expect ann.get("{job}/breaklines").json_at("breaklines")
+      == `[{"day":"2027-01-04","line":"TOB1","points":[`
+        + `{"day":"2027-01-04","point":"1","easting":0.000,"northing":0.000,"elevation":12.500},`
+        + `{"day":"2027-01-04","point":"2","easting":50.000,"northing":100.000,"elevation":12.500},`
+        + `{"day":"2027-01-04","point":"3","easting":100.000,"northing":0.000,"elevation":12.500},`
+        + `{"day":"2027-01-04","point":"1","easting":0.000,"northing":0.000,"elevation":12.500}],`
+        + `"loop":true}]`
+    expect contours_of(ann, job) == pond_contours
+  })
+}
+
+test "a string that ends in END has no loop field, even if it ends where it began" with scenarios {
+  with_server(() => {
+    ann = sign_up("ann")
+    open = pond_job(ann, pond.replace("CLS", "END"))
+    expect breaklines_of(ann, open) == ["TOB1 1 2 3"]
+    expect contours_of(ann, open).map(contour => contour.contains("along")) == [true, true]
+
+    by_hand = pond_job(ann, pond.replace(" CLS", "") + "\n6,0,0,12.5,TOB1 END")
+    expect breaklines_of(ann, by_hand) == ["TOB1 1 2 3 1"]
+    expect contours_of(ann, by_hand) == pond_contours
+    expect ann.get("{by_hand}/problems").json_at("problems") == "[]"
+  })
+}
+
+test "a point that's exactly on a loop's closing side joins it" with scenarios {
+  with_server(() => {
+    ann = sign_up("ann")
+    job = pond_job(ann, pond.replace("TOB1 CLS", "tob01 cls") + "\n6,25,0,12.5,GS")
+    expect breaklines_of(ann, job) == ["TOB1 1 2 3 6 1 loop=true"]
+    expect ann.get("{job}/problems").json_at("problems") == "[]"
+  })
+}
+
+test "a breakline that crosses a loop's closing side is reported" with scenarios {
+  with_server(() => {
+    ann = sign_up("ann")
+    job = pond_job(ann, pond.replace("GS\n", "TOE1 ST\n").replace("GS", "TOE1 END"))
+    expect breaklines_of(ann, job) == ["TOB1 1 2 3 1 loop=true", "TOE1 4 5"]
+    expect ann.get("{job}/problems").json_at("problems")
+      == `[{"kind":"crossing_breaklines","day":"2027-01-04","line":"TOE1",`
+        + `"from":{"day":"2027-01-04","point":"4"},"to":{"day":"2027-01-04","point":"5"},`
+        + `"crosses":{"day":"2027-01-04","line":"TOB1"}}]`
+    expect contours_of(ann, job)
+      == ["11.000 along (37.5, 3) (50, 28) (62.5, 3)", "12.000 along (12.5, 1) (50, 76) (87.5, 1)"]
+  })
+}
+
+test "a line may have two loops, and one of two shots goes out and back" with scenarios {
+  with_server(() => {
+    ann = sign_up("ann")
+    job = pond_job(ann, "{pond}\n6,200,0,12.5,TOB1 ST\n7,300,0,12.5,TOB1 CLS")
+    expect breaklines_of(ann, job) == ["TOB1 1 2 3 1 loop=true", "TOB1 6 7 6 loop=true"]
+    expect ann.get("{job}/problems").json_at("problems") == "[]"
+  })
+}
+
+test "a mistyped CLS leaves its string unclosed" with scenarios {
+  with_server(() => {
+    ann = sign_up("ann")
+    (marker, reason) = each(("CLOSE", "unknown_marker"), ("CLS X", "text_after_marker"))
+    job = pond_job(ann, pond.replace("CLS", marker))
+    expect breaklines_of(ann, job).is_empty()
+    expect ann.get("{job}/problems").json_at("problems")
+      == `[{"kind":"bad_code","day":"2027-01-04","point":"3",`
+        + "\"code\":\"TOB1 {marker}\",\"error\":\"{reason}\"},"
+        + `{"kind":"unclosed_string","day":"2027-01-04","line":"TOB1","missing":"end","points":["1","2"]}]`
+  })
+}
+
+test "CLS on a ground shot or a tree is a bad code" with scenarios {
+  with_server(() => {
+    ann = sign_up("ann")
+    job = pond_job(ann, pond.replace("GS\n", "GS CLS\n") + "\n6,50,50,20,TREE CLS")
+    expect breaklines_of(ann, job) == ["TOB1 1 2 3 1 loop=true"]
+    expect contours_of(ann, job) == pond_contours
+    problems = ann.get("{job}/problems")
+    expect column(problems, "problems", "point") == "4 6"
+    expect column(problems, "problems", "error") == "ground_shot_on_line marker_on_point"
+  })
+}
+
+test "an off-ground loop comes back with each of its points once" with scenarios {
+  with_server(() => {
+    ann = sign_up("ann")
+    job = pond_job(ann, "{pond}\n6,30,-20,18,WIRE1 ST\n7,30,20,17,WIRE1\n8,60,20,19,WIRE1 CLS")
+    reply = ann.get("{job}/off-ground")
+    expect lines_in(reply, "lines") == ["WIRE1 6 7 8 loop=true"] and reply.json_at("points") == "[]"
+    expect contours_of(ann, job) == pond_contours
+    expect ann.get("{job}/problems").json_at("problems") == "[]"
   })
 }
 
