@@ -32,6 +32,8 @@ pub fn Day.linework(self, list: CodeList) -> Linework {
     .map(string => @course(string))
   claim result.unclosed == @strings(list).filter_map(string => @report(string))
 
+  claim loops_go_right_round(result.closed)
+
   // Each code that doesn't parse is reported as it was typed.
   claim every shot in @shots {
     if codes.parse(shot.code, list) is :bad(error, _) {
@@ -154,6 +156,14 @@ pub fn Day.report(self, string: CodeString) -> UnclosedString? {
 // The way that a string goes, straight from each of its shots to the next. A loop has its first
 // stop again at the end.
 pub data Course { id: LineId, stops: List<Position>, is_loop: Bool }
+
+pub spec fn loops_go_right_round(courses: [Course]) -> Bool {
+  every course in courses {
+    if course.is_loop {
+      course.stops.size > 1 and course.stops.last() == course.stops.first()
+    }
+  }
+}
 
 pub fn Day.course(self, string: CodeString) -> Course {
   claim result.id.day == @date and result.id.line == string.line().name()

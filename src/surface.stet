@@ -10,7 +10,7 @@ import ./coverage { Spanning }
 import ./crossings
 import ./geometry { Position, Segment }
 import ./hull
-import ./linework { Course, Day }
+import ./linework { Course, Day, loops_go_right_round }
 import ./mesh { Faces, Mesh, Piece, Vertex }
 import ./problems {
   ConflictingElevation, CrossingBreaklines, PointId, Problem, bad_codes_among, unclosed_among,
@@ -64,6 +64,10 @@ spec fn path_of(points: [Point]) -> [Position] { points.map(point => point.posit
 
 // Whether the path goes straight from each stop to the next, and nowhere else.
 spec fn follows(path: [Position], stops: [Position]) -> Bool {
+  claim if result {
+    path.first() == stops.first() and path.last() == stops.last()
+  }
+
   decreases stops.size
 
   if stops.size <= 1 { return path == stops }
@@ -93,6 +97,10 @@ pub spec fn are_breaklines_of(breaklines: [Breakline], courses: [Course]) -> Boo
       and breaklines[i].is_loop == course.is_loop
       and follows(path_of(breaklines[i].points), course.stops)
   }
+}
+
+spec fn Breakline.ends_where_it_began(self) -> Bool {
+  @points.size > 0 and @points[@points.size - 1].position() == @points[0].position()
 }
 
 pub data Surface {
@@ -173,6 +181,11 @@ pub fn build(days: [Day], list: CodeList) -> Surface {
   // The breaklines are just the closed strings of that kind.
   claim are_breaklines_of(result.breaklines, days.flat_map(day => day.linework(list).closed))
 
+  // No loop lacks its last side.
+  claim every breakline in result.breaklines {
+    if breakline.is_loop { breakline.ends_where_it_began() }
+  }
+
   // Nothing that's off the ground joins one.
   claim go_through_only(result.breaklines, shots_of(days, list))
 
@@ -184,6 +197,7 @@ pub fn build(days: [Day], list: CodeList) -> Surface {
       == days[..at].flat_map(done => done.linework(list).bad_codes)
 
     invariant site.courses == days[..at].flat_map(done => done.linework(list).closed)
+    invariant loops_go_right_round(site.courses)
 
     invariant site.shots == shots_of(days[..at], list)
 
