@@ -62,6 +62,13 @@ ends it. Case doesn't matter, and lines may be shot in any mix. The features are
 bank), `TOE`, `EOR` (edge of road), `CL` (centerline), `KERB`, `DITCH`, `WALL` and `BRK` (any other
 break).
 
+To go right round a pond, a stockpile or a yard, code its last shot `TOB1 CLS`. That ends the string
+as `END` does, and also joins it back to its first point. It comes back with `"loop": true`, a field
+that no other string has, even if it ends where it began. A breakline's `points` then end with its
+first point again, and nothing is added if the `CLS` shot is already at that position. The closing
+side is like any other, and a loop of two shots goes out and back. A job that was `ready` before
+there was this marker keeps its results until it's next regenerated.
+
 A mistyped marker, as in `TOB1 STRT` (`unknown_marker`) or `TOB1 END X` (`text_after_marker`), cuts
 the line that it names. That line's points before it and after it are never in one string, and each
 part is closed or unclosed by its own markers. Any other bad code, such as `TBO1` or `TOB1ST`, names
@@ -104,7 +111,7 @@ an `unknown_feature` and a spot height.
 |-|-|
 | `ground` | As `GS` is, with nothing after its letters |
 | `breakline` | As `TOB` is |
-| `off_ground_point` | With anything after its letters, as in `INV3` or `TREE 12" oak`. But a second word of `ST` or `END` is the bad code `marker_on_point` |
+| `off_ground_point` | With anything after its letters, as in `INV3` or `TREE 12" oak`. But a second word of `ST`, `END` or `CLS` is the bad code `marker_on_point` |
 | `off_ground_line` | As `TOB` is, and it's cut and reported in the same way. But it's never a breakline, and may cross anything |
 
 A point of the last two kinds is off the ground, even if its code is bad or its string is unclosed.
@@ -120,9 +127,9 @@ The contours and breaklines are just what you'd get with its row deleted.
 | `GET` or `PUT /jobs/:id/codes` | The job's code list, which comes back in capitals and alphabetical order |
 | `PUT`, `GET` or `DELETE /jobs/:id/days/:date` | A day's point file. `GET /jobs/:id/days` lists them |
 | `GET /jobs/:id/contours` | Each has an `elevation`, and `points` as `[easting, northing]` |
-| `GET /jobs/:id/breaklines` | Each has its `day`, its `line` and its `points` |
+| `GET /jobs/:id/breaklines` | Each has its `day`, its `line` and its `points`, and `loop` if it ends in `CLS` |
 | `GET /jobs/:id/problems` | Each has a `kind`, as below |
-| `GET /jobs/:id/off-ground` | `lines` has each closed off-ground string, in the form and order of breaklines, with just its own shots. `points` has every other off-ground point with its `code`, by date and then in its file's order |
+| `GET /jobs/:id/off-ground` | `lines` has each closed off-ground string, in the form and order of breaklines, with just its own shots, so a loop's first isn't repeated. `points` has every other off-ground point with its `code`, by date and then in its file's order |
 | `PUT` or `DELETE /jobs/:id/surveyors/:name` | The owner adds or removes a surveyor. `GET /jobs/:id/surveyors` lists them |
 | `GET /healthz` | Whether the server is up |
 
@@ -151,13 +158,17 @@ finish is only tested.
   `off_ground_line`. Which letters are its feature, and that the job's list is the one that you
   sent, are only tested.
 - A day's strings are made of just its points that are coded for a line, each once and in the order
-  that they were shot, even if names repeat. A line is cut at each start, each end and each bad
-  code that names it, and nowhere else. So no string runs past a mistyped marker on its own line.
+  that they were shot, even if names repeat. A line is cut at each start, each end (`END` or `CLS`)
+  and each bad code that names it, and nowhere else. So no string runs past a mistyped marker on its
+  own line.
 - Each unclosed string has one report of its own among the job's problems, with its day, its line,
   what it lacks and its points. Each code that doesn't parse is there too.
 - There's one breakline for each closed string whose kind is `breakline`, with its day and its line,
   and there are no others. Each of its points has the position and elevation of a shot that's on the
   ground.
+- A breakline or an off-ground line is a loop just when its string ends in `CLS`, and such a
+  breakline ends at the position where it began. That only a loop has the field `loop` is only
+  tested.
 - Each off-ground point comes back exactly once, as it was shot, and no other point does. It's in
   `lines` if it's in a closed string, and otherwise in `points` with its code, in order. That the
   route gives two empty lists when there are none is only tested.
@@ -191,7 +202,8 @@ The triangulation isn't proved. So every regeneration makes these checks, and fa
 a bad surface. It's proved that none is skipped, and that each means what it says here.
 - No triangle edge shares a place with a breakline segment, except at an endpoint of both, or by
   being that segment.
-- Each breakline goes straight from each of its string's shots to the next.
+- Each breakline goes straight from each of its string's shots to the next, and a loop from its last
+  shot back to its first.
 - A triangle is only left out if it would span a breakline. With those, the triangles have just the
   area of the convex hull of the shots on the ground, and a vertex at each one's position unless
   that area is zero. That they don't overlap is only tested.
@@ -203,21 +215,24 @@ jobs.
 
 Data that an earlier version stored still opens: every build compares its types with those in
 saved/. A stored day keeps its points, even if its file would now be refused, and saved results stay
-until the job is next regenerated. No test covers the first of those. One starts the server on a job
-that was stored before there were code lists, and checks its results and its list.
+until the job is next regenerated. No test covers the first of those. Two start the server on a job
+that was stored before there were code lists or before `CLS`, and check its results before and after
+it's regenerated.
 
 **Only tested**
 - The triangles are Delaunay apart from the breaklines. There's a gap just when a crossing is
   reported, and one is only reported where breaklines do cross.
 - The contours and breaklines are exactly those that you'd get with the off-ground rows deleted, and
   no off-ground point is in a conflict or a crossing.
+- A breakline that ends in `CLS` has exactly the points, and gives exactly the contours, that you'd
+  get by ending it on a copy of its first shot.
 - A bad list, or the same one again, changes nothing. An upload's log follows the job's list.
 - Conflicting elevations are reported, and a breakline's points have the right names and elevations.
 - Point files are read correctly: every line after the header that isn't empty is one point, with
   its code as typed, and no code refuses a day unless it's unclear where its cell ends.
 - An accepted upload is kept and its job is regenerated, through races, shutdowns, crashes and a
   failing disk.
-- Three messy jobs give the same results as they did in an earlier version.
+- Three messy jobs with no `CLS` give the same results as they did in an earlier version.
 - The built server handles a job of 200,000 points, which takes it a few seconds. Some layouts take
   far longer, as "Running it" says.
 - A job that's too large or over a quota fails, and doesn't stay pending. One slow job doesn't hold
