@@ -177,6 +177,13 @@ test "a loop has the points and contours that I'd get by ending it on a copy of 
   expect found.problems.filter(is_crossing) == expected.problems.filter(is_crossing)
 }
 
+test "a loop of over a thousand shots comes back whole" {
+  rows = List.filled_by(1_001, at => "{at},{at},{at * at},0,TOB1")
+  day = day_of(4, "{rows[0]} ST\n{rows[1..].join("\n")} CLS")
+  report = generate([day], standard, 1)
+  expect report.problems.is_empty() and report.breaklines[0].points.size == 1_002
+}
+
 fn is_crossing(problem: Problem) -> Bool { problem is :crossing_breaklines(_) }
 
 fn road_report(

@@ -9,7 +9,7 @@ pub fn file(rows: Str) -> Text { "point,easting,northing,elevation,code\n{rows}\
 pub fn january(day: Int) -> Date { Date.of(2027, 1, day) else panic("January has that day") }
 
 pub fn day_of(day: Int, rows: Str) -> Day {
-  Day { date: january(day), shots: point_file.read(file(rows), 1_000) }
+  Day { date: january(day), shots: point_file.read(file(rows), rows.lines().size) }
 }
 
 // A ridge at 12 that runs between two ground shots at 10. They're close together, so they would be
