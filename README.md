@@ -150,43 +150,40 @@ The contours, breaklines, problems and what's off the ground get 409 unless the 
 
 The proofs about results start from a day's points as they were read from its file, and end at the
 JSON that's saved. They cover any code list, and each regeneration that finishes. That it does
-finish is only tested.
-- Parsing a code never fails: any text gives a code or a named error. A bad code names a line just
-  when its error is `unknown_marker` or `text_after_marker`. Which code, error or line a text gives
-  is only tested.
+finish is only tested, and so is which feature, line, marker or error a code's text gives.
+- Parsing a code never fails: any text gives a code or a named error.
 - A point is off the ground just when the job's list has its feature as an `off_ground_point` or an
-  `off_ground_line`. Which letters are its feature, and that the job's list is the one that you
-  sent, are only tested.
+  `off_ground_line`. That the job's list is the one that you sent is only tested.
 - A day's strings are made of just its points that are coded for a line, each once and in the order
-  that they were shot, even if names repeat. A line is cut at each start, each end (`END` or `CLS`)
-  and each bad code that names it, and nowhere else. So no string runs past a mistyped marker on its
-  own line.
+  that they were shot, even if names repeat.
+- A line is cut at each `ST`, `END` and `CLS`, at each `unknown_marker` or `text_after_marker` on
+  it, and nowhere else. No other bad code cuts it. So if you type `TOB1END` and then `TOB1ST`, the
+  two strings become one, and only the bad codes are reported.
 - Each unclosed string has one report of its own among the job's problems, with its day, its line,
   what it lacks and its points. Each code that doesn't parse is there too.
 - There's one breakline for each closed string whose kind is `breakline`, with its day and its line,
   and there are no others. Each of its points has the position and elevation of a shot that's on the
   ground.
-- A breakline or an off-ground line is a loop just when its string ends in `CLS`, and such a
-  breakline ends at the position where it began. That only a loop has the field `loop` is only
-  tested.
+- A breakline or an off-ground line is a loop just when its string ends in `CLS`. A breakline that's
+  a loop ends at the position where it began. That only a loop has the field `loop` is only tested.
 - Each off-ground point comes back exactly once, as it was shot, and no other point does. It's in
   `lines` if it's in a closed string, and otherwise in `points` with its code, in order. That the
   route gives two empty lists when there are none is only tested.
-- Each segment of a contour is that of a triangle whose vertices straddle its elevation, which is a
-  multiple of the interval. It runs between the two sides that pass through that elevation, with its
-  ends rounded to the nearest thousandth. Every such segment is drawn, unless it rounds to a point or
-  `too_many_contours` is reported. That none is drawn twice, and that lines are unbroken, is only
-  tested.
+- A contour's elevation is a multiple of the interval. Each of its segments crosses one triangle
+  whose vertices straddle that elevation, between the two sides that pass through it. The segment's
+  ends are rounded to the nearest thousandth.
+- No such segment is missing, unless it rounds to a point or `too_many_contours` is reported. It's
+  only tested that this is reported just for a job that's over the limit, that no segment is drawn
+  twice, and that contours are unbroken.
 - A triangle's vertices are shots on the ground, at the elevations that they were shot at. That the
   earlier of two at one position is used is only tested.
 
 The proofs about saved data cover every route, and regeneration. They take the word of the server
 library for who is signed in, and for what its tables hold.
 - Only a job's surveyors can change it or its days. Regeneration can only fill in its results.
-- Any change to a job's days, its interval or its code list discards its results. They only come
-  back from regeneration, for the revision whose days, interval and list it read, and are only given
-  out while the job is `ready`. That each document is saved and sent under its own name is only
-  tested.
+- Any change to a job's days, its interval or its code list discards its results. None are given out
+  until the job has been regenerated from what it has now. That each route sends the right one of
+  the results is only tested.
 - No change leaves a day's file without its points, or a day without its job. Points that have no
   file are marked to be erased. That they then are is only tested.
 - No change alters the points of more than one day, so a job isn't too large to delete. That it's
@@ -215,9 +212,9 @@ jobs.
 
 Data that an earlier version stored still opens: every build compares its types with those in
 saved/. A stored day keeps its points, even if its file would now be refused, and saved results stay
-until the job is next regenerated. No test covers the first of those. Two start the server on a job
-that was stored before there were code lists or before `CLS`, and check its results before and after
-it's regenerated.
+until the job is next regenerated. Two tests start the server on a job that was stored before there
+were code lists or before `CLS`, and check its results before and after it's regenerated. No test has
+a stored file that would now be refused.
 
 **Only tested**
 - The triangles are Delaunay apart from the breaklines. There's a gap just when a crossing is
