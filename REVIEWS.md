@@ -68,3 +68,67 @@ README.md or NOTES.md gives each of these, but they could hurt.
 
 NOTES.md says that lengths are rounded, but an interval of 0.3048 gets 400. The message is clear, so
 it may be the note that needs changing.
+
+## 2027-01-07, a second look
+
+The code is as it was for the review above, and I didn't repeat its cases.
+
+**What I tried,** all through the built server:
+- The contours of 5,899 drawn jobs, segment by segment, against a separate exact model of a Delaunay
+  surface with breaklines. They had slivers, rings, far-off points and the extreme coordinates, and
+  a third had a gap at a crossing. All agreed.
+- Exactly 2,000,000 contour segments and one more, and large jobs near that limit. A job of 1,000
+  days gave the contours that it does as one day. Nested loops, 10,000 buildings and lattices.
+- Uploads that are cut short, gzipped or UTF-16, conditional requests, and control characters in the
+  log. Replacing a day in a nearly full quota, and lowering the quota.
+- Stored files that are cut short, altered or missing, a damaged journal, a linked data folder and
+  two servers on one. Damage was refused, and never served.
+- Reads that race uploads, a download whose job is replaced or deleted, a surveyor who's dismissed
+  during an upload, a deleted account's name taken again, paging past deleted jobs, twelve large
+  uploads at once, and a restart with a backlog.
+
+### Bugs
+
+**1. After a restart, members don't take turns.** Ann makes 30 jobs, and then Bob makes one, all with
+the interval 1. Ann uploads this day to each of hers, and each takes about 10 s to regenerate.
+
+```python
+print("point,easting,northing,elevation,code")
+for k in range(1100):
+    print(f"a{k},{k},0,10,DITCH{k} ST")
+    print(f"b{k},{k + 10000},10000,10,DITCH{k} END")
+```
+
+Bob then uploads any small day, such as the five-point pond. While his job is `pending`, stop the
+server and start it again.
+
+- Right answer: Bob's job is `ready` about as soon as a worker is free. NOTES.md says that members
+  take turns, and with no restart he waits 9 s, for one of Ann's jobs.
+- What it did: he waited 149 s, until 29 of Ann's 30 were done. SIGTERM and SIGKILL gave the same.
+  He waits 0.1 s if his job was made before hers, and 11 s if he sends his day again after the
+  restart.
+- It doesn't need slanting strings. With 16 roads of 200,000 points whose interval Ann had just
+  changed, he waited 5 s with no restart, and 36 s, for 15 of them, with one.
+
+**2. A download that races an upload can get 503 (minor).** For 20 s, one caller replaces a five-point
+day about 70 times a second, while three others get that day, the contours and the breaklines.
+- Right answer: the old file or the new one, or 409 `pending` for results. The day exists all along,
+  and nothing is wrong with the server.
+- What it did: 3 of about 44,000 reads got 503 `unavailable`, two for the day and one for the
+  contours. Each logged that "a file that was being sent is missing". Nothing was lost or stale, and
+  later reads worked.
+
+### For the owner to decide
+
+The first two follow from NOTES.md, but all three could hurt, and none is reported for what it is.
+- **A wall can lose its height.** Take `WALL1` from (0, 0, 12) to (100, 0, 12), and then `TOE1` along
+  its foot from (10, 0, 10) to (90, 0, 10), with `GS` at (50, 20, 12) and (50, -20, 10). The toe's
+  shots join the wall, which comes back at 12, 10, 10 and 12. The contour at 11 crosses it, and there
+  are no problems. NOTES.md also says that the earlier of two breaklines is followed where they
+  disagree.
+- **A shot with no fix is ground.** Add the row `4,0,0,0,GS` to three shots near (500000, 6200000)
+  at 100.2 to 100.6. The surface reaches 6,200 km to it, with 100 contours and no problems.
+- **A file that has lost its line breaks can empty a day.** Send the pond with a last column `note` by
+  `curl -d @day.csv`, which drops them. It's all taken as the header, so it gets 202 with
+  `"points": 0`, and the old day is gone. That needs a small file, since a header may only have 100
+  columns.
