@@ -770,6 +770,38 @@ test "each part of a line that's cut is logged and reported" with scenarios {
   })
 }
 
+const run_together = """
+  1,0,0,10,TOB1 ST
+  2,10,1,10,TOB1
+  3,20,4,10,TOB1END
+  4,30,9,10,TOB1ST
+  5,40,16,10,TOB1
+  6,50,25,10,TOB1 END
+  """
+
+const run_together_problems =
+  `{"kind":"bad_code","day":"2027-01-04","point":"3","code":"TOB1END","error":"bad_line_number"},`
+    + `{"kind":"bad_code","day":"2027-01-04","point":"4","code":"TOB1ST","error":"bad_line_number"},`
+    + `{"kind":"unclosed_string","day":"2027-01-04","line":"TOB1","missing":"end","points":["1","2"]},`
+    + `{"kind":"unclosed_string","day":"2027-01-04","line":"TOB1","missing":"start","points":["5","6"]}`
+
+test "a missing space doesn't join two strings, on the ground or off it" with scenarios {
+  with_server(() => {
+    (ann, since) = (sign_up("ann"), checkpoint())
+    job = ready_job(ann, standard_codes, run_together)
+    expect breaklines_of(ann, job).is_empty()
+    expect ann.get("{job}/problems").json_at("problems") == "[{run_together_problems}]"
+    expect since.was_logged(`point="1" line="TOB1" missing=end`)
+    expect since.was_logged(`point="5" line="TOB1" missing=start`)
+
+    wire = ready_job(ann, "TOB off_ground_line", run_together)
+    expect ann.get("{wire}/problems").json_at("problems")
+      == "[{run_together_problems}," + `{"kind":"no_triangles"}]`
+    reply = ann.get("{wire}/off-ground")
+    expect reply.json_at("lines") == "[]" and column(reply, "points", "point") == "1 2 3 4 5 6"
+  })
+}
+
 test "the log gets only the first of many bad codes, and the problems have them all"
     with scenarios {
   with_server(() => {

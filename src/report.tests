@@ -51,6 +51,23 @@ test "a mistyped start doesn't join two strings" {
     == ["3 unknown_marker", "TOB1 1-2 lacks end", "TOB1 4-5 lacks start"]
 }
 
+test "a code names its line, whatever follows the digits" {
+  code = each("tob01st", "TOB1-ST", "TOB1.5")
+  expect outcome_of("TOB1 ST,TOB1,TOB1,{code},TOB1,TOB1 END")
+    == ["4 bad_line_number", "TOB1 1-2-3 lacks end", "TOB1 5-6 lacks start"]
+}
+
+test "a string carries on past a bad code that names no line, or another line" {
+  (code, error) = each(
+    ("TBO1 ST", "unknown_feature"),
+    ("TOB 1 ST", "missing_line_number"),
+    ("TOB1234567ST", "bad_line_number"),
+    ("TOB12ST", "bad_line_number"),
+  )
+
+  expect outcome_of("TOB1 ST,TOB1,TOB1,{code},TOB1,TOB1 END") == ["TOB1 1-2-3-5-6", "4 {error}"]
+}
+
 test "text after a marker cuts the line that it names, and no other" {
   expect outcome_of("TOB1 ST,TOE1 ST,tob01 END X,TOE1 END,TOB1 END")
     == ["TOE1 2-4", "3 text_after_marker", "TOB1 1 lacks end", "TOB1 5 lacks start"]
