@@ -43,13 +43,28 @@ pub fn is_off_ground(text: Str, list: CodeList) -> Bool {
   list.kind_of(feature_of(text)) is some(kind) and kind.is_off_ground
 }
 
+const numerals = ascii_set_where(c => c is '0'..='9')
+
+// Whether the code begins with that line's feature and then its number, whatever follows the digits.
+spec fn begins_with_line(text: Str, list: CodeList, line: Line) -> Bool {
+  name = text.words().first() else return false
+  start = name.skip(0, letters)
+  line.feature == feature_of(text)
+    and list.kind_of(line.feature) is some(:breakline | :off_ground_line)
+    and line_number(name.bytes[start..name.skip(start, numerals)]) == line.number
+}
+
 pub fn parse(text: Str, list: CodeList) -> Code {
   claim never panics
   claim terminates
 
-  // A bad code names a line just when it's the marker that was mistyped.
-  claim if result is :bad(error, named) {
-    (named is not none) == (error is :unknown_marker | :text_after_marker)
+  // A code is on the line that it begins with, or else it's bad and names that line.
+  claim every line: Line {
+    begins_with_line(text, list, line) == match result {
+      :on_line(found, _) => found == line
+      :bad(_, named) => named == line
+      :ground_shot | :off_ground_point => false
+    }
   }
 
   // So a string's points are all on the ground, or all off it.

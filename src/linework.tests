@@ -1,5 +1,6 @@
 import ./code_list { standard }
 import ./shots { Length }
+import ./samples
 
 const monday = Date.of(2027, 1, 4) else panic("that's a date")
 
@@ -33,7 +34,7 @@ test "a code with a line break, as an earlier version could store, is still repo
     == [BadCode { day: monday, point: "P0", code: "TOB1 ST\n2 TREE", error: :text_after_marker }]
 }
 
-// What follows a line's name in a code. With `no_space`, it names no line.
+// What follows a line's name in a code.
 table Ending | text: Str {
   plain      | ""
   start      | " ST"
@@ -50,7 +51,7 @@ test "a day's strings and reports agree with a plain model" (day: List<(Bool, En
   for shot, (is_second, ending) in day {
     number = if is_second { 1 } else { 0 }
     typed.push("TOB{number}{ending.text}")
-    if ending is :start | :mistyped | :extra_text { open[number] = none }
+    if ending is :start | :mistyped | :extra_text | :no_space { open[number] = none }
     if ending is :mistyped | :extra_text | :no_space { continue }
     if open[number] is some(at) {
       model[at].push(shot)
@@ -76,6 +77,28 @@ test "a day's strings and reports agree with a plain model" (day: List<(Bool, En
   found = linework_of(typed.join(","))
   expect found.closed.map(course => course.stops.map(stop => Int(stop.x))).sorted() == closed
   expect found.unclosed.map(string => string.points).sorted() == unclosed.sorted()
+}
+
+test "no string runs past a bad code that names its line, whatever follows the digits" (
+  number: codes.LineNumber,
+  zeros: u8,
+  rest: Text,
+  is_off_ground: Bool,
+) {
+  list = samples.list_of([("TOB", if is_off_ground { :off_ground_line } else { :breakline })])
+  code = "tob{"0".repeat(zeros)}{number}{rest}"
+  if rest.get(0) is some('0'..='9') or codes.parse(code, list) is :on_line(_, _) { return }
+
+  shots = ["TOB{number} ST", code, "TOB{number} END"][..].map(text => Shot {
+    name: "P",
+    easting: 0,
+    northing: 0,
+    elevation: 0,
+    code: text,
+  })
+
+  expect Day { date: monday, shots }.linework(list).unclosed.map(string => string.missing)
+    == [:end, :start]
 }
 
 test "unclosed strings each get a report, even if their points have the same name" {
