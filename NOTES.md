@@ -7,7 +7,7 @@ None.
 1. With any code list, any code text gives a point, or a feature, a line number and a marker, or
    else a named error.
 2. Every unclosed string is reported. None is silently dropped, or joined to another, and no string
-   runs past a mistyped marker on its own line.
+   runs past a bad code that names its line.
 3. No triangle edge crosses a breakline, except where they share an endpoint.
 4. Each contour segment lies inside one triangle whose vertices straddle its elevation, except that
    its ends are rounded to a thousandth, which may put them just outside.
@@ -24,7 +24,8 @@ None.
 12. Each off-ground point comes back exactly once, in `lines` or in `points`.
 13. A breakline that ends in `CLS` has just the points, and gives just the contours, that I'd get by
     ending it on a copy of its first shot instead.
-14. A job with no `CLS` gets every answer that it did before there was that marker.
+14. A job with no `CLS` gets every answer that it did before there was that marker, unless another
+    of these rules now calls for a different one.
 
 ## Other rules
 - Lengths are rounded to a thousandth, with a half going away from zero. Coordinates may be up to
@@ -47,7 +48,7 @@ None.
 - A second start on a line leaves the open string unclosed, and begins a new one.
 - Days are taken in order of date, and points in the order of their file. Where two shots or two
   breaklines disagree, the earlier is followed. A day's lines are in the order of their first good
-  codes, so a mistyped marker doesn't move its line ahead of another.
+  codes, so a bad code doesn't move its line ahead of another.
 - A point on the ground that's exactly on a breakline becomes one of its points.
 - An off-ground line that ends in `CLS` has `"loop": true`, but its first point isn't repeated, since
   each off-ground point comes back once.

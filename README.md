@@ -66,14 +66,17 @@ To go right round a pond, a stockpile or a yard, code its last shot `TOB1 CLS`. 
 as `END` does, and also joins it back to its first point. It comes back with `"loop": true`, a field
 that no other string has, even if it ends where it began. A breakline's `points` then end with its
 first point again, and nothing is added if the `CLS` shot is already at that position. The closing
-side is like any other, and a loop of two shots goes out and back. A job that was `ready` before
-there was this marker keeps its results until it's next regenerated.
+side is like any other, and a loop of two shots goes out and back.
 
-A mistyped marker, as in `TOB1 STRT` (`unknown_marker`) or `TOB1 END X` (`text_after_marker`), cuts
-the line that it names. That line's points before it and after it are never in one string, and each
-part is closed or unclosed by its own markers. Any other bad code, such as `TBO1` or `TOB1ST`, names
-no line, so it cuts nothing, and a string carries on past it. A point with a bad code is in no
-string, but is still a spot height, unless it's off the ground.
+A code names a line if it begins with that line's feature and number, whatever follows the digits. A
+bad code cuts the line that it names, as `TOB1 STRT` (`unknown_marker`), `TOB1 END X`
+(`text_after_marker`) and `TOB1ST` (`bad_line_number`) do. That line's points before it and after it
+are never in one string, and each part is closed or unclosed by its own markers. A point with a bad
+code is in no string, but is still a spot height, unless it's off the ground.
+
+A bad code that names no line, such as `TBO1 ST` or `TOB 1 ST`, cuts nothing, and a string carries on
+past it. So if you forget an `END` and then type one of those, two strings become one, and only the
+bad code is reported.
 
 ## Your own code list
 
@@ -133,7 +136,8 @@ The contours and breaklines are just what you'd get with its row deleted.
 | `PUT` or `DELETE /jobs/:id/surveyors/:name` | The owner adds or removes a surveyor. `GET /jobs/:id/surveyors` lists them |
 | `GET /healthz` | Whether the server is up |
 
-The contours, breaklines, problems and what's off the ground get 409 unless the job is `ready`.
+The contours, breaklines, problems and what's off the ground get 409 unless the job is `ready`. A job
+that an earlier version made `ready` keeps those results until it's next regenerated.
 
 | Problem | Meaning |
 |-|-|
@@ -150,15 +154,15 @@ The contours, breaklines, problems and what's off the ground get 409 unless the 
 
 The proofs about results start from a day's points as they were read from its file, and end at the
 JSON that's saved. They cover any code list, and each regeneration that finishes. That it does
-finish is only tested, and so is which feature, line, marker or error a code's text gives.
+finish is only tested, and so is which feature, number, marker or error a code's text gives.
 - Parsing a code never fails: any text gives a code or a named error.
 - A point is off the ground just when the job's list has its feature as an `off_ground_point` or an
   `off_ground_line`. That the job's list is the one that you sent is only tested.
 - A day's strings are made of just its points that are coded for a line, each once and in the order
   that they were shot, even if names repeat.
-- A line is cut at each `ST`, `END` and `CLS`, at each `unknown_marker` or `text_after_marker` on
-  it, and nowhere else. No other bad code cuts it. So if you type `TOB1END` and then `TOB1ST`, the
-  two strings become one, and only the bad codes are reported.
+- A line is cut at each `ST`, `END` and `CLS`, at each bad code that begins with its feature and its
+  number, and nowhere else. Reading the feature from the letters, and the number from the digits, is
+  only tested.
 - Each unclosed string has one report of its own among the job's problems, with its day, its line,
   what it lacks and its points. Each code that doesn't parse is there too.
 - There's one breakline for each closed string whose kind is `breakline`, with its day and its line,

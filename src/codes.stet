@@ -45,7 +45,8 @@ pub fn is_off_ground(text: Str, list: CodeList) -> Bool {
 
 const numerals = ascii_set_where(c => c is '0'..='9')
 
-// Whether the code begins with that line's feature and then its number, whatever follows the digits.
+// Whether the code begins with that line's feature and then its number, whatever follows the
+// digits.
 spec fn begins_with_line(text: Str, list: CodeList, line: Line) -> Bool {
   name = text.words().first() else return false
   start = name.skip(0, letters)
@@ -74,11 +75,11 @@ pub fn parse(text: Str, list: CodeList) -> Code {
   name = words.next() else return :bad(:empty, none)
   feature = feature_of(text)
   kind = list.kind_of(feature) else return :bad(:unknown_feature, none)
-  digits = name.bytes[name.skip(0, letters)..]
+  start = name.skip(0, letters)
   marker = words.next()
 
   match kind {
-    :ground if digits.is_empty() and marker is none => return :ground_shot
+    :ground if start == name.size and marker is none => return :ground_shot
     :ground => return :bad(:ground_shot_on_line, none)
     :off_ground_point if marker is some(word) and marker_named(word.lower_ascii()) is not none =>
       return :bad(:marker_on_point, none)
@@ -86,8 +87,11 @@ pub fn parse(text: Str, list: CodeList) -> Code {
     :breakline | :off_ground_line => {}
   }
 
-  if digits.is_empty() { return :bad(:missing_line_number, none) }
-  line = Line { feature, number: line_number(digits) else return :bad(:bad_line_number, none) }
+  if start == name.size { return :bad(:missing_line_number, none) }
+  end = name.skip(start, numerals)
+  number = line_number(name.bytes[start..end]) else return :bad(:bad_line_number, none)
+  line = Line { feature, number }
+  if end < name.size { return :bad(:bad_line_number, line) }
   word = marker else return :on_line(line, none)
   known = marker_named(word.lower_ascii()) else return :bad(:unknown_marker, line)
   if words.next() is none { :on_line(line, known) } else { :bad(:text_after_marker, line) }

@@ -22,7 +22,9 @@ test parse_standard {
   "é1"                         => :bad(:unknown_feature, none)
   "TOB"                        => :bad(:missing_line_number, none)
   "TOB 1"                      => :bad(:missing_line_number, none)
-  "TOB1ST"                     => :bad(:bad_line_number, none)
+  "TOB1ST"                     => :bad(:bad_line_number, Line { feature: "TOB", number: 1 })
+  "TOB999999.5 ST"             => :bad(:bad_line_number, Line { feature: "TOB", number: 999_999 })
+  "TOB1000000ST"               => :bad(:bad_line_number, none)
   "TOB-1"                      => :bad(:bad_line_number, none)
   "TOB+1"                      => :bad(:bad_line_number, none)
   "TOBé"                       => :bad(:bad_line_number, none)
@@ -31,7 +33,7 @@ test parse_standard {
   "GS1"                        => :bad(:ground_shot_on_line, none)
   "GS ST"                      => :bad(:ground_shot_on_line, none)
   "GS CLS"                     => :bad(:ground_shot_on_line, none)
-  "TOB1CLS"                    => :bad(:bad_line_number, none)
+  "TOB1CLS"                    => :bad(:bad_line_number, Line { feature: "TOB", number: 1 })
   "TOB1 CLOSE"                 => :bad(:unknown_marker, Line { feature: "TOB", number: 1 })
   "TOB1 CLS X"                 => :bad(:text_after_marker, Line { feature: "TOB", number: 1 })
   "TOB1 END CLS"               => :bad(:text_after_marker, Line { feature: "TOB", number: 1 })

@@ -67,12 +67,12 @@ pub fn Day.strings(self, list: CodeList) -> List<CodeString> {
     every point in string.points { @has_coded(list, point) }
   }
 
-  // Each comes once, in the order that it was shot, and a line is only cut at a marker, good or
-  // mistyped.
+  // Each comes once, in the order that it was shot, and a line is only cut at a marker or at a bad
+  // code that names it.
   claim every line: Line { is_in_shot_order(strings.points_on(line, result)) }
   claim strings.are_cut_at_markers(result)
 
-  // No string runs past a mistyped marker on its own line.
+  // No string runs past a bad code that names its line.
   claim every string in result {
     every at in string.points[0].shot..string.points[string.points.size - 1].shot {
       not @cuts(list, at, string.line())
@@ -82,7 +82,7 @@ pub fn Day.strings(self, list: CodeList) -> List<CodeString> {
   strings.gather(@line_points(list))
 }
 
-// Whether that shot's code has a mistyped marker, and names that line.
+// Whether that shot's code is bad, and names that line.
 spec fn Day.cuts(self, list: CodeList, at: Int, line: Line) -> Bool {
   0 <= at < @shots.size and codes.parse(@shots[at].code, list) is :bad(_, named) and named == line
 }

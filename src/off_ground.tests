@@ -19,7 +19,8 @@ test gathered {
   "tree7,WIRE1 ST,WIRE1 END", "TREE ST"                         => ["WIRE1 a1-a2", "a0 tree7", "b0 TREE ST"]
   "WIRE1 ST", "WIRE1 END"                                       => ["a0 WIRE1 ST", "b0 WIRE1 END"]
   "WIRE1 ST", "WIRE1 CLS"                                       => ["a0 WIRE1 ST", "b0 WIRE1 CLS"]
-  "WIRE1 ST,WIRE1ST,WIRE1 END", "NG"                            => ["WIRE1 a0-a2", "a1 WIRE1ST"]
+  "WIRE1 ST,WIRE1ST,WIRE1 END", "NG"                            => ["a0 WIRE1 ST", "a1 WIRE1ST", "a2 WIRE1 END"]
+  "WIRE1 ST,WIRE-1,WIRE1 END", "NG"                             => ["WIRE1 a0-a2", "a1 WIRE-1"]
   "WIRE2 ST,WIRE1 ST,WIRE1 END,WIRE2 END", "WIRE0 ST,WIRE0 END" => [
     "WIRE2 a0-a3", "WIRE1 a1-a2", "WIRE0 b0-b1",
   ]

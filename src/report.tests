@@ -85,7 +85,7 @@ test "two cuts in a row have no string between them" {
 }
 
 test "a bad code cuts nothing if it names no line, or one with no open string" {
-  expect outcome_of("TOB1 STRT,TOB1 ST,TREE,TBO1,TOB1ST,TOB2 STRT,TOB1 END,TOB1 EDN") == [
+  expect outcome_of("TOB1 STRT,TOB1 ST,TREE,TBO1,TOB-1,TOB2 STRT,TOB1 END,TOB1 EDN") == [
     "TOB1 2-7",
     "1 unknown_marker", "3 unknown_feature", "4 unknown_feature", "5 bad_line_number",
     "6 unknown_marker", "8 unknown_marker",

@@ -3,7 +3,7 @@
 import ./codes { Line, Marker }
 
 // A point whose code puts it on a line. `shot` is its position among the day's shots, and
-// `last_cut` is that of the latest mistyped marker before it on its line.
+// `last_cut` is that of the latest bad code before it that names its line.
 pub data LinePoint { shot: Size, line: Line, marker: Marker?, last_cut: Size? }
 
 // A run of one line's points, in the order that they were shot.
@@ -58,7 +58,7 @@ pub spec fn points_on(line: Line, strings: [CodeString]) -> [LinePoint] {
   strings.flat_map(string => string.points).filter(point => point.line == line)
 }
 
-// Whether one string of a line only gives way to another at a marker, good or mistyped.
+// Whether one string of a line only gives way to another at a marker or a cut.
 pub spec fn are_cut_at_markers(strings: [CodeString]) -> Bool {
   every j in 0..strings.size {
     every i in 0..j {
@@ -168,7 +168,7 @@ fn split(points: [LinePoint]) -> List<CodeString> {
   claim result.flat_map(string => string.points) == points
   claim every string in result { string.line() == points[0].line }
 
-  // It only cuts at a marker, good or mistyped.
+  // It only cuts at a marker, or at a bad code that names the line.
   claim every i in 1..result.size { is_cut_between(result[i - 1], result[i]) }
 
   var strings = List<CodeString>(), start = 0
