@@ -194,6 +194,60 @@ test "a loop has the points and contours that I'd get by ending it on a copy of 
   expect found.problems.filter(is_crossing) == expected.problems.filter(is_crossing)
 }
 
+// Whether the spot is between the two in plan, and over half the interval off the straight side.
+fn is_off_side(spot: Spot, from: Spot, to: Spot, interval: Interval) -> Bool {
+  (east, north) = (to.x - from.x, to.y - from.y)
+  parts = east.gcd(north)
+  for part in 1..parts {
+    if (spot.x, spot.y) == (from.x + east * part / parts, from.y + north * part / parts) {
+      off = spot.z * parts - (from.z * (parts - part) + to.z * part)
+      return 2_000 * off.abs() > interval.units * parts
+    }
+  }
+
+  false
+}
+
+// The strings all have one name, and may overlap, cross, double back or be shot over a spot.
+test "a step is reported once for each breakline and point that's off its side, and for no other" (
+  spots: List<Spot>,
+  drawn: List<DrawnString>,
+  halves: Small,
+) {
+  interval = Interval.of(Length.units(500 * halves + 500)) else panic("it's in range")
+  var rows = spots.map(spot => spot.row("GS")), taken = copy spots, courses = List<List<Spot>>()
+  for string in drawn {
+    rows.push(string.first.row("TOB1 ST"))
+    rows.extend(string.between.map(spot => spot.row("TOB1")))
+    rows.push(string.last.row(if string.is_loop { "TOB1 CLS" } else { "TOB1 END" }))
+    stops = [string.first] + string.between + [string.last]
+    taken.extend(stops)
+    courses.push(if string.is_loop { stops + [string.first] } else { stops })
+  }
+
+  // The first shot at each position is the one that a breakline comes back with.
+  var used = Map<(Int, Int), Spot>(), expected = List<Text>()
+  for spot in taken { _ = used.get_or_insert((spot.x, spot.y), spot) }
+  for course in courses {
+    stops = course.map(stop => used[(stop.x, stop.y)])
+    sides = List.filled_by(stops.size - 1, i => (stops[i], stops[i + 1]))
+    for _, spot in used {
+      if sides.any(((from, to)) => is_off_side(spot, from, to, interval)) {
+        expected.push("TOB1 P{spot.x}{spot.y}{spot.z}")
+      }
+    }
+  }
+
+  found = generate([day_of(4, rows.join("\n"))], standard, interval).problems
+    .filter_map(problem => {
+      sent = json.parse(json.encode(problem))
+      if sent.at("kind").text() != "step_in_breakline" { return none }
+      "{sent.at("line").text()} {sent.at("at").at("point").text()}"
+    })
+
+  expect found.sorted() == expected.sorted()
+}
+
 test "a loop of over a thousand shots comes back whole" {
   rows = List.filled_by(1_001, at => "{at},{at},{at * at},0,TOB1")
   day = day_of(4, "{rows[0]} ST\n{rows[1..].join("\n")} CLS")
