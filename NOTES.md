@@ -26,6 +26,8 @@ None.
     ending it on a copy of its first shot instead.
 14. A job with no `CLS` gets every answer that it did before there was that marker, unless another
     of these rules now calls for a different one.
+15. No point pulls a breakline more than half an interval off the straight side between two of its
+    shots without being reported.
 
 ## Other rules
 - Lengths are rounded to a thousandth, with a half going away from zero. Coordinates may be up to
@@ -49,7 +51,9 @@ None.
 - Days are taken in order of date, and points in the order of their file. Where two shots or two
   breaklines disagree, the earlier is followed. A day's lines are in the order of their first good
   codes, so a bad code doesn't move its line ahead of another.
-- A point on the ground that's exactly on a breakline becomes one of its points.
+- A point on the ground that's exactly on a breakline becomes one of its points. It can be a step
+  even if it's a shot of the same string, or if the segment is one that's reported as crossing.
+- Steps are listed after crossings, in the order of the breaklines and then along each.
 - An off-ground line that ends in `CLS` has `"loop": true`, but its first point isn't repeated, since
   each off-ground point comes back once.
 - A string that ends in `CLS` and has no start is unclosed, and isn't a loop.

@@ -68,6 +68,10 @@ that no other string has, even if it ends where it began. A breakline's `points`
 first point again, and nothing is added if the `CLS` shot is already at that position. The closing
 side is like any other, and a loop of two shots goes out and back.
 
+A point on the ground that's exactly on a breakline joins it, at its own elevation. A surface can't
+hold two heights at one place, so shoot a wall's foot with an offset from its top, even if it's only
+0.01. Otherwise the wall drops to its foot's height, and you get a `step_in_breakline`.
+
 A code names a line if it begins with that line's feature and number, whatever follows the digits. A
 bad code cuts the line that it names, as `TOB1 STRT` (`unknown_marker`), `TOB1 END X`
 (`text_after_marker`) and `TOB1ST` (`bad_line_number`) do. That line's points before it and after it
@@ -144,6 +148,7 @@ that an earlier version made `ready` keeps those results until it's next regener
 | `bad_code` | Its `error` is `empty`, `unknown_feature`, `missing_line_number`, `bad_line_number`, `ground_shot_on_line`, `unknown_marker`, `text_after_marker` or `marker_on_point` |
 | `unclosed_string` | The string is `missing` its `start`, its `end` or its `start_and_end`, so it isn't a breakline or an off-ground line |
 | `crossing_breaklines` | A segment crosses a breakline, so the contours have a gap along it |
+| `step_in_breakline` | The point `at` has joined the breakline with that `day` and `line`, over half an interval above or below the straight side between two of its shots. Each breakline reports a point once |
 | `conflicting_elevation` | A position was shot again with another elevation. The first is used |
 | `no_triangles` | There's no surface, as when all the points on the ground are in one line |
 | `too_many_contours` | The contours would have over 2,000,000 segments, so none were drawn |

@@ -9,6 +9,7 @@ pub type Problem =
   | unclosed_string(UnclosedString)
   | conflicting_elevation(ConflictingElevation)
   | crossing_breaklines(CrossingBreaklines)
+  | step_in_breakline(StepInBreakline)
   | no_triangles
   | too_many_contours(TooManyContours)
 
@@ -22,6 +23,9 @@ pub data ConflictingElevation { day: Date, point: Text, used: PointId }
 
 // The breakline's segment between two points crosses another breakline, or another part of itself.
 pub data CrossingBreaklines { day: Date, line: Text, from: PointId, to: PointId, crosses: LineId }
+
+// A point has joined the breakline, over half an interval above or below the side that it's on.
+pub data StepInBreakline { day: Date, line: Text, at: PointId }
 
 // No contours were drawn. The usual cause is one wild elevation, or too small an interval.
 pub data TooManyContours { segments: Int, limit: Int }

@@ -6,6 +6,7 @@ import ./linework { Day }
 import ./off_ground { OffGround }
 import ./problems { Problem, TooManyContours, bad_codes_among, unclosed_among }
 import ./shots { Interval, Length }
+import ./steps
 import ./surface { Breakline }
 
 // Its points are pairs of an easting and a northing.
@@ -67,6 +68,11 @@ pub fn generate(
     breaklines: built.breaklines,
     problems: built.problems,
     off_ground: off_ground.gather(days, list),
+  }
+
+  for at, breakline in report.breaklines {
+    found = steps.find(breakline, built.shots_at[at], interval)
+    report.problems.append(found.map(each => Problem.step_in_breakline(each)))
   }
 
   if built.triangles.is_empty() { report.problems.push(:no_triangles) }

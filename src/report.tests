@@ -240,12 +240,25 @@ test "a step is reported once for each breakline and point that's off its side, 
 
   found = generate([day_of(4, rows.join("\n"))], standard, interval).problems
     .filter_map(problem => {
-      sent = json.parse(json.encode(problem))
-      if sent.at("kind").text() != "step_in_breakline" { return none }
-      "{sent.at("line").text()} {sent.at("at").at("point").text()}"
+      :step_in_breakline(step) = problem else return none
+      "{step.line} {step.at.point}"
     })
 
   expect found.sorted() == expected.sorted()
+}
+
+fn is_step(problem: Problem) -> Bool { problem is :step_in_breakline(_) }
+
+test "a thousandth makes a step on the longest side, and points with one name each get a report" {
+  rows = """
+    P,-100000000,-100000000,-100000,TOB1 ST
+    P,100000000,100000000,100000,TOB1 END
+    P,-99999999,-99999999,-99999.998,GS
+    P,50000000,50000000,50000,GS
+    P,99999999,99999999,99999.998,GS
+    """
+  (interval, count): (Interval, Int) = each((0.001, 2), (0.002, 0))
+  expect generate([day_of(4, rows)], standard, interval).problems.count(is_step) == count
 }
 
 test "a loop of over a thousand shots comes back whole" {
@@ -303,7 +316,8 @@ fn digest_of_messy_job(seed: Int, width: Int) -> Text {
     days.push(day_of(date, rows.join("\n")))
   }
 
-  Report { contours: drawn, breaklines, problems: found, .. } = generate(days, standard, 0.5)
+  Report { contours: drawn, breaklines, problems: all, .. } = generate(days, standard, 0.5)
+  found = all.filter(problem => not is_step(problem))  // That version didn't report these.
   codec.hex(sha256.sha256(json.encode(drawn) + json.encode(breaklines) + json.encode(found))[..8])
 }
 

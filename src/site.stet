@@ -61,13 +61,17 @@ fn Site.triangulate(take self) -> Surface {
 
   positions = @points.map(point => point.position())
   var triangulation = Mesh(positions)
-  var breaklines = List<Breakline>(), crossed = List<CrossingBreaklines>()
+  var breaklines = List<Breakline>(), shots_at = List<List<Size>>()
+  var crossed = List<CrossingBreaklines>()
   for number in 0..@courses.size {
-    breaklines.push(@lay_breakline(number, edit triangulation, edit crossed))
+    (breakline, places) = @lay_breakline(number, edit triangulation, edit crossed)
+    breaklines.push(breakline)
+    shots_at.push(places)
   }
 
   var surface = @cover_with(triangulation.faces(), positions)
   surface.breaklines = breaklines
+  surface.shots_at = shots_at
   surface.problems = take @problems
   surface.problems.append(crossed.map(crossing => Problem.crossing_breaklines(crossing)))
   surface
@@ -94,7 +98,7 @@ fn Site.cover_with(self, faces: Faces, positions: [Position]) -> Surface {
     panic("a point is in no triangle")
   }
 
-  surface = Surface { outline, triangles, gap, breaklines: [], problems: [] }
+  surface = Surface { outline, triangles, gap, breaklines: [], shots_at: [], problems: [] }
   prove surface.faces() == all.map(corners => @triangle(corners))
   prove every shot in @shots { positions.has(shot.position()) }
   prove hull.encloses(surface.outline, @shots.map(shot => shot.position()))
@@ -115,26 +119,28 @@ fn Site.triangle(self, corners: [Vertex; 3]) -> Triangle {
 }
 
 // Has the mesh follow the course with that number, and notes each piece that crosses a breakline.
+// Returns its breakline, and where each stop is among that breakline's points.
 fn Site.lay_breakline(
   self,
   number: Size,
   edit triangulation: Mesh,
   edit crossed: List<CrossingBreaklines>,
-) -> Breakline {
+) -> (Breakline, List<Size>) {
   require number < @courses.size
-  claim result.day == @courses[number].id.day and result.line == @courses[number].id.line
-  claim result.is_loop == @courses[number].is_loop
-  claim follows(path_of(result.points), @courses[number].stops)
-  claim every point in result.points { is_shot(point.node(), @shots) }
+  claim result.0.day == @courses[number].id.day and result.0.line == @courses[number].id.line
+  claim result.0.is_loop == @courses[number].is_loop
+  claim follows(path_of(result.0.points), @courses[number].stops)
+  claim every point in result.0.points { is_shot(point.node(), @shots) }
 
   Course { id, stops, is_loop } = @courses[number]
-  var points: List<Point> = [@points[@vertex_at[stops[0]]]]
+  var points: List<Point> = [@points[@vertex_at[stops[0]]]], places: List<Size> = [0]
   for i in 1..stops.size {
     invariant points.size > 0 and points[points.size - 1].position() == stops[i - 1]
 
     pieces = triangulation.follow(@vertex_at[stops[i - 1]], @vertex_at[stops[i]], number)
     spec before = path_of(points)
     points.append(@points_along(pieces, stops[i - 1], stops[i]))
+    places.push(points.size - 1)
     proof one_more_stop(path_of(points), before.size - 1, stops[..i + 1])
     for piece in pieces {
       other = piece.blocked_by else continue
@@ -148,7 +154,7 @@ fn Site.lay_breakline(
     }
   }
 
-  Breakline { day: id.day, line: id.line, points, is_loop }
+  (Breakline { day: id.day, line: id.line, points, is_loop }, places)
 }
 
 // The point at the end of each piece. The mesh isn't proved, so this checks that they're on the

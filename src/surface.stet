@@ -36,8 +36,8 @@ pub fn Point.of_shot(day: Date, shot: Shot) -> Point {
   }
 }
 
-fn Point.id(self) -> PointId { PointId { day: @day, point: @point } }
-fn Point.position(self) -> Position { Position { x: @easting.units, y: @northing.units } }
+pub fn Point.id(self) -> PointId { PointId { day: @day, point: @point } }
+pub fn Point.position(self) -> Position { Position { x: @easting.units, y: @northing.units } }
 fn Point.node(self) -> Node { Node { position: @position(), height: @elevation.units } }
 
 // It's only a loop if its string ends in CLS, and not just because it ends where it began.
@@ -108,6 +108,7 @@ pub data Surface {
   triangles: List<Triangle>,
   gap: List<Spanning>,
   breaklines: List<Breakline>,
+  shots_at: List<List<Size>>,  // For each breakline, which of its points are its string's shots.
   problems: List<Problem>,
 }
 
