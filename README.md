@@ -175,6 +175,9 @@ finish is only tested, and so is which feature, number, marker or error a code's
   ground.
 - A breakline or an off-ground line is a loop just when its string ends in `CLS`. A breakline that's
   a loop ends at the position where it began. That only a loop has the field `loop` is only tested.
+- A point that joins a breakline between two successive shots is reported as a step if it's over
+  half an interval off the straight side there, with no rounding. It's only tested that no other
+  point is, and that a breakline reports each just once.
 - Each off-ground point comes back exactly once, as it was shot, and no other point does. It's in
   `lines` if it's in a closed string, and otherwise in `points` with its code, in order. That the
   route gives two empty lists when there are none is only tested.

@@ -59,10 +59,16 @@ pub fn generate(
   }
 
   claim checked.problems.is_prefix_of(result.problems)
+  claim every found in steps.find(checked, interval) {
+    result.problems.has(:step_in_breakline(found))
+  }
+
   claim if checked.triangles.is_empty() { result.problems.has(:no_triangles) }
   claim result.off_ground == off_ground.gather(days, list)
 
   built = surface.build(days, list)
+  stepped = steps.find(built, interval).map(found => Problem.step_in_breakline(found))
+  prove unclosed_among(stepped) == [] and bad_codes_among(stepped) == []
   var report = Report {
     contours: [],
     breaklines: built.breaklines,
@@ -70,11 +76,7 @@ pub fn generate(
     off_ground: off_ground.gather(days, list),
   }
 
-  for at, breakline in report.breaklines {
-    found = steps.find(breakline, built.shots_at[at], interval)
-    report.problems.append(found.map(each => Problem.step_in_breakline(each)))
-  }
-
+  report.problems.append(stepped)
   if built.triangles.is_empty() { report.problems.push(:no_triangles) }
   segments = contours.segment_count(built.triangles, interval.units)
   if segments > max_segments {

@@ -56,7 +56,7 @@ fn Site.add_shot(edit self, day: Date, shot: Shot) {
 fn Site.triangulate(take self) -> Surface {
   claim unclosed_among(result.problems) == unclosed_among(old @problems)
   claim bad_codes_among(result.problems) == bad_codes_among(old @problems)
-  claim are_breaklines_of(result.breaklines, old @courses)
+  claim are_breaklines_of(result.breaklines, old @courses) and result.knows_shots_of(old @courses)
   claim result.covers(old @shots) and go_through_only(result.breaklines, old @shots)
 
   positions = @points.map(point => point.position())
@@ -130,6 +130,7 @@ fn Site.lay_breakline(
   claim result.0.day == @courses[number].id.day and result.0.line == @courses[number].id.line
   claim result.0.is_loop == @courses[number].is_loop
   claim follows(path_of(result.0.points), @courses[number].stops)
+  claim result.0.has_stops_at(result.1, @courses[number].stops)
   claim every point in result.0.points { is_shot(point.node(), @shots) }
 
   Course { id, stops, is_loop } = @courses[number]

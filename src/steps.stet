@@ -2,30 +2,86 @@
 import ./geometry { dot }
 import ./problems { StepInBreakline }
 import ./shots { Interval }
-import ./surface { Breakline, Point }
+import ./surface { Point, Surface }
 
-// `shots_at` says where its string's own shots are among the breakline's points.
-pub fn find(breakline: Breakline, shots_at: [Size], interval: Interval) -> List<StepInBreakline> {
-  points = breakline.points
-
-  // A breakline may go through a point twice, as a loop of two shots does.
-  var found = Set<Point>()
-  for side in 1..shots_at.size {
-    (start, end) = (shots_at[side - 1], shots_at[side])
-    for at in start + 1..end {
-      if is_off_side(points[at], points[start], points[end], interval) { found.add(points[at]) }
+pub fn find(surface: Surface, interval: Interval) -> List<StepInBreakline> {
+  // No point pulls a breakline off the side between two successive shots without being reported.
+  claim every number, breakline in surface.breaklines {
+    every point in pulling_points(breakline.points, surface.shots_at[number], interval) {
+      result.has(StepInBreakline { day: breakline.day, line: breakline.line, at: point.id() })
     }
   }
 
-  found.map(point => StepInBreakline { day: breakline.day, line: breakline.line, at: point.id() })
+  var steps = List<StepInBreakline>()
+  for number, breakline in surface.breaklines {
+    for point in pulling_points(breakline.points, surface.shots_at[number], interval) {
+      steps.push(StepInBreakline { day: breakline.day, line: breakline.line, at: point.id() })
+    }
+  }
+
+  steps
 }
 
-// Whether a point that's on the side in plan is over half the interval above or below it. It's
-// `part / whole` of the way along, and both heights are times `whole`, so that nothing is rounded.
+// It's a set because a breakline may go through a point twice, as a loop of two shots does.
+fn pulling_points(points: [Point], shots_at: [Size], interval: Interval) -> Set<Point> {
+  claim every side in 1..shots_at.size {
+    every at in shots_at[side - 1] + 1..shots_at[side] {
+      if is_off_side(points[at], points[shots_at[side - 1]], points[shots_at[side]], interval) {
+        result.has(points[at])
+      }
+    }
+  }
+
+  var found = Set<Point>()
+  for side in 1..shots_at.size {
+    (start, end) = (points[shots_at[side - 1]], points[shots_at[side]])
+    for at in shots_at[side - 1] + 1..shots_at[side] {
+      if is_off_side(points[at], start, end, interval) { found.add(points[at]) }
+    }
+  }
+
+  found
+}
+
+// Whether a point that's on the side in plan is over half the interval above or below it. Its
+// distance along the side is `along / length`, and it's compared without dividing.
 fn is_off_side(point: Point, start: Point, end: Point, interval: Interval) -> Bool {
-  part = dot(start.position(), end.position(), point.position())
-  whole = dot(start.position(), end.position(), end.position())
-  point_rise = whole * (point.elevation.units - start.elevation.units)
-  side_rise = part * (end.elevation.units - start.elevation.units)
-  2 * (point_rise - side_rise).abs() > whole * interval.units
+  along = dot(start.position(), end.position(), point.position())
+  length = dot(start.position(), end.position(), end.position())
+  point_rise = length * (point.elevation.units - start.elevation.units)
+  side_rise = along * (end.elevation.units - start.elevation.units)
+  2 * (point_rise - side_rise).abs() > length * interval.units
+}
+
+// If the point is `part / whole` of the way along, that's the straight side's elevation there.
+pub proof fn is_off_side_is_exact(
+  point: Point,
+  start: Point,
+  end: Point,
+  interval: Interval,
+  part: Int,
+  whole: Int,
+) {
+  spec (at, from, to) = (point.position(), start.position(), end.position())
+
+  require whole > 0 and from != to
+  require (at.x - from.x) * whole == (to.x - from.x) * part
+  require (at.y - from.y) * whole == (to.y - from.y) * part
+
+  spec side = start.elevation.units * (whole - part) + end.elevation.units * part
+  claim is_off_side(point, start, end, interval)
+    == (2 * (point.elevation.units * whole - side).abs() > interval.units * whole)
+
+  spec (along, length) = (Int(dot(from, to, at)), Int(dot(from, to, to)))
+  prove length > 0 and along * whole == length * part
+  spec (point_rise, rise) =
+    (point.elevation.units - start.elevation.units, end.elevation.units - start.elevation.units)
+  spec (found, off) = (length * point_rise - along * rise, whole * point_rise - part * rise)
+  prove found * whole == off * length
+  scaling_keeps_order(found, off, length, whole, interval.units)
+}
+
+proof fn scaling_keeps_order(a: Int, b: Int, a_scale: Int, b_scale: Int, limit: Int) {
+  require a_scale > 0 and b_scale > 0 and a * b_scale == b * a_scale
+  claim (2 * a.abs() > a_scale * limit) == (2 * b.abs() > b_scale * limit)
 }

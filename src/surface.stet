@@ -99,6 +99,21 @@ pub spec fn are_breaklines_of(breaklines: [Breakline], courses: [Course]) -> Boo
   }
 }
 
+// Whether the breakline is at each stop in turn at those places, from its first point to its last.
+spec fn Breakline.has_stops_at(self, places: [Size], stops: [Position]) -> Bool {
+  places.size == stops.size
+    and places.first() == 0
+    and places.last() == @points.size - 1
+    and places.is_sorted()
+    and every i, at in places { at < @points.size and @points[at].position() == stops[i] }
+}
+
+pub spec fn Surface.knows_shots_of(self, courses: [Course]) -> Bool {
+  @breaklines.size == courses.size
+    and @shots_at.size == courses.size
+    and every i, course in courses { @breaklines[i].has_stops_at(@shots_at[i], course.stops) }
+}
+
 spec fn Breakline.ends_where_it_began(self) -> Bool {
   @points.size > 0 and @points[@points.size - 1].position() == @points[0].position()
 }
@@ -181,6 +196,7 @@ pub fn build(days: [Day], list: CodeList) -> Surface {
 
   // The breaklines are just the closed strings of that kind.
   claim are_breaklines_of(result.breaklines, days.flat_map(day => day.linework(list).closed))
+  claim result.knows_shots_of(days.flat_map(day => day.linework(list).closed))
 
   // No loop lacks its last side.
   claim every breakline in result.breaklines {
