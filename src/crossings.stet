@@ -85,6 +85,8 @@ fn are_clear_by_halves(edges: [Segment], breaks: [Segment]) -> Bool {
     every other in breaks { not crosses(edge, other) }
   }
 
+  // One long break is near every edge at every level, so no level can afford a copy of them.
+  claim never allocates
   claim terminates
   decreases breaks.size
 

@@ -1,3 +1,4 @@
+import tasks
 import ./code_list { standard }
 import ./problems { LineId, UnclosedString }
 import ./samples { day_of, january, ridge }
@@ -121,4 +122,43 @@ test "no job fails the checks on its surface, and only a reported crossing leave
   surface = build([day_of(4, rows.join("\n")), day_of(5, rows.reversed().join("\n"))], standard)
   expect surface.gap.is_empty()
     != surface.problems.any(problem => problem is :crossing_breaklines(_))
+}
+
+type RowShape = straight | curved | flared | bulging
+
+// How far a row is from the middle of the road, at that distance along from its center.
+fn RowShape.offset(self, along: Int) -> Int {
+  match self {
+    :straight => 3_000
+    :curved => 3_000 + along * along / 100
+    :flared => 3_000 + along.abs() * 10
+    :bulging => 6_000 - along * along / 100
+  }
+}
+
+// The northings of a wall's two ends.
+table WallPlace | from: Int | to: Int {
+  between       | 0         | 0
+  beside        | 20_000    | 20_000
+  across        | -9_000    | 9_000
+}
+
+// The largest job has about 5,000 bytes for each point, for its days and its results too.
+const bytes_per_point = 1_000
+
+test "a surface's memory is in proportion to its points, wherever a long side goes" {
+  (shape, wall, last_marker) = (each(RowShape.all), each(WallPlace.all), each("", "END", "CLS"))
+  var rows: List<Text> = ["a,-900000,{wall.from},0,WALL1 ST", "b,900000,{wall.to},0,WALL1 END"]
+  for side in [-1, 1] {
+    for along in -500..=500 {
+      marker = if along == -500 { "ST" } else if along == 500 { last_marker } else { "" }
+      code = if last_marker == "" { Text("GS") } else { "BRK1 {marker}" }
+      rows.push("P,{along * 1_000},{side * shape.offset(along)},0,{code}")
+    }
+  }
+
+  day = day_of(4, rows.join("\n"))
+  limits = tasks.Limits { memory: rows.size * bytes_per_point }
+  expect tasks.isolated(limits: limits, () => build([day], standard).breaklines.size)
+    == if last_marker == "" { 1 } else { 3 }
 }
