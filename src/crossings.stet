@@ -66,8 +66,8 @@ fn is_inside(segment: Segment, point: Position) -> Bool {
   segment.has(point) and point != segment.start and point != segment.end
 }
 
-pub fn are_clear(edges: [Segment], breaks: [Segment]) -> Bool {
-  claim result == every edge in edges {
+pub fn are_clear(take edges: List<Segment>, breaks: [Segment]) -> Bool {
+  claim result == every edge in old edges {
     every other in breaks { not crosses(edge, other) }
   }
 
@@ -75,15 +75,17 @@ pub fn are_clear(edges: [Segment], breaks: [Segment]) -> Bool {
   bounds = bounds_of(breaks)
   var nearby_together = copy breaks
   nearby_together.sort_by_int(segment => bounds.z_order(segment.start))
-  are_clear_by_halves(edges, nearby_together)
+  are_clear_by_halves(edit edges, nearby_together)
 }
 
 // Trying every pair would take hours on a large job. So this halves the breaks until few are
 // left, and at each level keeps only the edges that come near them.
-fn are_clear_by_halves(edges: [Segment], breaks: [Segment]) -> Bool {
-  claim result == every edge in edges {
+fn are_clear_by_halves(edit edges: [Segment], breaks: [Segment]) -> Bool {
+  claim result == every edge in old edges {
     every other in breaks { not crosses(edge, other) }
   }
+
+  claim is_permutation(edges, old edges)
 
   // One long break is near every edge at every level, so no level can afford a copy of them.
   claim never allocates
@@ -95,19 +97,55 @@ fn are_clear_by_halves(edges: [Segment], breaks: [Segment]) -> Bool {
   }
 
   bounds = bounds_of(breaks)
-  near = edges.filter(edge => reaches(edge, bounds))
-  prove every edge in edges {
+  near = move_near_to_front(edit edges, bounds)
+  spec kept = edges[..near]
+  prove every edge in old edges {
     every other in breaks {
-      if crosses(edge, other) { reaches(edge, bounds) }
+      if crosses(edge, other) { kept.has(edge) }
     }
   } by {
     crossing_edge_reaches(edge, other, bounds)
+    prove edges.has(edge)
   }
 
   half = breaks.size / 2
 
   // allow(deep-input): each level halves the breaks.
-  are_clear_by_halves(near, breaks[..half]) and are_clear_by_halves(near, breaks[half..])
+  if not are_clear_by_halves(edit edges[..near], breaks[..half]) { return false }
+  spec reordered = edges[..near]
+  prove every edge in kept { reordered.has(edge) }
+
+  // allow(deep-input): so does this.
+  is_clear = are_clear_by_halves(edit edges[..near], breaks[half..])
+  prove if is_clear {
+    every edge in kept {
+      every other in breaks[half..] { not crosses(edge, other) }
+    }
+  }
+
+  prove if is_clear {
+    every edge in kept {
+      every other in breaks { not crosses(edge, other) }
+    }
+  }
+
+  is_clear
+}
+
+// Puts the edges that reach the bounds first, and returns how many they are.
+fn move_near_to_front(edit edges: [Segment], bounds: Bounds) -> Size {
+  claim is_permutation(edges, old edges)
+  claim result <= edges.size and every edge in edges[result..] { not reaches(edge, bounds) }
+
+  var near: Size = 0
+  for at in 0..edges.size {
+    if reaches(edges[at], bounds) {
+      edges.swap(near, at)
+      near += 1
+    }
+  }
+
+  near
 }
 
 fn bounds_of(segments: [Segment]) -> Bounds {
