@@ -17,7 +17,9 @@ memory.
 
 Two workers regenerate jobs. One member can keep both busy with two slow jobs, and then others may
 wait for minutes. A slow job can be small: 2,000 long, slanting strings side by side take about
-40 s, and twice as many fail as `too_complex`.
+20 s, and twice as many fail as `too_complex`. One long side is slow too if it runs between rows of
+tens of thousands of points that are exactly straight or smoothly curved, as drawn ones can be, and
+with rows of 100,000 it can fail. With 2 cm of scatter, such a job takes a few seconds.
 
 ```sh
 url=http://127.0.0.1:8080
@@ -243,7 +245,7 @@ a stored file that would now be refused.
   failing disk.
 - Three messy jobs with no `CLS` give the same results as they did in an earlier version.
 - The built server handles a job of 200,000 points, which takes it a few seconds. Some layouts take
-  far longer, as "Running it" says.
+  far longer, as "Running it" says, but a long side doesn't make one run out of memory.
 - A job that's too large or over a quota fails, and doesn't stay pending. One slow job doesn't hold
   up another member's, and no revision is worked out twice unless it was interrupted.
 - Whoever can sign up can be added to a job.

@@ -263,8 +263,19 @@ fn Mesh.hold_piece(edit self, piece: Piece, crossed: [Half], hold: Hold) {
   for half in crossed { waiting.push_back(half) }
   while waiting.pop_front() is some(half) {
     is_convex = @separates(@apex(half), @apex(twin(half)), @origin[half], @target(half))
-    if is_convex { suspects.extend(@flip(half)) }
-    if @separates(piece.start, piece.end, @origin[half], @target(half)) { waiting.push_back(half) }
+    if not is_convex {
+      waiting.push_back(half)
+      continue
+    }
+
+    // An edge may be flipped thousands of times, so only its last flip names suspects. Any side
+    // that an earlier one disturbed is around some edge's last flip too.
+    around = @flip(half)
+    if @separates(piece.start, piece.end, @origin[half], @target(half)) {
+      waiting.push_back(half)
+    } else {
+      suspects.extend(around)
+    }
   }
 
   @holds[@half_facing(piece.start, piece.end) / 2] = hold
