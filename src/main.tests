@@ -996,21 +996,74 @@ test "a job can be deleted when the disk is full" with scenarios {
   })
 }
 
+type Stop = sigterm | kill | power_loss
+
+fn stop(how: Stop) {
+  match how {
+    :sigterm => send_sigterm()
+    :kill => kill()
+    :power_loss => power_loss()
+  }
+}
+
 test "a regeneration that's cut off by a stop is done at the next start" with scenarios {
   with_server(() => {
     ann = sign_up("ann")
     job = new_job(ann)
     begin_slow_regeneration(ann, job, 1)
-    match each(0..3) {
-      0 => send_sigterm()
-      1 => kill()
-      else => power_loss()
-    }
-
+    stop(each(Stop.all))
     set_disk_fault(:ok)
     start([])
     expect is_soon_ready(ann, job)
     expect_results_of_stored_day(ann, job)
+  })
+}
+
+// A job, and the member who changes it.
+data Work { job: Text, member: TestClient }
+
+fn Work.is_ready(self) -> Bool { @member.get(@job).text_at("status") == "ready" }
+
+// The slow disk holds up the backlog's regenerations, and `last` is changed after all of those.
+fn queue_behind(backlog: [Work], last: Work) {
+  for work in backlog + [last] {
+    _ = upload(work.member, work.job, 4, ridge_on(if work.job == last.job { 2 } else { 1 }))
+    expect is_soon_ready(work.member, work.job)
+  }
+
+  set_disk_fault(:slow(200ms))
+  tasks.each_index(backlog.size, at => backlog[at].change_interval())
+  last.change_interval()
+}
+
+fn Work.change_interval(self) {
+  expect @member.patch(@job, `{"interval":0.5}`).status() == 200
+}
+
+// How many of those regenerations have begun to save a ridge on that line. This takes no time.
+fn count_saved(line: Int) -> Int {
+  count_writes_containing(`{"revision":2,"breaklines":[{"day":"2027-01-04","line":"TOB` + "{line}")
+}
+
+// Stops the server and starts it again, and returns how many of the backlog then go before the
+// last.
+fn jobs_waited_for(how: Stop) -> Int {
+  stop(how)
+  before = count_saved(1)
+  expect count_saved(2) == 0
+  start([])
+  expect becomes_true(10m, () => count_saved(2) > 0)
+  count_saved(1) - before
+}
+
+test "after a restart, a member's job doesn't wait for all of another's older ones" with scenarios {
+  with_server(() => {
+    (ann, bob) = (sign_up("ann"), sign_up("bob"))
+    anns = List.filled_by(12, _ => Work { job: new_job(ann), member: ann })
+    bobs = Work { job: new_job(bob), member: bob }
+    queue_behind(anns, bobs)
+    expect jobs_waited_for(each(Stop.all)) < 4
+    expect becomes_true(10m, () => bobs.is_ready() and anns.all(work => work.is_ready()))
   })
 }
 
