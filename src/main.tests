@@ -1067,6 +1067,33 @@ test "after a restart, a member's job doesn't wait for all of another's older on
   })
 }
 
+// Bob changes one job, and one or two others change the rest. Any of them may own any of the jobs.
+test "after a restart, it's the turn of who changed a job, whoever owns it and however old it is"
+    with scenarios {
+  set_time_limit(5m)
+  with_server(() => {
+    names = ["ann", "cy", "bob"]
+    members = names[..].map(name => sign_up(name))
+    (first_owner, owner_count) = each((0, 1), (2, 1), (0, 3))
+    busy_count = each(1, 2)
+    var backlog = List.filled_by(16, at => {
+      owner = first_owner + at % owner_count
+      job = new_job(members[owner])
+      for other, name in names {
+        if other != owner {
+          expect members[owner].put("{job}/surveyors/{name}", "").status() == 204
+        }
+      }
+
+      Work { job, member: members[at % busy_count] }
+    })
+
+    bobs = Work { job: backlog.remove(each(0, 8, 15)).job, member: members[2] }
+    queue_behind(backlog, bobs)
+    expect jobs_waited_for(:kill) < 2 + 2 * busy_count
+  })
+}
+
 test "when uploads race, the results are those of the file that's kept" with scenarios {
   with_server(() => {
     ann = sign_up("ann")
