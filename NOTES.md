@@ -74,8 +74,10 @@ None.
   its results don't fit its owner's `QUOTA` or `MAX_FILES`, and as `internal_error` at a bug. It's
   tried again when a day, its interval or its code list changes.
 - An upload that doesn't fit the owner's `QUOTA` gets 403, and one past `MAX_FILES` gets 507.
-- Two jobs are regenerated at a time, and members take turns. A regeneration stops early if its job
-  is deleted or gets a new revision.
+- Two jobs are regenerated at a time, and members take turns, after a restart too. A job waits in
+  the turn of the surveyor who made its latest revision, or in its owner's if an earlier version
+  left it pending.
+- A regeneration stops early if its job is deleted or gets a new revision.
 - A regeneration that was interrupted is tried again at the next start, and about once a minute.
 - The log gets an upload's first 100 bad codes and first 100 unclosed strings, and a count if there
   are more. An unclosed string is logged with its first point. They follow the code list that

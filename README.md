@@ -15,11 +15,13 @@ It listens on `HOST` (127.0.0.1) and `PORT` (8080), and keeps its data in `DATA`
 job's results are three, or four if it has anything off the ground. Give it about 3 GiB of
 memory.
 
-Two workers regenerate jobs. One member can keep both busy with two slow jobs, and then others may
-wait for minutes. A slow job can be small: 2,000 long, slanting strings side by side take about
-20 s, and twice as many fail as `too_complex`. One long side is slow too if it runs between rows of
-tens of thousands of points that are exactly straight or smoothly curved, as drawn ones can be, and
-with rows of 100,000 it can fail. With 2 cm of scatter, such a job takes a few seconds.
+Two workers regenerate jobs, and members take turns, even after a restart. One member can keep both
+busy with two slow jobs, and then others may wait for minutes.
+
+A slow job can be small: 2,000 long, slanting strings side by side take about 20 s, and twice as many
+fail as `too_complex`. One long side is slow too if it runs between rows of tens of thousands of
+points that are exactly straight or smoothly curved, as drawn ones can be, and with rows of 100,000
+it can fail. With 2 cm of scatter, such a job takes a few seconds.
 
 ```sh
 url=http://127.0.0.1:8080
@@ -248,4 +250,5 @@ a stored file that would now be refused.
   far longer, as "Running it" says, but a long side doesn't make one run out of memory.
 - A job that's too large or over a quota fails, and doesn't stay pending. One slow job doesn't hold
   up another member's, and no revision is worked out twice unless it was interrupted.
+- Members take turns after a stop or a crash, whoever's jobs are older.
 - Whoever can sign up can be added to a job.

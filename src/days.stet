@@ -47,7 +47,7 @@ fn upload(
   body: http.Body,
 ) -> Accepted<Receipt> {
   // What's stored for that day is just what was read from the request's body.
-  claim before State.put_day(_, job_id, day_date, _, shots) {
+  claim before State.put_day(_, job_id, day_date, _, shots, _) {
     job_id == id and day_date == date and any point_file.read(file, _) returned read_shots {
       file == body.bytes and read_shots == shots
     }
@@ -67,7 +67,7 @@ fn upload(
     (state, tx, file) => {
       // It may have gone while the file was being saved.
       _ = access.job(state, Member.of_change(tx), id)
-      state.put_day(id, date, file, day.shots)
+      state.put_day(id, date, file, day.shots, tx.user_id)
       access.job(state, Member.of_change(tx), id)
     },
   )
@@ -139,7 +139,7 @@ fn list(caller: SignedIn<Text>, request: Request, id: Str) -> DayList {
 fn delete(caller: SignedIn<Text>, request: Request, id: Str, date: Date) -> Response {
   response = database.write(request, caller, (state, tx) => {
     _ = access.day(state, Member.of_change(tx), id, date)
-    state.remove_day(id, date)
+    state.remove_day(id, date, tx.user_id)
     http.empty(204)
   })
 

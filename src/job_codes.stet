@@ -27,7 +27,7 @@ fn change(caller: SignedIn<Text>, request: Request, id: Str, body: http.Later<Co
 
   response = database.write(request, caller, (state, tx) => {
     var job = access.job(state, Member.of_change(tx), id)
-    job.set_codes(list)
+    job.set_codes(list, tx.user_id)
     state.put_job(id, job)
     http.json_of(200, Codes { codes: list.entries })
   })

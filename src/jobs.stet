@@ -71,7 +71,7 @@ fn change(caller: SignedIn<Text>, request: Request, id: Str, changes: Changes) -
   response = database.write(request, caller, (state, tx) => {
     var job = access.job(state, Member.of_change(tx), id)
     if changes.name is some(name) { job.name = name }
-    if changes.interval is some(interval) { job.set_interval(interval) }
+    if changes.interval is some(interval) { job.set_interval(interval, tx.user_id) }
     state.put_job(id, job)
     http.json_of(200, summary(id, job))
   })

@@ -4,6 +4,8 @@ import cores
 import error
 import json { Json }
 import logging
+import runtime
+import sha256
 import tasks
 import time { Date }
 import server/attachments
@@ -42,16 +44,38 @@ pub fn add_workers(edit router: http.Router<Text>) {
 
 // Call this once a change that leaves the job pending has been saved.
 pub fn request(id: Str) {
-  work_queue.add(Regenerations, Text(id)) catch e { log_postponed(id, e) }
+  job = pending_job(id) else return
+  runtime.with_source(tenant_of(job), () => {
+    work_queue.add(Regenerations, Text(id)) catch e { log_postponed(id, e) }
+  })
 }
 
+// Members' backlogs go side by side, each a few jobs at a time so that it can't fill the queue.
 fn sweep() {
-  pending = database.state().jobs.all_by(it => it.pending).keys()
-  tasks.each_index(pending.size, max_tasks: worker_count, at => {
-    work_queue.call(Regenerations, pending[at]) catch e {
-      if not tasks.is_canceled() { log_postponed(pending[at], e) }
+  var by_tenant = Map<Int, List<Text>>()
+  for id in database.state().jobs.all_by(it => it.pending).keys() {
+    by_tenant.get_or_insert(tenant_of(pending_job(id) else continue), []).push(id)
+  }
+
+  backlogs = by_tenant.entry_list()
+  tasks.each_index(backlogs.size, at => {
+    runtime.with_source(backlogs[at].key, () => work_through(backlogs[at].value))
+  })
+}
+
+fn work_through(ids: [Text]) {
+  tasks.each_index(ids.size, max_tasks: worker_count, at => {
+    work_queue.call(Regenerations, ids[at]) catch e {
+      if not tasks.is_canceled() { log_postponed(ids[at], e) }
     }
   })
+}
+
+// The queue gives turns by this number, which mustn't be 0. A request can't go by the one that the
+// server gives its caller, since a sweep has no caller, and that member would then have two turns.
+fn tenant_of(job: Job) -> Int {
+  digest = sha256.sha256(job.revised_by else job.owner)
+  1 + Int((digest.be64(0) else panic("it has 32 bytes")) >> 16)
 }
 
 fn log_postponed(id: Str, reason: error.Error) {

@@ -28,6 +28,7 @@ pub data Job {
   revision: Int = 0,
   results: Results = :empty,
   codes: CodeList = code_list.standard,
+  revised_by: Text? = none,  // Who made that revision, unless an earlier version stored it.
 }
 
 pub fn Job.surveyors(self) -> List<Text> { [@owner] + @crew }
@@ -41,21 +42,22 @@ pub fn Job.without(self, member: Str) -> Job {
   Job { ..self, crew: @crew.filter(each => each != member) }
 }
 
-fn Job.discard_results(edit self) {
+fn Job.discard_results(edit self, member: Str) {
   @revision += 1
+  @revised_by = Text(member)
   @results = :pending
 }
 
-pub fn Job.set_interval(edit self, interval: Interval) {
+pub fn Job.set_interval(edit self, interval: Interval, member: Str) {
   if interval == @interval { return }
   @interval = interval
-  if @results is not :empty { @discard_results() }
+  if @results is not :empty { @discard_results(member) }
 }
 
-pub fn Job.set_codes(edit self, codes: CodeList) {
+pub fn Job.set_codes(edit self, codes: CodeList, member: Str) {
   if codes == @codes { return }
   @codes = codes
-  if @results is not :empty { @discard_results() }
+  if @results is not :empty { @discard_results(member) }
 }
 
 pub data JobIndexes {
@@ -109,19 +111,19 @@ pub fn State.put_job(edit self, id: Str, take job: Job) {
 }
 
 // Adds a day to a job, or replaces the one with that date.
-pub fn State.put_day(edit self, id: Str, date: Date, file: File, shots: [Shot]) {
+pub fn State.put_day(edit self, id: Str, date: Date, file: File, shots: [Shot], member: Str) {
   claim @uploads.row((id, date))?.file == file
   claim @shots.row((id, date)) is some(saved) and saved == shots
 
   @uploads.put((id, date), Upload { file, points: shots.size })
   @shots.put((id, date), copy shots)
-  _ = @jobs.update(id, job => job.discard_results())
+  _ = @jobs.update(id, job => job.discard_results(member))
 }
 
-pub fn State.remove_day(edit self, id: Str, date: Date) {
+pub fn State.remove_day(edit self, id: Str, date: Date, member: Str) {
   @uploads.remove((id, date))
   @shots.remove((id, date))
-  _ = @jobs.update(id, job => job.discard_results())
+  _ = @jobs.update(id, job => job.discard_results(member))
 }
 
 // Saves the results of regenerating that revision, unless the job has changed or gone since.

@@ -40,7 +40,7 @@ test "a member owns at most 1,000 jobs" {
 
 fn add_day(edit state: State, id: Str, days_later: Int, points: Size) {
   date = january(1).plus_days(days_later) else panic("that's a date")
-  state.put_day(id, date, attachments.fake_file(), [])
+  state.put_day(id, date, attachments.fake_file(), [], "ann")
   _ = state.uploads.update((id, date), upload => { upload.points = points })
 }
 
