@@ -765,6 +765,26 @@ test "a wall keeps its height if its foot has an offset" with scenarios {
   })
 }
 
+test "blank rows are skipped wherever they are, and still count as lines" with scenarios {
+  with_server(() => {
+    ann = sign_up("ann")
+    (job, plain, ending) = (new_job(ann), ready_job(ann, standard_codes, wall), each("\n", "\r\n"))
+    rows = wall.replace("WALL1 END\n", "WALL1 END\n  \n")
+    file = ",,,,\n{samples.file(rows)} , ,\n,,,,\n".replace("\n", ending)
+    receipt = ann.put("{job}/days/2027-01-04", file, :text)
+    expect receipt.status() == 202 and receipt.int_at("points") == 6
+
+    refusal = ann.put("{job}/days/2027-01-04", "{file},,,,GS", :text)
+    expect refusal.status() == 400
+    expect refusal.text_at("message") == "line 12: point must be a name of 1 to 64 bytes"
+    expect ann.get("{job}/days/2027-01-04").body == file
+    expect is_soon_ready(ann, job)
+    for name in ["contours", "breaklines", "problems"] {
+      expect ann.get("{job}/{name}").body == ann.get("{plain}/{name}").body
+    }
+  })
+}
+
 test "a step is over half of the job's interval, from the side's elevation there" with scenarios {
   with_server(() => {
     ann = sign_up("ann")
