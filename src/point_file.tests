@@ -156,6 +156,53 @@ test "every line that isn't empty is one point, or else the file is refused at t
   }
 }
 
+table Filler | text: Str {
+  comma      | ","
+  space      | " "
+  tab        | "\t"
+}
+
+// With `is_wide`, it has more commas than a row may have columns.
+data BlankLine { place: u8, fillers: List<Filler>, is_wide: Bool }
+
+fn BlankLine.text(self) -> Text {
+  @fillers.map(filler => filler.text).join("") + if @is_wide { ",".repeat(max_columns) } else { "" }
+}
+
+// The file's points, or why it's refused.
+fn outcome(file: Str, max_points: Size) -> (List<Shot>, Text) {
+  (read(file, max_points) catch _ { [] }, refusal(file, max_points))
+}
+
+test "a line of only commas, spaces and tabs is read just as an empty one is, wherever it stands" (
+  rows: List<RawRow>,
+  blanks: List<BlankLine>,
+  has_bom: Bool,
+  has_crlf: Bool,
+) {
+  var lines: List<Text> = ["{header.trim()},note"]
+  for at, row in rows {
+    lines.push("P{at},0,0,0,{row.code.written},{row.note.written}")
+  }
+
+  var with_blanks = copy lines, with_empties = copy lines
+  for blank in blanks {
+    at = Int(blank.place) % (with_blanks.size + 1)
+    with_blanks.insert(at, blank.text())
+    with_empties.insert(at, "")
+  }
+
+  (start, ending) = (if has_bom { "\u{feff}" } else { "" }, if has_crlf { "\r\n" } else { "\n" })
+  expect outcome(start + with_blanks.join(ending), rows.size)
+    == outcome(start + with_empties.join(ending), rows.size)
+}
+
+test "a line that has anything else in it is never skipped" (blank: BlankLine, at: u8) {
+  var line = blank.text()
+  line.insert(Int(at) % (line.size + 1), each("0", `""`, "\r ", "\u{c}", "\u{a0}", "\u{feff}"))
+  expect refusal("{header}{line}\n1,0,0,0,GS").starts_with("line 2: ")
+}
+
 test "a line break in any quoted cell refuses the file, at the line of its opening quote" (
   before: Pieces,
   after: Pieces,
