@@ -16,8 +16,8 @@ None.
    earlier code list.
 7. Only a job's surveyors can see it or change it.
 8. No code refuses a day, unless it leaves it unclear where its cell ends.
-9. In an accepted file, every line after the header that isn't empty is one point, with its code as
-   I typed it.
+9. In an accepted file, every line after the header is one point, with its code as I typed it, unless
+   it has only commas, spaces and tabs.
 10. Data that an earlier version stored still opens.
 11. Off-ground points never change the contours or the breaklines. Both are just what I'd get with
     those rows deleted.
@@ -33,8 +33,8 @@ None.
 - Lengths are rounded to a thousandth, with a half going away from zero. Coordinates may be up to
   ±100,000,000, elevations ±100,000, an interval 0.001 to 10,000, and a line number 0 to 999,999.
 - A row with a bad name or number refuses the whole file with 400, and the old day stays. A number
-  with an inch mark is bad, and so is one with both a decimal point and an exponent. A row of only
-  commas or spaces refuses it too, but an empty line doesn't.
+  with an inch mark is bad, and so is one with both a decimal point and an exponent. A row of empty
+  quoted cells, such as `"",,,,`, isn't blank, so it refuses the file too.
 - A file with several faults is refused for the first line that has one. Lines are counted by LFs.
 - Other columns are ignored, whatever they're named, and point names needn't be unique.
 - Spaces around a cell's text are dropped. A cell that begins with a space isn't a quoted one, so

@@ -49,6 +49,9 @@ api $job/problems   # TOE1 was started and never ended.
 A day's file is CSV, whose first row names the columns `point`, `easting`, `northing`, `elevation`
 and `code` in any order. Use one unit for every length, including the job's interval.
 
+A line of nothing but commas, spaces and tabs is skipped wherever it stands, as an empty one is. It
+still counts in line numbers.
+
 A double quote is an ordinary character, as in `TREE 12"`, unless it's the very first in its cell.
 Then the cell runs to its closing quote, and a quote inside it is doubled. So write a cell that has
 a comma as `"TREE 12"", oak"`, and a ditto mark as `""""`.
@@ -241,7 +244,7 @@ a stored file that would now be refused.
   get by ending it on a copy of its first shot.
 - A bad list, or the same one again, changes nothing. An upload's log follows the job's list.
 - Conflicting elevations are reported, and a breakline's points have the right names and elevations.
-- Point files are read correctly: every line after the header that isn't empty is one point, with
+- Point files are read correctly: every line after the header that isn't blank is one point, with
   its code as typed, and no code refuses a day unless it's unclear where its cell ends.
 - An accepted upload is kept and its job is regenerated, through races, shutdowns, crashes and a
   failing disk.

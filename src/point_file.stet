@@ -33,12 +33,40 @@ const max_columns = 100
 // Returns the file's shots in order. One bad row fails the whole file, since leaving out a point
 // would change its string. A code is kept as it is, even if it's wrong or isn't UTF-8.
 pub fn read(file: [u8], max_points: Size) -> List<Shot> {
-  read_rows(to_strict_csv(file.utf8_lossy()), max_points) catch csv.ParseError(reason) {
+  read_rows(
+    to_strict_csv(empty_blank_lines(file.utf8_lossy())),
+    max_points,
+  ) catch csv.ParseError(reason) {
     fail BadFile.not_csv(reason)
   }
 }
 
 const byte_order_mark = "\u{feff}"
+
+fn first_line_start(file: Str) -> Size {
+  if file.starts_with(byte_order_mark) { byte_order_mark.size } else { 0 }
+}
+
+const blank_bytes = ascii_set(", \t")
+
+// Leaves just the ending of each line that has only commas, spaces and tabs. The CSV reader then
+// skips it and still counts it. Skipping its row instead would refuse one of too many commas.
+fn empty_blank_lines(file: Str) -> Text {
+  var emptied = Text(), copied = 0, start = first_line_start(file)
+  while start < file.size {
+    end = file.skip(start, blank_bytes)
+    rest = file[end..]
+    if rest.is_empty() or rest.starts_with("\n") or rest.starts_with("\r\n") {
+      emptied.add(file[copied..start])
+      copied = end
+    }
+
+    start = end + rest.find_or_end('\n') + 1
+  }
+
+  emptied.add(file[copied..])
+  emptied
+}
 
 // A quote is an ordinary character, such as an inch mark, unless its cell begins with one. The CSV
 // reader refuses such a cell, so this puts it in quotes. csv.repair won't do, since it still
@@ -49,8 +77,7 @@ const byte_order_mark = "\u{feff}"
 fn to_strict_csv(file: Str) -> Text {
   if not file.has('"') { return file }
 
-  var strict = Text(), copied = 0
-  var start = if file.starts_with(byte_order_mark) { byte_order_mark.size } else { 0 }
+  var strict = Text(), copied = 0, start = first_line_start(file)
   while start < file.size {
     end = start + first_cell_size(file[start..])
     written = file[start..end]

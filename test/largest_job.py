@@ -92,6 +92,12 @@ try:
             codes = [problem["code"] for problem in problems if problem["kind"] == "bad_code"]
             assert codes == [code.decode(errors="replace")] * points, (points, byte)
 
+    # The most blank lines, and the longest.
+    for blank in ["\n", ",\n", ","]:
+        file = (HEADER + "1,0,0,0,GS\n" + blank * MAX_FILE_BYTES)[:MAX_FILE_BYTES]
+        status, reply = ann.call("PUT", f"{job}/days/2027-01-04", file)
+        assert status == 202 and b'"points":1,' in reply, (blank, status, reply)
+
     assert ann.call("PUT", f"{job}/days/2027-01-04", cut_file())[0] == 202
     ann.wait_for(job, "ready")
     assert ann.get(f"{job}/breaklines")["breaklines"] == []
