@@ -30,8 +30,10 @@ None.
     shots without being reported.
 
 ## Other rules
-- Lengths are rounded to a thousandth, with a half going away from zero. Coordinates may be up to
-  ±100,000,000, elevations ±100,000, an interval 0.001 to 10,000, and a line number 0 to 999,999.
+- A file's lengths are rounded to a thousandth, with a half going away from zero. An interval isn't
+  rounded, so one that's finer than a thousandth, such as 0.3048, gets 400.
+- Coordinates may be up to ±100,000,000, elevations ±100,000, an interval 0.001 to 10,000, and a line
+  number 0 to 999,999.
 - A row with a bad name or number refuses the whole file with 400, and the old day stays. A number
   with an inch mark is bad, and so is one with both a decimal point and an exponent. A row of empty
   quoted cells, such as `"",,,,`, isn't blank, so it refuses the file too.

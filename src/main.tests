@@ -32,7 +32,7 @@ test "a job is made once for each idempotency key, even across a crash" with sce
 test "a job needs an interval of at least a thousandth" with scenarios {
   with_server(() => {
     ann = sign_up("ann")
-    for interval in ["0", "-1", "0.0001", "10001"] {
+    for interval in ["0", "-1", "0.0001", "0.3048", "10001"] {
       expect ann.post("/jobs", "\{\"name\":\"Levee\",\"interval\":{interval}}").status() == 400
     }
   })
