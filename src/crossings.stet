@@ -117,11 +117,6 @@ fn are_clear_by_halves(edit edges: [Segment], breaks: [Segment]) -> Bool {
 
   // allow(deep-input): so does this.
   is_clear = are_clear_by_halves(edit edges[..near], breaks[half..])
-  prove if is_clear {
-    every edge in kept {
-      every other in breaks[half..] { not crosses(edge, other) }
-    }
-  }
 
   prove if is_clear {
     every edge in kept {

@@ -72,6 +72,7 @@ pub proof fn is_off_side_is_exact(
   claim is_off_side(point, start, end, interval)
     == (2 * (point.elevation.units * whole - side).abs() > interval.units * whole)
 
+  // `along / length` is the same fraction, so the two tests differ only in their scale.
   spec (along, length) = (Int(dot(from, to, at)), Int(dot(from, to, to)))
   prove length > 0 and along * whole == length * part
   spec (point_rise, rise) =
