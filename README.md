@@ -19,9 +19,9 @@ Two workers regenerate jobs, and members take turns, even after a restart. One m
 busy with two slow jobs, and then others may wait for minutes.
 
 A slow job can be small: 2,000 long, slanting strings side by side take about 20 s, and twice as many
-fail as `too_complex`. One long side is slow too if it runs between rows of tens of thousands of
+fail as `too_complex`. One long side is slow too if it runs close by rows of tens of thousands of
 points that are exactly straight or smoothly curved, as drawn ones can be, and with rows of 100,000
-it can fail. With 2 cm of scatter, such a job takes a few seconds.
+it can fail. With 2 cm of scatter, the same jobs took a few seconds.
 
 ```sh
 url=http://127.0.0.1:8080
@@ -183,8 +183,9 @@ finish is only tested, and so is which feature, number, marker or error a code's
 - A breakline or an off-ground line is a loop just when its string ends in `CLS`. A breakline that's
   a loop ends at the position where it began. That only a loop has the field `loop` is only tested.
 - A point that joins a breakline between two successive shots is reported as a step if it's over
-  half an interval off the straight side there, with no rounding. It's only tested that no other
-  point is, and that a breakline reports each just once.
+  half an interval off the straight side there, with no rounding. The elevations are those that the
+  breakline comes back with. It's only tested that no other point is reported, and that a breakline
+  reports each just once.
 - Each off-ground point comes back exactly once, as it was shot, and no other point does. It's in
   `lines` if it's in a closed string, and otherwise in `points` with its code, in order. That the
   route gives two empty lists when there are none is only tested.
@@ -248,9 +249,11 @@ a stored file that would now be refused.
   its code as typed, and no code refuses a day unless it's unclear where its cell ends.
 - An accepted upload is kept and its job is regenerated, through races, shutdowns, crashes and a
   failing disk.
-- Three messy jobs with no `CLS` give the same results as they did in an earlier version.
+- Three messy jobs with no `CLS` give the same results as they did in an earlier version, apart from
+  reports of steps.
 - The built server handles a job of 200,000 points, which takes it a few seconds. Some layouts take
-  far longer, as "Running it" says, but a long side doesn't make one run out of memory.
+  far longer, as "Running it" says. A surface with one long side takes memory in proportion to its
+  points.
 - A job that's too large or over a quota fails, and doesn't stay pending. One slow job doesn't hold
   up another member's, and no revision is worked out twice unless it was interrupted.
 - Members take turns after a stop or a crash, whoever's jobs are older.
