@@ -10,14 +10,13 @@ import server/scenarios {
 import server/two_worlds
 import ./code_list { CodeList, standard }
 import ./report
-import ./samples { ridge, road }
-import ./shots { Interval }
-
-fn with_server(scenario: fn()) { scenarios.run(main, scenario) }
-
-fn sign_up(name: Str) -> TestClient {
-  as_user(name).with_login(anonymous().post("/join", "name={name}&password={name}+password", :form))
+import ./samples { ridge, ridge_on, ridge_with_code, road, wall }
+import ./scenes/helpers {
+  Stop, breaklines_of, codes_json, column, contours_of, expect_road_results, is_soon_ready,
+  lines_in, new_job, put_codes, ready_job, road_codes, sign_up, sorted_road_codes, standard_codes,
+  stop, upload, with_server,
 }
+import ./shots { Interval }
 
 test "a job is made once for each idempotency key, even across a crash" with scenarios {
   with_server(() => {
@@ -36,17 +35,6 @@ test "a job needs an interval of at least a thousandth" with scenarios {
       expect ann.post("/jobs", "\{\"name\":\"Levee\",\"interval\":{interval}}").status() == 400
     }
   })
-}
-
-// Returns the job's path.
-fn new_job(client: TestClient, name: Str = "Levee") -> Text {
-  "/jobs/"
-    + client.post("/jobs", json.object().put("name", name).put("interval", 1).finish())
-      .text_at("id")
-}
-
-fn upload(client: TestClient, job: Str, date: Int, rows: Str) -> Reply {
-  client.put("{job}/days/{samples.january(date)}", samples.file(rows), :text)
 }
 
 test "a day's file is kept as it was sent, until it's replaced" with scenarios {
@@ -73,11 +61,6 @@ test "a bad file is refused with its line, and replaces nothing" with scenarios 
     expect refusal.status() == 400 and refusal.text_at("message").starts_with("line 3: elevation")
     expect ann.get("{job}/days/2027-01-04").body == samples.file(ridge)
   })
-}
-
-// Waits for less time than there is between sweeps.
-fn is_soon_ready(client: TestClient, job: Str) -> Bool {
-  becomes_true(20s, () => client.get(job).text_at("status") == "ready")
 }
 
 test "a corrected day regenerates its job" with scenarios {
@@ -107,9 +90,6 @@ test "a corrected day regenerates its job" with scenarios {
     expect ann.get("{job}/contours").int_at("contours.size") == 4
   })
 }
-
-// The ridge, with that text for point 3's code.
-fn ridge_with_code(code: Str) -> Text { ridge.replace("3,50,4,10,GS", "3,50,4,10,{code}") }
 
 test "a code with an inch mark is a bad code, and its day is kept" with scenarios {
   with_server(() => {
@@ -288,46 +268,6 @@ test "a new interval regenerates the job, and a new name doesn't" with scenarios
   })
 }
 
-// The JSON of a list that's written as "EP breakline,NG ground".
-fn codes_json(codes: Str) -> Text {
-  entries = codes.split(',').map(entry => {
-    (code, kind) = entry.cut(' ')
-    json.object().put("code", code).put("kind", kind else panic("each has a kind")).finish()
-  })
-
-  `{"codes":[` + entries.join(",") + "]}"
-}
-
-const standard_codes = "BRK breakline,CL breakline,DITCH breakline,EOR breakline,GS ground,"
-  + "KERB breakline,TOB breakline,TOE breakline,WALL breakline"
-
-const road_codes = "wire off_ground_line,EP breakline,Tree off_ground_point,NG ground"
-const sorted_road_codes = "EP breakline,NG ground,TREE off_ground_point,WIRE off_ground_line"
-
-fn put_codes(client: TestClient, job: Str, codes: Str) -> Reply {
-  client.put("{job}/codes", codes_json(codes))
-}
-
-// Expects the contours and the breakline of `road`, as its own list gives them.
-fn expect_road_results(client: TestClient, job: Str) {
-  expect is_soon_ready(client, job)
-  expect client.get("{job}/contours").json_at("contours")
-    == `[{"elevation":11.000,"points":[[12.500,25.000],[87.500,25.000]]},`
-      + `{"elevation":12.000,"points":[[37.500,75.000],[62.500,75.000]]}]`
-  expect client.get("{job}/breaklines").json_at("breaklines")
-    == `[{"day":"2027-01-04","line":"EP1","points":[`
-      + `{"day":"2027-01-04","point":"1","easting":0.000,"northing":0.000,"elevation":10.500},`
-      + `{"day":"2027-01-04","point":"2","easting":100.000,"northing":0.000,"elevation":10.500}]}]`
-}
-
-// That field of each item in the reply's list, as in "1 2 3".
-fn column(reply: Reply, list: Str, field: Str) -> Text {
-  List
-    .filled_by(reply.int_at("{list}.size"), at => reply.json_at("{list}.{at}.{field}"))
-    .join(" ")
-    .replace(`"`, "")
-}
-
 test "a new code list regenerates its job from the stored days, and no other job" with scenarios {
   with_server(() => {
     ann = sign_up("ann")
@@ -471,17 +411,6 @@ test "when an upload races a new list, its log follows the list that it's saved 
 
 fn road_job(client: TestClient, rows: Str) -> Text { ready_job(client, road_codes, rows) }
 
-// Makes a job with that list, and waits for the results of those rows. Returns its path.
-fn ready_job(client: TestClient, codes: Str, rows: Str) -> Text {
-  job = new_job(client)
-  expect put_codes(client, job, codes).status() == 200
-  expect client.get(job).text_at("status") == "empty" and client.get(job).int_at("revision") == 0
-  receipt = upload(client, job, 4, rows)
-  expect receipt.status() == 202 and receipt.int_at("points") == rows.lines().size
-  expect is_soon_ready(client, job)
-  job
-}
-
 test "a tree doesn't move a point, join a breakline or widen the surface" with scenarios {
   with_server(() => {
     (ann, since) = (sign_up("ann"), checkpoint())
@@ -580,35 +509,6 @@ const pond = """
 // Makes a job whose list also has trees and wires, and waits for the results of those rows.
 fn pond_job(client: TestClient, rows: Str) -> Text {
   ready_job(client, "{standard_codes},TREE off_ground_point,WIRE off_ground_line", rows)
-}
-
-// Describes each line in the reply's list, as in "TOB1 1 2 3 1 loop=true".
-fn lines_in(reply: Reply, list: Str) -> List<Text> {
-  List.filled_by(reply.int_at("{list}.size"), at => {
-    line = json.parse(reply.json_at("{list}.{at}"))
-    names = column(reply, "{list}.{at}.points", "point")
-    field = if line.root().get("loop") is some(value) { " loop={value.json()}" } else { "" }
-    "{line.at("line").text()} {names}{field}"
-  })
-}
-
-fn breaklines_of(client: TestClient, job: Str) -> List<Text> {
-  lines_in(client.get("{job}/breaklines"), "breaklines")
-}
-
-// Describes each contour. A loop may start anywhere, so its points are sorted.
-fn contours_of(client: TestClient, job: Str) -> List<Text> {
-  contours = json.decode<List<report.Contour>>(client.get("{job}/contours").json_at("contours"))
-  described = contours.map(contour => {
-    path = contour.points.map(([x, y]) => "({F64(x.units) / 1000.0}, {F64(y.units) / 1000.0})")
-    if path.first() == path.last() {
-      "{contour.elevation} around {path[1..].sorted().join(" ")}"
-    } else {
-      "{contour.elevation} along {path.join(" ")}"
-    }
-  })
-
-  described.sorted()
 }
 
 const pond_contours: List<Text> = [
@@ -716,16 +616,6 @@ test "an off-ground loop comes back with each of its points once" with scenarios
     expect ann.get("{job}/problems").json_at("problems") == "[]"
   })
 }
-
-// The toe is shot exactly along the wall's line.
-const wall = """
-  1,0,0,12,WALL1 ST
-  2,100,0,12,WALL1 END
-  3,10,0,10,TOE1 ST
-  4,90,0,10,TOE1 END
-  5,50,20,12,GS
-  6,50,-20,10,GS
-  """
 
 // The JSON of a step in a line of January 4, at a point of that date.
 fn step_json(line: Str, date: Int, point: Str) -> Text {
@@ -946,9 +836,6 @@ test "no quota leaves a job pending" (bytes: SmallQuota, files: FewFiles) with s
   })
 }
 
-// The same ridge, with its string on another line, so that results show which file they came from.
-fn ridge_on(line: Int) -> Text { ridge.replace("TOB1", "TOB{line}") }
-
 // Expects the job's results to come, after a sweep if need be, and to be those of the stored file.
 fn expect_results_of_stored_day(client: TestClient, job: Str) {
   expect becomes_true(90s, () => client.get(job).text_at("status") == "ready")
@@ -1014,16 +901,6 @@ test "a job can be deleted when the disk is full" with scenarios {
     expect ann.post("/jobs", `{"name":"Dike","interval":1}`).status() == 507
     expect ann.delete(job).status() == 204
   })
-}
-
-type Stop = sigterm | kill | power_loss
-
-fn stop(how: Stop) {
-  match how {
-    :sigterm => send_sigterm()
-    :kill => kill()
-    :power_loss => power_loss()
-  }
 }
 
 test "a regeneration that's cut off by a stop is done at the next start" with scenarios {

@@ -21,6 +21,22 @@ pub const ridge = """
   4,100,0,12,TOB1 END
   """
 
+// The ridge, with that text for point 3's code.
+pub fn ridge_with_code(code: Str) -> Text { ridge.replace("3,50,4,10,GS", "3,50,4,10,{code}") }
+
+// The same ridge, with its string on another line, so that results show which file they came from.
+pub fn ridge_on(line: Int) -> Text { ridge.replace("TOB1", "TOB{line}") }
+
+// A wall, whose toe is shot exactly along its line.
+pub const wall = """
+  1,0,0,12,WALL1 ST
+  2,100,0,12,WALL1 END
+  3,10,0,10,TOE1 ST
+  4,90,0,10,TOE1 END
+  5,50,20,12,GS
+  6,50,-20,10,GS
+  """
+
 pub fn list_of(codes: [(Str, Kind)]) -> CodeList {
   CodeList.from_entries(codes.map(((code, kind)) => Entry { code, kind }))
     else panic("no code is there twice")
