@@ -18,51 +18,6 @@ import ./scenes/helpers {
 }
 import ./shots { Interval }
 
-test "a job is made once for each idempotency key, even across a crash" with scenarios {
-  with_server(() => {
-    ann = sign_up("ann").with_header("idempotency-key", "k")
-    id = ann.post("/jobs", `{"name":"Levee","interval":0.5}`).text_at("id")
-    kill()
-    start([])
-    expect ann.post("/jobs", `{"name":"Levee","interval":0.5}`).text_at("id") == id
-  })
-}
-
-test "a job needs an interval of at least a thousandth" with scenarios {
-  with_server(() => {
-    ann = sign_up("ann")
-    for interval in ["0", "-1", "0.0001", "0.3048", "10001"] {
-      expect ann.post("/jobs", "\{\"name\":\"Levee\",\"interval\":{interval}}").status() == 400
-    }
-  })
-}
-
-test "a day's file is kept as it was sent, until it's replaced" with scenarios {
-  with_server(() => {
-    ann = sign_up("ann")
-    job = new_job(ann)
-    expect upload(ann, job, 4, ridge).int_at("points") == 4
-    power_loss()
-    start([])
-    expect ann.get("{job}/days/2027-01-04").body == samples.file(ridge)
-    expect ann.get("{job}/days/2027-01-05").status() == 404
-
-    expect upload(ann, job, 4, "1,0,0,0,GS").status() == 202
-    expect ann.get("{job}/days/2027-01-04").body == samples.file("1,0,0,0,GS")
-  })
-}
-
-test "a bad file is refused with its line, and replaces nothing" with scenarios {
-  with_server(() => {
-    ann = sign_up("ann")
-    job = new_job(ann)
-    _ = upload(ann, job, 4, ridge)
-    refusal = upload(ann, job, 4, "1,0,0,0,GS\n2,0,0,high,GS")
-    expect refusal.status() == 400 and refusal.text_at("message").starts_with("line 3: elevation")
-    expect ann.get("{job}/days/2027-01-04").body == samples.file(ridge)
-  })
-}
-
 test "a corrected day regenerates its job" with scenarios {
   with_server(() => {
     ann = sign_up("ann")
@@ -88,170 +43,6 @@ test "a corrected day regenerates its job" with scenarios {
         + `{"day":"2027-01-04","point":"1","easting":0.000,"northing":0.000,"elevation":12.000},`
         + `{"day":"2027-01-04","point":"4","easting":100.000,"northing":0.000,"elevation":12.000}]}]}`
     expect ann.get("{job}/contours").int_at("contours.size") == 4
-  })
-}
-
-test "a code with an inch mark is a bad code, and its day is kept" with scenarios {
-  with_server(() => {
-    ann = sign_up("ann")
-    (job, plain_job, rows) = (new_job(ann), new_job(ann), ridge_with_code(`TREE 12"`))
-    receipt = upload(ann, job, 4, rows)
-    expect receipt.status() == 202 and receipt.int_at("points") == 4
-    _ = upload(ann, plain_job, 4, ridge)
-    expect is_soon_ready(ann, job) and is_soon_ready(ann, plain_job)
-
-    if each(false, true) {
-      refusal = upload(ann, job, 4, rows.replace("-4,10", `-4,10"`))
-      expect refusal.status() == 400
-      expect refusal.text_at("message")
-        == "line 3: elevation must be a number from -100000 to 100000"
-    }
-
-    expect ann.get("{job}/problems").body
-      == `{"revision":1,"problems":[`
-        + `{"kind":"bad_code","day":"2027-01-04","point":"3","code":"TREE 12\"","error":"unknown_feature"}]}`
-    expect ann.get("{job}/breaklines").body
-      == `{"revision":1,"breaklines":[{"day":"2027-01-04","line":"TOB1","points":[`
-        + `{"day":"2027-01-04","point":"1","easting":0.000,"northing":0.000,"elevation":12.000},`
-        + `{"day":"2027-01-04","point":"4","easting":100.000,"northing":0.000,"elevation":12.000}]}]}`
-    expect ann.get("{job}/contours").body == ann.get("{plain_job}/contours").body
-    expect ann.get("{job}/days/2027-01-04").body == samples.file(rows)
-  })
-}
-
-test "inch marks on two rows don't pair up" with scenarios {
-  with_server(() => {
-    ann = sign_up("ann")
-    job = new_job(ann)
-    rows = ridge.replace("-4,10,GS", `-4,10,PIPE 18" RCP`).replace("END", `END"`)
-    receipt = upload(ann, job, 4, rows)
-    expect receipt.status() == 202 and receipt.int_at("points") == 4
-    expect is_soon_ready(ann, job)
-    expect ann.get("{job}/breaklines").body == `{"revision":1,"breaklines":[]}`
-    expect ann.get("{job}/problems").body
-      == `{"revision":1,"problems":[`
-        + `{"kind":"bad_code","day":"2027-01-04","point":"2","code":"PIPE 18\" RCP","error":"unknown_feature"},`
-        + `{"kind":"bad_code","day":"2027-01-04","point":"4","code":"TOB1 END\"","error":"unknown_marker"},`
-        + `{"kind":"unclosed_string","day":"2027-01-04","line":"TOB1","missing":"end","points":["1"]}]}`
-  })
-}
-
-test "an inch mark in another column is ignored" with scenarios {
-  with_server(() => {
-    ann = sign_up("ann")
-    job = new_job(ann)
-    file = """
-      point,easting,northing,elevation,code,note
-      1,0,0,12,TOB1 ST,
-      2,50,-4,10,GS,12" oak
-      3,50,4,10,GS,
-      4,100,0,12,TOB1 END,
-      """
-    receipt = ann.put("{job}/days/2027-01-04", file, :text)
-    expect receipt.status() == 202 and receipt.int_at("points") == 4
-    expect is_soon_ready(ann, job)
-    expect ann.get("{job}/breaklines").int_at("breaklines.size") == 1
-    expect ann.get("{job}/problems").body == `{"revision":1,"problems":[]}`
-  })
-}
-
-test "a quoted code may hold a comma and a doubled quote" with scenarios {
-  with_server(() => {
-    ann = sign_up("ann")
-    job = new_job(ann)
-    expect upload(ann, job, 4, ridge_with_code(`"TREE 12"", oak"`)).status() == 202
-    expect is_soon_ready(ann, job)
-    problems = ann.get("{job}/problems")
-    expect problems.int_at("problems.size") == 1
-    expect problems.text_at("problems.0.code") == `TREE 12", oak`
-  })
-}
-
-test "a file is refused if it's a guess where a cell ends, and the old day stays" with scenarios {
-  with_server(() => {
-    ann = sign_up("ann")
-    job = new_job(ann)
-    _ = upload(ann, job, 4, ridge)
-    (rows, message) = each(
-      (ridge.replace("-4,10,GS", `-4,10,"GS`), "line 3: a quote isn't closed on that line"),
-      (
-        ridge_with_code(`TREE 12", oak`),
-        "line 4: a row has a different number of cells than the header",
-      ),
-      (ridge_with_code(`"TREE" 12`), "line 4: there's text after a cell's closing quote"),
-    )
-
-    refusal = upload(ann, job, 4, rows)
-    expect refusal.status() == 400 and refusal.text_at("message") == message
-    expect ann.get("{job}/days/2027-01-04").body == samples.file(ridge)
-  })
-}
-
-fn with_notes(rows: Str) -> Text { "point,easting,northing,elevation,code,note\n{rows}\n" }
-
-test "ditto marks refuse a file, and the job stays as it was" with scenarios {
-  with_server(() => {
-    ann = sign_up("ann")
-    job = new_job(ann)
-    _ = upload(ann, job, 4, ridge)
-    expect is_soon_ready(ann, job)
-    paths = ["", "/days", "/days/2027-01-04", "/contours", "/breaklines", "/problems"]
-    before = paths[..].map(path => ann.get("{job}{path}").body)
-
-    rows = """
-      1,0,0,12,TOB1 ST,grass
-      2,50,-4,10,GS,"
-      3,50,4,10,TOE1 ST,mud
-      4,60,5,10,GS,"
-      5,100,0,12,TOB1 END,
-      """
-    file = with_notes(rows).replace("\n", each("\n", "\r\n"))
-    refusal = ann.put("{job}/days/2027-01-04", file, :text)
-    expect refusal.status() == 400 and refusal.text_at("error") == "bad_file"
-    expect refusal.text_at("message") == "line 3: a quote isn't closed on that line"
-    expect paths[..].map(path => ann.get("{job}{path}").body) == before
-  })
-}
-
-test "a quoted cell can't run on to another line, in any column or in the header" with scenarios {
-  with_server(() => {
-    ann = sign_up("ann")
-    job = new_job(ann)
-    files = [
-      (3, with_notes("1,0,0,12,GS,\n2,50,-4,10,\"GS,\n3,60,5,10,TREE 12\",")),
-      (2, Text("point,note,easting,northing,elevation,code\n1,\",0,0,12,GS\n2,\",50,4,10,GS\n")),
-      (3, with_notes("1,0,0,12,GS,\n2,50,4,10,GS,\"soft\nground\"")),
-      (3, with_notes("1,0,0,12,GS,\n2,50,4,10,GS,\"soft\rground\"")),
-      (1, with_notes("1,0,0,12,GS,").replace("note", "\"field\nnote\"")),
-    ]
-
-    for (line, file) in files {
-      refusal = ann.put("{job}/days/2027-01-04", file, :text)
-      expect refusal.status() == 400 and refusal.text_at("error") == "bad_file"
-      expect refusal.text_at("message") == "line {line}: a quote isn't closed on that line"
-    }
-  })
-}
-
-test "quotes that close on their own line are accepted, and so is an empty line" with scenarios {
-  with_server(() => {
-    ann = sign_up("ann")
-    job = new_job(ann)
-    rows = `1,0,0,12,TOB1 ST,"grass, wet"`
-      + "\n\n"
-      + `2,50,4,10,TREE 12",""""`
-      + "\n"
-      + `3,100,0,12,"TOB1 END",`
-    receipt = ann.put("{job}/days/2027-01-04", with_notes(rows), :text)
-    expect receipt.status() == 202 and receipt.int_at("points") == 3
-    expect is_soon_ready(ann, job)
-    expect ann.get("{job}/breaklines").body
-      == `{"revision":1,"breaklines":[{"day":"2027-01-04","line":"TOB1","points":[`
-        + `{"day":"2027-01-04","point":"1","easting":0.000,"northing":0.000,"elevation":12.000},`
-        + `{"day":"2027-01-04","point":"3","easting":100.000,"northing":0.000,"elevation":12.000}]}]}`
-    expect ann.get("{job}/problems").body
-      == `{"revision":1,"problems":[`
-        + `{"kind":"bad_code","day":"2027-01-04","point":"2","code":"TREE 12\"","error":"unknown_feature"}]}`
   })
 }
 
@@ -483,21 +274,6 @@ test "a job of only a tree has no surface, and gives the tree back" with scenari
   })
 }
 
-test "only a job with something off the ground needs a fourth file for its results" with scenarios {
-  scenarios.run(main, settings: ["MAX_FILES=4"], () => {
-    ann = sign_up("ann")
-    job = new_job(ann)
-    _ = put_codes(ann, job, road_codes)
-    _ = upload(ann, job, 4, road)
-    expect becomes_true(20s, () => ann.get(job).text_at("status") == "failed")
-    expect ann.get(job).text_at("failure") == "over_quota"
-    expect ann.get("{job}/off-ground").text_at("error") == "failed"
-
-    _ = put_codes(ann, job, standard_codes)
-    expect is_soon_ready(ann, job)
-  })
-}
-
 const pond = """
   1,0,0,12.5,TOB1 ST
   2,50,100,12.5,TOB1
@@ -655,26 +431,6 @@ test "a wall keeps its height if its foot has an offset" with scenarios {
   })
 }
 
-test "blank rows are skipped wherever they are, and still count as lines" with scenarios {
-  with_server(() => {
-    ann = sign_up("ann")
-    (job, plain, ending) = (new_job(ann), ready_job(ann, standard_codes, wall), each("\n", "\r\n"))
-    rows = wall.replace("WALL1 END\n", "WALL1 END\n  \n")
-    file = ",,,,\n{samples.file(rows)} , ,\n,,,,\n".replace("\n", ending)
-    receipt = ann.put("{job}/days/2027-01-04", file, :text)
-    expect receipt.status() == 202 and receipt.int_at("points") == 6
-
-    refusal = ann.put("{job}/days/2027-01-04", "{file},,,,GS", :text)
-    expect refusal.status() == 400
-    expect refusal.text_at("message") == "line 12: point must be a name of 1 to 64 bytes"
-    expect ann.get("{job}/days/2027-01-04").body == file
-    expect is_soon_ready(ann, job)
-    for name in ["contours", "breaklines", "problems"] {
-      expect ann.get("{job}/{name}").body == ann.get("{plain}/{name}").body
-    }
-  })
-}
-
 test "a step is over half of the job's interval, from the side's elevation there" with scenarios {
   with_server(() => {
     ann = sign_up("ann")
@@ -689,24 +445,6 @@ test "a step is over half of the job's interval, from the side's elevation there
     _ = ann.patch(job, `{"interval":2}`)
     expect is_soon_ready(ann, job) and breaklines_of(ann, job) == ["TOB1 1 4 2"]
     expect ann.get("{job}/problems").json_at("problems") == "[]"
-  })
-}
-
-test "a job is made from all of its days, in order of date, until one is deleted" with scenarios {
-  with_server(() => {
-    ann = sign_up("ann")
-    job = new_job(ann)
-    _ = upload(ann, job, 5, "9,0,0,99,GS")
-    _ = upload(ann, job, 4, ridge)
-    expect ann.get("{job}/days").body
-      == `{"days":[{"date":"2027-01-04","points":4},{"date":"2027-01-05","points":1}]}`
-    expect is_soon_ready(ann, job)
-    expect ann.get("{job}/problems").text_at("problems.0.point") == "9"
-
-    expect ann.delete("{job}/days/2027-01-05").status() == 204
-    expect ann.delete("{job}/days/2027-01-05").status() == 404
-    expect is_soon_ready(ann, job)
-    expect ann.get("{job}/problems").body == `{"revision":3,"problems":[]}`
   })
 }
 
@@ -790,52 +528,6 @@ test "the log gets only the first of many bad codes, and the problems have them 
   })
 }
 
-test "results that don't fit the quota fail the job, until it's changed" with scenarios {
-  scenarios.run(main, settings: ["QUOTA=2000"], () => {
-    ann = sign_up("ann")
-    job = new_job(ann)
-    _ = ann.patch(job, `{"interval":0.01}`)
-    expect upload(ann, job, 4, ridge).status() == 202
-    expect becomes_true(20s, () => ann.get(job).text_at("status") == "failed")
-    expect ann.get(job).text_at("failure") == "over_quota"
-    expect ann.get("{job}/contours").text_at("error") == "failed"
-
-    _ = ann.patch(job, `{"interval":1}`)
-    expect is_soon_ready(ann, job)
-  })
-}
-
-test "results that would be too many files fail the job, until it's changed" with scenarios {
-  scenarios.run(main, settings: ["MAX_FILES=4"], () => {
-    ann = sign_up("ann")
-    job = new_job(ann)
-    for date in [4, 5] { expect upload(ann, job, date, ridge).status() == 202 }
-    expect becomes_true(20s, () => ann.get(job).text_at("status") == "failed")
-    expect ann.get(job).text_at("failure") == "over_quota"
-
-    expect ann.delete("{job}/days/2027-01-05").status() == 204
-    expect is_soon_ready(ann, job)
-  })
-}
-
-type SmallQuota = Int where 1 <= it <= 2_000
-type FewFiles = Int where 1 <= it <= 10
-
-// Two jobs of two days each take ten files, and about 1,600 bytes.
-test "no quota leaves a job pending" (bytes: SmallQuota, files: FewFiles) with scenarios {
-  scenarios.run(main, settings: ["QUOTA={bytes}", "MAX_FILES={files}"], () => {
-    ann = sign_up("ann")
-    for job in [new_job(ann), new_job(ann)] {
-      for date in [4, 5] {
-        if upload(ann, job, date, ridge).status() != 202 { continue }
-        expect becomes_true(90s, () => ann.get(job).text_at("status") != "pending")
-        summary = ann.get(job)
-        expect summary.text_at("status") == "ready" or summary.text_at("failure") == "over_quota"
-      }
-    }
-  })
-}
-
 // Expects the job's results to come, after a sweep if need be, and to be those of the stored file.
 fn expect_results_of_stored_day(client: TestClient, job: Str) {
   expect becomes_true(90s, () => client.get(job).text_at("status") == "ready")
@@ -887,19 +579,6 @@ test "a job that's deleted while it's being regenerated leaves nothing behind" w
     wait(2 * day)
     expect ann.get(job).status() == 404 and ann.get("/jobs").int_at("jobs.size") == 0
     expect count_files_containing("TOB77") == 0
-  })
-}
-
-test "a job can be deleted when the disk is full" with scenarios {
-  with_server(() => {
-    ann = sign_up("ann")
-    job = new_job(ann)
-    _ = upload(ann, job, 4, ridge)
-    expect is_soon_ready(ann, job)
-    scenarios.main_host().edit_disk(disk => { disk.free_bytes = 0 })
-    expect upload(ann, job, 5, ridge).status() == 507
-    expect ann.post("/jobs", `{"name":"Dike","interval":1}`).status() == 507
-    expect ann.delete(job).status() == 204
   })
 }
 

@@ -1,0 +1,67 @@
+// What happens when an owner's files reach QUOTA or MAX_FILES.
+import server/scenarios { becomes_true }
+import ../samples { ridge, road }
+import ./helpers {
+  is_soon_ready, new_job, put_codes, road_codes, sign_up, standard_codes, upload, with_settings,
+}
+
+test "results that don't fit the quota fail the job, until it's changed" with scenarios {
+  with_settings(["QUOTA=2000"], () => {
+    ann = sign_up("ann")
+    job = new_job(ann)
+    _ = ann.patch(job, `{"interval":0.01}`)
+    expect upload(ann, job, 4, ridge).status() == 202
+    expect becomes_true(20s, () => ann.get(job).text_at("status") == "failed")
+    expect ann.get(job).text_at("failure") == "over_quota"
+    expect ann.get("{job}/contours").text_at("error") == "failed"
+
+    _ = ann.patch(job, `{"interval":1}`)
+    expect is_soon_ready(ann, job)
+  })
+}
+
+test "results that would be too many files fail the job, until it's changed" with scenarios {
+  with_settings(["MAX_FILES=4"], () => {
+    ann = sign_up("ann")
+    job = new_job(ann)
+    for date in [4, 5] { expect upload(ann, job, date, ridge).status() == 202 }
+    expect becomes_true(20s, () => ann.get(job).text_at("status") == "failed")
+    expect ann.get(job).text_at("failure") == "over_quota"
+
+    expect ann.delete("{job}/days/2027-01-05").status() == 204
+    expect is_soon_ready(ann, job)
+  })
+}
+
+test "only a job with something off the ground needs a fourth file for its results" with scenarios {
+  with_settings(["MAX_FILES=4"], () => {
+    ann = sign_up("ann")
+    job = new_job(ann)
+    _ = put_codes(ann, job, road_codes)
+    _ = upload(ann, job, 4, road)
+    expect becomes_true(20s, () => ann.get(job).text_at("status") == "failed")
+    expect ann.get(job).text_at("failure") == "over_quota"
+    expect ann.get("{job}/off-ground").text_at("error") == "failed"
+
+    _ = put_codes(ann, job, standard_codes)
+    expect is_soon_ready(ann, job)
+  })
+}
+
+type SmallQuota = Int where 1 <= it <= 2_000
+type FewFiles = Int where 1 <= it <= 10
+
+// Two jobs of two days each take ten files, and about 1,600 bytes.
+test "no quota leaves a job pending" (bytes: SmallQuota, files: FewFiles) with scenarios {
+  with_settings(["QUOTA={bytes}", "MAX_FILES={files}"], () => {
+    ann = sign_up("ann")
+    for job in [new_job(ann), new_job(ann)] {
+      for date in [4, 5] {
+        if upload(ann, job, date, ridge).status() != 202 { continue }
+        expect becomes_true(90s, () => ann.get(job).text_at("status") != "pending")
+        summary = ann.get(job)
+        expect summary.text_at("status") == "ready" or summary.text_at("failure") == "over_quota"
+      }
+    }
+  })
+}
