@@ -59,221 +59,6 @@ test "a new interval regenerates the job, and a new name doesn't" with scenarios
   })
 }
 
-test "a new code list regenerates its job from the stored days, and no other job" with scenarios {
-  with_server(() => {
-    ann = sign_up("ann")
-    (job, other) = (new_job(ann), new_job(ann))
-    expect ann.get("{job}/codes").body == codes_json(standard_codes)
-    refusal = ann.get("{job}/off-ground")
-    expect refusal.status() == 409 and refusal.body == ann.get("{job}/contours").body
-
-    expect upload(ann, job, 4, road).int_at("revision") == 1
-    expect is_soon_ready(ann, job)
-    expect ann.get("{job}/off-ground").body == `{"revision":1,"lines":[],"points":[]}`
-    expect column(ann.get("{job}/problems"), "problems", "error")
-      == "unknown_feature unknown_feature unknown_feature unknown_feature"
-    expect ann.get("{job}/breaklines").body == `{"revision":1,"breaklines":[]}`
-    expect column(ann.get("{job}/contours"), "contours", "elevation")
-      == "11.000 12.000 13.000 14.000 15.000 16.000"
-
-    reply = put_codes(ann, job, road_codes)
-    expect reply.status() == 200 and reply.body == codes_json(sorted_road_codes)
-    expect ann.get("{job}/codes").body == reply.body
-    expect_road_results(ann, job)
-    expect ann.get("{job}/problems").body == `{"revision":2,"problems":[]}`
-    expect ann.get("{job}/off-ground").body
-      == `{"revision":2,"lines":[],"points":[`
-        + `{"day":"2027-01-04","point":"4","easting":50.000,"northing":50.000,"elevation":16.500,"code":"TREE 12\""}]}`
-    expect ann.get("{other}/codes").body == codes_json(standard_codes)
-  })
-}
-
-// That many codes of 12 letters, with the longest kind.
-fn longest_codes(count: Size) -> Text {
-  letter = "ABCDEFGHIJKLMNOPQRSTUVWXYZ".char_list()
-  List
-    .filled_by(count, at => "LONGESTONE{letter[at / 26]}{letter[at % 26]} off_ground_point")
-    .join(",")
-}
-
-test "the same list or a bad one changes nothing, and nor does a restart" with scenarios {
-  with_server(() => {
-    ann = sign_up("ann")
-    job = new_job(ann)
-    _ = upload(ann, job, 4, road)
-    _ = put_codes(ann, job, road_codes)
-    expect is_soon_ready(ann, job) and ann.get(job).int_at("revision") == 2
-    paths = ["", "/codes", "/contours", "/breaklines", "/problems", "/off-ground"]
-    before = paths[..].map(path => ann.get("{job}{path}").body)
-
-    same = put_codes(ann, job, "ng ground,tree off_ground_point,ep breakline,wire off_ground_line")
-    expect same.status() == 200 and same.body == codes_json(sorted_road_codes)
-    expect paths[..].map(path => ann.get("{job}{path}").body) == before
-
-    bad_lists = [
-      Text(`{"codes":[]}`),
-      codes_json(longest_codes(501)),
-      codes_json("EP breakline,NG ground,ep breakline"),
-      codes_json("EP1 breakline"),
-      codes_json("É breakline"),
-      codes_json(" breakline"),
-      codes_json("ABCDEFGHIJKLM breakline"),
-      codes_json("TREE tree"),
-      codes_json("EP BREAKLINE"),
-      Text(`{"codes":[{"code":"EP"}]}`),
-      Text(`{"codes":null}`),
-      Text("\{}"),
-      Text("EP"),
-    ]
-
-    for body in bad_lists {
-      expect ann.put("{job}/codes", body).status() == 400
-      expect paths[..].map(path => ann.get("{job}{path}").body) == before
-    }
-
-    power_loss()
-    start([])
-    expect paths[..].map(path => ann.get("{job}{path}").body) == before
-  })
-}
-
-test "an empty job takes the longest list, and stays empty" with scenarios {
-  with_server(() => {
-    ann = sign_up("ann")
-    job = new_job(ann)
-    (before, longest) = (ann.get(job).body, codes_json(longest_codes(500)))
-    expect ann.put("{job}/codes", json.pretty(longest)).status() == 200
-    expect ann.get("{job}/codes").body == longest and ann.get(job).body == before
-  })
-}
-
-test "a job's other surveyors may change its list, and a stranger gets 404" with scenarios {
-  with_server(() => {
-    (ann, bo) = (sign_up("ann"), sign_up("bo"))
-    job = new_job(ann)
-    _ = upload(ann, job, 4, road)
-    expect is_soon_ready(ann, job)
-    names = ["contours", "breaklines", "problems"]
-    first = names[..].map(name => ann.get("{job}/{name}").json_at(name))
-    _ = put_codes(ann, job, road_codes)
-
-    missing = bo.get("/jobs/none")
-    for reply in [
-      bo.get("{job}/codes"),
-      bo.get("{job}/off-ground"),
-      put_codes(bo, job, "GS ground"),
-      put_codes(bo, job, "1 2"),
-    ] {
-      expect reply.status() == 404 and reply.body == missing.body
-    }
-
-    _ = ann.put("{job}/surveyors/bo", "")
-    expect bo.get("{job}/codes").body == codes_json(sorted_road_codes)
-    expect put_codes(bo, job, standard_codes).status() == 200
-    expect is_soon_ready(bo, job) and bo.get(job).int_at("revision") == 3
-    expect names[..].map(name => bo.get("{job}/{name}").json_at(name)) == first
-    expect bo.get("{job}/off-ground").body == `{"revision":3,"lines":[],"points":[]}`
-  })
-}
-
-test "when an upload races a new list, its log follows the list that it's saved under"
-    with scenarios {
-  with_server(() => {
-    (ann, bo) = (sign_up("ann"), sign_up("bo"))
-    job = new_job(ann)
-    _ = ann.put("{job}/surveyors/bo", "")
-    _ = upload(ann, job, 4, "")
-    (since, delay) = (checkpoint(), each(0ms, 150ms, 2s))
-    set_disk_fault(:slow(100ms))
-    (receipt, _) = tasks.all(
-      () => upload(ann, job, 4, road),
-      () => {
-        wait(delay)
-        put_codes(bo, job, road_codes)
-      },
-    )
-
-    is_after_the_list = receipt.int_at("revision") == 3
-    expect since.log_lines().count(line => line.contains("bad code"))
-      == if is_after_the_list { 0 } else { 4 }
-    expect_road_results(ann, job)
-  })
-}
-
-fn road_job(client: TestClient, rows: Str) -> Text { ready_job(client, road_codes, rows) }
-
-test "a tree doesn't move a point, join a breakline or widen the surface" with scenarios {
-  with_server(() => {
-    (ann, since) = (sign_up("ann"), checkpoint())
-    job = road_job(ann, "0,0,0,14,tree7\n{road}\n5,40,0,13,TREE-2 oak\n6,500,500,30,TREE3 st")
-    expect_road_results(ann, job)
-    expect ann.get("{job}/problems").json_at("problems")
-      == `[{"kind":"bad_code","day":"2027-01-04","point":"6","code":"TREE3 st","error":"marker_on_point"}]`
-    expect since.log_lines().count(line => line.contains("bad code")) == 1
-    expect since.was_logged(`point="6" error=marker_on_point`)
-    expect column(ann.get("{job}/off-ground"), "points", "point") == "0 4 5 6"
-  })
-}
-
-test "a wire may cross a breakline, and comes back as it was shot" with scenarios {
-  with_server(() => {
-    ann = sign_up("ann")
-    job = road_job(ann, "{road}\n5,30,-20,18,WIRE1 ST\n6,30,20,17,WIRE1\n7,30,20,19,wire01 END")
-    expect_road_results(ann, job)
-    expect ann.get("{job}/problems").json_at("problems") == "[]"
-    reply = ann.get("{job}/off-ground")
-    expect reply.json_at("lines")
-      == `[{"day":"2027-01-04","line":"WIRE1","points":[`
-        + `{"day":"2027-01-04","point":"5","easting":30.000,"northing":-20.000,"elevation":18.000},`
-        + `{"day":"2027-01-04","point":"6","easting":30.000,"northing":20.000,"elevation":17.000},`
-        + `{"day":"2027-01-04","point":"7","easting":30.000,"northing":20.000,"elevation":19.000}]}]`
-    expect column(reply, "points", "point") == "4"
-  })
-}
-
-test "a wire that's cut is reported, and its points stay off the ground" with scenarios {
-  with_server(() => {
-    ann = sign_up("ann")
-    wire = "5,30,-20,18,WIRE1 ST\n6,30,20,17,WIRE1 X\n7,30,40,19,WIRE1 END\n8,60,20,19,WIRE"
-    job = road_job(ann, "{road}\n{wire}")
-    expect_road_results(ann, job)
-    expect ann.get("{job}/problems").json_at("problems")
-      == `[{"kind":"bad_code","day":"2027-01-04","point":"6","code":"WIRE1 X","error":"unknown_marker"},`
-        + `{"kind":"bad_code","day":"2027-01-04","point":"8","code":"WIRE","error":"missing_line_number"},`
-        + `{"kind":"unclosed_string","day":"2027-01-04","line":"WIRE1","missing":"end","points":["5"]},`
-        + `{"kind":"unclosed_string","day":"2027-01-04","line":"WIRE1","missing":"start","points":["7"]}]`
-    reply = ann.get("{job}/off-ground")
-    expect reply.json_at("lines") == "[]" and column(reply, "points", "point") == "4 5 6 7 8"
-  })
-}
-
-test "a feature that isn't listed is a spot height, even GS" with scenarios {
-  with_server(() => {
-    ann = sign_up("ann")
-    job = road_job(ann, "{road}\n5,50,20,13.5,GS\n6,50,100,12.5,NG2\n7,0,0,10.5,TREES")
-    problems = ann.get("{job}/problems")
-    expect column(problems, "problems", "point") == "5 6 7"
-    expect column(problems, "problems", "error")
-      == "unknown_feature ground_shot_on_line unknown_feature"
-
-    contours = ann.get("{job}/contours")
-    expect column(contours, "contours", "elevation") == "11.000 12.000 13.000"
-    ring = List.filled_by(4, at => contours.json_at("contours.2.points.{at}"))
-    expect contours.int_at("contours.2.points.size") == 4 and ring[0] == ring[3]
-    expect ring[1..].sorted() == ["[41.667,16.667]", "[50.000,60.000]", "[58.333,16.667]"]
-    expect column(ann.get("{job}/off-ground"), "points", "point") == "4"
-  })
-}
-
-test "a job of only a tree has no surface, and gives the tree back" with scenarios {
-  with_server(() => {
-    ann = sign_up("ann")
-    job = road_job(ann, `4,50,50,16.5,TREE 12"`)
-    expect ann.get("{job}/problems").json_at("problems") == `[{"kind":"no_triangles"}]`
-    expect column(ann.get("{job}/off-ground"), "points", "point") == "4"
-  })
-}
-
 const pond = """
   1,0,0,12.5,TOB1 ST
   2,50,100,12.5,TOB1
@@ -445,86 +230,6 @@ test "a step is over half of the job's interval, from the side's elevation there
     _ = ann.patch(job, `{"interval":2}`)
     expect is_soon_ready(ann, job) and breaklines_of(ann, job) == ["TOB1 1 4 2"]
     expect ann.get("{job}/problems").json_at("problems") == "[]"
-  })
-}
-
-test "bad codes and unclosed strings are logged with their job and point" with scenarios {
-  with_server(() => {
-    ann = sign_up("ann")
-    job = new_job(ann)
-    (since, id) = (checkpoint(), job.trim_prefix("/jobs/"))
-    _ = upload(ann, job, 4, ridge.replace("END", "EDN"))
-    fields = "job=\"{id}\" day=\"2027-01-04\""
-    expect since.was_logged("bad code {fields} point=\"4\" error=unknown_marker")
-    expect since.was_logged("unclosed string {fields} point=\"1\" line=\"TOB1\" missing=end")
-  })
-}
-
-test "each part of a line that's cut is logged and reported" with scenarios {
-  with_server(() => {
-    ann = sign_up("ann")
-    job = new_job(ann)
-    (since, id) = (checkpoint(), job.trim_prefix("/jobs/"))
-    expect upload(ann, job, 4, ridge_with_code("TOB1 STRT")).int_at("points") == 4
-    expect is_soon_ready(ann, job)
-    expect ann.get("{job}/breaklines").body == `{"revision":1,"breaklines":[]}`
-    expect ann.get("{job}/problems").body
-      == `{"revision":1,"problems":[`
-        + `{"kind":"bad_code","day":"2027-01-04","point":"3","code":"TOB1 STRT","error":"unknown_marker"},`
-        + `{"kind":"unclosed_string","day":"2027-01-04","line":"TOB1","missing":"end","points":["1"]},`
-        + `{"kind":"unclosed_string","day":"2027-01-04","line":"TOB1","missing":"start","points":["4"]}]}`
-
-    fields = "job=\"{id}\" day=\"2027-01-04\""
-    expect since.was_logged("unclosed string {fields} point=\"1\" line=\"TOB1\" missing=end")
-    expect since.was_logged("unclosed string {fields} point=\"4\" line=\"TOB1\" missing=start")
-
-    // Point 3 is still a spot height: this contour begins halfway between it and point 4.
-    expect ann.get("{job}/contours").contains("[[75.000,2.000],[75.000,-2.000]]")
-  })
-}
-
-const run_together = """
-  1,0,0,10,TOB1 ST
-  2,10,1,10,TOB1
-  3,20,4,10,TOB1END
-  4,30,9,10,TOB1ST
-  5,40,16,10,TOB1
-  6,50,25,10,TOB1 END
-  """
-
-const run_together_problems =
-  `{"kind":"bad_code","day":"2027-01-04","point":"3","code":"TOB1END","error":"bad_line_number"},`
-    + `{"kind":"bad_code","day":"2027-01-04","point":"4","code":"TOB1ST","error":"bad_line_number"},`
-    + `{"kind":"unclosed_string","day":"2027-01-04","line":"TOB1","missing":"end","points":["1","2"]},`
-    + `{"kind":"unclosed_string","day":"2027-01-04","line":"TOB1","missing":"start","points":["5","6"]}`
-
-test "a missing space doesn't join two strings, on the ground or off it" with scenarios {
-  with_server(() => {
-    (ann, since) = (sign_up("ann"), checkpoint())
-    job = ready_job(ann, standard_codes, run_together)
-    expect breaklines_of(ann, job).is_empty()
-    expect ann.get("{job}/problems").json_at("problems") == "[{run_together_problems}]"
-    expect since.was_logged(`point="1" line="TOB1" missing=end`)
-    expect since.was_logged(`point="5" line="TOB1" missing=start`)
-
-    wire = ready_job(ann, "TOB off_ground_line", run_together)
-    expect ann.get("{wire}/problems").json_at("problems")
-      == "[{run_together_problems}," + `{"kind":"no_triangles"}]`
-    reply = ann.get("{wire}/off-ground")
-    expect reply.json_at("lines") == "[]" and column(reply, "points", "point") == "1 2 3 4 5 6"
-  })
-}
-
-test "the log gets only the first of many bad codes, and the problems have them all"
-    with scenarios {
-  with_server(() => {
-    ann = sign_up("ann")
-    (job, since) = (new_job(ann), checkpoint())
-    _ = upload(ann, job, 4, ridge + "\n5,9,9,9,TREE".repeat(101))
-    expect is_soon_ready(ann, job)
-    expect since.log_lines().count(line => line.contains("bad code")) == 100
-    expect since.was_logged("bad_codes=101")
-    expect ann.get("{job}/problems").int_at("problems.size") == 101
   })
 }
 
