@@ -4,8 +4,8 @@ import json
 import system { FakeDisk, FakeEnv }
 import tasks
 import server/fakes { FakeSignal }
-import ./main
-import ./samples
+import ../main
+import ../samples
 
 with fake_net, Env = FakeEnv.new(), Fs, Disk, FileInfo, FileControl = FakeDisk.new()
 
