@@ -4,8 +4,9 @@ import tasks
 import server/scenarios { checkpoint, power_loss, set_disk_fault, start, wait }
 import ../samples { road }
 import ./helpers {
-  codes_json, column, expect_road_results, is_soon_ready, new_job, put_codes, road_codes, sign_up,
-  sorted_road_codes, standard_codes, upload, with_server,
+  answers, codes_json, column, expect_road_results, is_soon_ready, job_paths, new_job, put_codes,
+  ready_job, result_paths, road_codes, sign_up, sorted_road_codes, standard_codes, upload,
+  with_server,
 }
 
 test "a new code list regenerates its job from the stored days, and no other job" with scenarios {
@@ -52,12 +53,11 @@ test "the same list or a bad one changes nothing, and nor does a restart" with s
     _ = upload(ann, job, 4, road)
     _ = put_codes(ann, job, road_codes)
     expect is_soon_ready(ann, job) and ann.get(job).int_at("revision") == 2
-    paths = ["", "/codes", "/contours", "/breaklines", "/problems", "/off-ground"]
-    before = paths[..].map(path => ann.get("{job}{path}").body)
+    before = answers(ann, job, job_paths)
 
     same = put_codes(ann, job, "ng ground,tree off_ground_point,ep breakline,wire off_ground_line")
     expect same.status() == 200 and same.body == codes_json(sorted_road_codes)
-    expect paths[..].map(path => ann.get("{job}{path}").body) == before
+    expect answers(ann, job, job_paths) == before
 
     bad_lists = [
       Text(`{"codes":[]}`),
@@ -77,12 +77,12 @@ test "the same list or a bad one changes nothing, and nor does a restart" with s
 
     for body in bad_lists {
       expect ann.put("{job}/codes", body).status() == 400
-      expect paths[..].map(path => ann.get("{job}{path}").body) == before
+      expect answers(ann, job, job_paths) == before
     }
 
     power_loss()
     start([])
-    expect paths[..].map(path => ann.get("{job}{path}").body) == before
+    expect answers(ann, job, job_paths) == before
   })
 }
 
@@ -99,11 +99,8 @@ test "an empty job takes the longest list, and stays empty" with scenarios {
 test "a job's other surveyors may change its list, and a stranger gets 404" with scenarios {
   with_server(() => {
     (ann, bo) = (sign_up("ann"), sign_up("bo"))
-    job = new_job(ann)
-    _ = upload(ann, job, 4, road)
-    expect is_soon_ready(ann, job)
-    names = ["contours", "breaklines", "problems"]
-    first = names[..].map(name => ann.get("{job}/{name}").json_at(name))
+    job = ready_job(ann, road)
+    first = answers(ann, job, result_paths)
     _ = put_codes(ann, job, road_codes)
 
     missing = bo.get("/jobs/none")
@@ -120,7 +117,8 @@ test "a job's other surveyors may change its list, and a stranger gets 404" with
     expect bo.get("{job}/codes").body == codes_json(sorted_road_codes)
     expect put_codes(bo, job, standard_codes).status() == 200
     expect is_soon_ready(bo, job) and bo.get(job).int_at("revision") == 3
-    expect names[..].map(name => bo.get("{job}/{name}").json_at(name)) == first
+    expect answers(bo, job, result_paths)
+      == first.map(body => body.replace(`"revision":1`, `"revision":3`))
     expect bo.get("{job}/off-ground").body == `{"revision":3,"lines":[],"points":[]}`
   })
 }

@@ -35,8 +35,13 @@ pub fn new_job(client: TestClient, name: Str = "Levee") -> Text {
       .text_at("id")
 }
 
+// `date` is a day of January.
+pub fn upload_file(client: TestClient, job: Str, date: Int, file: Str) -> Reply {
+  client.put("{job}/days/{samples.january(date)}", file, :text)
+}
+
 pub fn upload(client: TestClient, job: Str, date: Int, rows: Str) -> Reply {
-  client.put("{job}/days/{samples.january(date)}", samples.file(rows), :text)
+  upload_file(client, job, date, samples.file(rows))
 }
 
 // Waits for less time than there is between sweeps.
@@ -45,7 +50,7 @@ pub fn is_soon_ready(client: TestClient, job: Str) -> Bool {
 }
 
 // Makes a job with that list, and waits for the results of those rows. Returns its path.
-pub fn ready_job(client: TestClient, codes: Str, rows: Str) -> Text {
+pub fn ready_job(client: TestClient, rows: Str, codes: Str = standard_codes) -> Text {
   job = new_job(client)
   expect put_codes(client, job, codes).status() == 200
   expect client.get(job).text_at("status") == "empty" and client.get(job).int_at("revision") == 0
@@ -73,6 +78,21 @@ pub const sorted_road_codes = "EP breakline,NG ground,TREE off_ground_point,WIRE
 
 pub fn put_codes(client: TestClient, job: Str, codes: Str) -> Reply {
   client.put("{job}/codes", codes_json(codes))
+}
+
+pub const result_paths: List<Text> = ["/contours", "/breaklines", "/problems", "/off-ground"]
+
+// A job's results, and what they're made from if its one day is January 4.
+pub const job_paths: List<Text> = result_paths + ["", "/codes", "/days", "/days/2027-01-04"]
+
+// The body of the reply for each of those paths.
+pub fn answers(client: TestClient, job: Str, paths: [Text]) -> List<Text> {
+  paths.map(path => client.get("{job}{path}").body)
+}
+
+// The JSON of the job's list of problems.
+pub fn problems_of(client: TestClient, job: Str) -> Text {
+  client.get("{job}/problems").json_at("problems")
 }
 
 // That field of each item in the reply's list, as in "1 2 3".

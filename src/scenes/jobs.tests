@@ -1,7 +1,7 @@
 // Making a job, and deleting it.
 import server/scenarios { kill, start }
 import ../samples { ridge }
-import ./helpers { is_soon_ready, new_job, sign_up, upload, with_server }
+import ./helpers { ready_job, sign_up, upload, with_server }
 
 test "a job is made once for each idempotency key, even across a crash" with scenarios {
   with_server(() => {
@@ -25,9 +25,7 @@ test "a job needs an interval of at least a thousandth" with scenarios {
 test "a job can be deleted when the disk is full" with scenarios {
   with_server(() => {
     ann = sign_up("ann")
-    job = new_job(ann)
-    _ = upload(ann, job, 4, ridge)
-    expect is_soon_ready(ann, job)
+    job = ready_job(ann, ridge)
     scenarios.main_host().edit_disk(disk => { disk.free_bytes = 0 })
     expect upload(ann, job, 5, ridge).status() == 507
     expect ann.post("/jobs", `{"name":"Dike","interval":1}`).status() == 507

@@ -1,7 +1,8 @@
 // Strings that end in CLS.
 import server/scenarios { TestClient, checkpoint }
 import ./helpers {
-  breaklines_of, column, contours_of, lines_in, ready_job, sign_up, standard_codes, with_server,
+  breaklines_of, column, contours_of, lines_in, problems_of, ready_job, sign_up, standard_codes,
+  with_server,
 }
 
 const pond = """
@@ -14,7 +15,7 @@ const pond = """
 
 // Makes a job whose list also has trees and wires, and waits for the results of those rows.
 fn pond_job(client: TestClient, rows: Str) -> Text {
-  ready_job(client, "{standard_codes},TREE off_ground_point,WIRE off_ground_line", rows)
+  ready_job(client, rows, "{standard_codes},TREE off_ground_point,WIRE off_ground_line")
 }
 
 const pond_contours: List<Text> = [
@@ -29,7 +30,7 @@ test "CLS closes a pond, even if its shot is already at the first one's position
     (ann, since) = (sign_up("ann"), checkpoint())
     job = pond_job(ann, each(pond, pond.replace(" CLS", "") + "\n6,0,0,12.5,TOB1 CLS"))
     expect not since.was_logged("bad code") and not since.was_logged("unclosed string")
-    expect ann.get("{job}/problems").json_at("problems") == "[]"
+    expect problems_of(ann, job) == "[]"
     expect ann.get("{job}/breaklines").json_at("breaklines")
       == `[{"day":"2027-01-04","line":"TOB1","points":[`
         + `{"day":"2027-01-04","point":"1","easting":0.000,"northing":0.000,"elevation":12.500},`
@@ -51,7 +52,7 @@ test "a string that ends in END has no loop field, even if it ends where it bega
     by_hand = pond_job(ann, pond.replace(" CLS", "") + "\n6,0,0,12.5,TOB1 END")
     expect breaklines_of(ann, by_hand) == ["TOB1 1 2 3 1"]
     expect contours_of(ann, by_hand) == pond_contours
-    expect ann.get("{by_hand}/problems").json_at("problems") == "[]"
+    expect problems_of(ann, by_hand) == "[]"
   })
 }
 
@@ -60,7 +61,7 @@ test "a point that's exactly on a loop's closing side joins it" with scenarios {
     ann = sign_up("ann")
     job = pond_job(ann, pond.replace("TOB1 CLS", "tob01 cls") + "\n6,25,0,12.5,GS")
     expect breaklines_of(ann, job) == ["TOB1 1 2 3 6 1 loop=true"]
-    expect ann.get("{job}/problems").json_at("problems") == "[]"
+    expect problems_of(ann, job) == "[]"
   })
 }
 
@@ -69,7 +70,7 @@ test "a breakline that crosses a loop's closing side is reported" with scenarios
     ann = sign_up("ann")
     job = pond_job(ann, pond.replace("GS\n", "TOE1 ST\n").replace("GS", "TOE1 END"))
     expect breaklines_of(ann, job) == ["TOB1 1 2 3 1 loop=true", "TOE1 4 5"]
-    expect ann.get("{job}/problems").json_at("problems")
+    expect problems_of(ann, job)
       == `[{"kind":"crossing_breaklines","day":"2027-01-04","line":"TOE1",`
         + `"from":{"day":"2027-01-04","point":"4"},"to":{"day":"2027-01-04","point":"5"},`
         + `"crosses":{"day":"2027-01-04","line":"TOB1"}}]`
@@ -83,7 +84,7 @@ test "a line may have two loops, and one of two shots goes out and back" with sc
     ann = sign_up("ann")
     job = pond_job(ann, "{pond}\n6,200,0,12.5,TOB1 ST\n7,300,0,12.5,TOB1 CLS")
     expect breaklines_of(ann, job) == ["TOB1 1 2 3 1 loop=true", "TOB1 6 7 6 loop=true"]
-    expect ann.get("{job}/problems").json_at("problems") == "[]"
+    expect problems_of(ann, job) == "[]"
   })
 }
 
@@ -93,7 +94,7 @@ test "a mistyped CLS leaves its string unclosed" with scenarios {
     (marker, reason) = each(("CLOSE", "unknown_marker"), ("CLS X", "text_after_marker"))
     job = pond_job(ann, pond.replace("CLS", marker))
     expect breaklines_of(ann, job).is_empty()
-    expect ann.get("{job}/problems").json_at("problems")
+    expect problems_of(ann, job)
       == `[{"kind":"bad_code","day":"2027-01-04","point":"3",`
         + "\"code\":\"TOB1 {marker}\",\"error\":\"{reason}\"},"
         + `{"kind":"unclosed_string","day":"2027-01-04","line":"TOB1","missing":"end","points":["1","2"]}]`
@@ -119,6 +120,6 @@ test "an off-ground loop comes back with each of its points once" with scenarios
     reply = ann.get("{job}/off-ground")
     expect lines_in(reply, "lines") == ["WIRE1 6 7 8 loop=true"] and reply.json_at("points") == "[]"
     expect contours_of(ann, job) == pond_contours
-    expect ann.get("{job}/problems").json_at("problems") == "[]"
+    expect problems_of(ann, job) == "[]"
   })
 }

@@ -2,7 +2,7 @@
 import json
 import server/scenarios { TestClient, anonymous, as_user, becomes_true, day, wait }
 import ../samples { ridge }
-import ./helpers { is_soon_ready, new_job, sign_up, upload, with_server }
+import ./helpers { is_soon_ready, job_paths, new_job, sign_up, upload, with_server }
 
 test "a job's other surveyors can work on it, until they're taken off it" with scenarios {
   with_server(() => {
@@ -18,12 +18,7 @@ test "a job's other surveyors can work on it, until they're taken off it" with s
     expect ann.delete("{job}/surveyors/ann").status() == 409
 
     expect (if each(false, true) { ann } else { bo }).delete("{job}/surveyors/bo").status() == 204
-    for path in [
-      "", "/contours", "/breaklines", "/problems", "/off-ground", "/codes", "/days",
-      "/days/2027-01-05",
-    ] {
-      expect bo.get("{job}{path}").status() == 404
-    }
+    for path in job_paths + ["/days/2027-01-05"] { expect bo.get("{job}{path}").status() == 404 }
 
     expect upload(bo, job, 5, ridge).status() == 404
   })

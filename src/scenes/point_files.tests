@@ -1,7 +1,10 @@
 // Which point files are accepted, and what a refusal says.
 import server/scenarios
 import ../samples { ridge, ridge_with_code, wall }
-import ./helpers { is_soon_ready, new_job, ready_job, sign_up, standard_codes, upload, with_server }
+import ./helpers {
+  answers, breaklines_of, is_soon_ready, job_paths, new_job, ready_job, result_paths, sign_up,
+  upload, upload_file, with_server,
+}
 
 fn with_notes(rows: Str) -> Text { "point,easting,northing,elevation,code,note\n{rows}\n" }
 
@@ -19,31 +22,26 @@ test "a bad file is refused with its line, and replaces nothing" with scenarios 
 test "blank rows are skipped wherever they are, and still count as lines" with scenarios {
   with_server(() => {
     ann = sign_up("ann")
-    (job, plain, ending) = (new_job(ann), ready_job(ann, standard_codes, wall), each("\n", "\r\n"))
+    (job, plain, ending) = (new_job(ann), ready_job(ann, wall), each("\n", "\r\n"))
     rows = wall.replace("WALL1 END\n", "WALL1 END\n  \n")
     file = ",,,,\n{samples.file(rows)} , ,\n,,,,\n".replace("\n", ending)
-    receipt = ann.put("{job}/days/2027-01-04", file, :text)
+    receipt = upload_file(ann, job, 4, file)
     expect receipt.status() == 202 and receipt.int_at("points") == 6
 
-    refusal = ann.put("{job}/days/2027-01-04", "{file},,,,GS", :text)
+    refusal = upload_file(ann, job, 4, "{file},,,,GS")
     expect refusal.status() == 400
     expect refusal.text_at("message") == "line 12: point must be a name of 1 to 64 bytes"
     expect ann.get("{job}/days/2027-01-04").body == file
     expect is_soon_ready(ann, job)
-    for name in ["contours", "breaklines", "problems"] {
-      expect ann.get("{job}/{name}").body == ann.get("{plain}/{name}").body
-    }
+    expect answers(ann, job, result_paths) == answers(ann, plain, result_paths)
   })
 }
 
 test "a code with an inch mark is a bad code, and its day is kept" with scenarios {
   with_server(() => {
     ann = sign_up("ann")
-    (job, plain_job, rows) = (new_job(ann), new_job(ann), ridge_with_code(`TREE 12"`))
-    receipt = upload(ann, job, 4, rows)
-    expect receipt.status() == 202 and receipt.int_at("points") == 4
-    _ = upload(ann, plain_job, 4, ridge)
-    expect is_soon_ready(ann, job) and is_soon_ready(ann, plain_job)
+    rows = ridge_with_code(`TREE 12"`)
+    (job, plain_job) = (ready_job(ann, rows), ready_job(ann, ridge))
 
     if each(false, true) {
       refusal = upload(ann, job, 4, rows.replace("-4,10", `-4,10"`))
@@ -67,11 +65,7 @@ test "a code with an inch mark is a bad code, and its day is kept" with scenario
 test "inch marks on two rows don't pair up" with scenarios {
   with_server(() => {
     ann = sign_up("ann")
-    job = new_job(ann)
-    rows = ridge.replace("-4,10,GS", `-4,10,PIPE 18" RCP`).replace("END", `END"`)
-    receipt = upload(ann, job, 4, rows)
-    expect receipt.status() == 202 and receipt.int_at("points") == 4
-    expect is_soon_ready(ann, job)
+    job = ready_job(ann, ridge.replace("-4,10,GS", `-4,10,PIPE 18" RCP`).replace("END", `END"`))
     expect ann.get("{job}/breaklines").body == `{"revision":1,"breaklines":[]}`
     expect ann.get("{job}/problems").body
       == `{"revision":1,"problems":[`
@@ -92,10 +86,10 @@ test "an inch mark in another column is ignored" with scenarios {
       3,50,4,10,GS,
       4,100,0,12,TOB1 END,
       """
-    receipt = ann.put("{job}/days/2027-01-04", file, :text)
+    receipt = upload_file(ann, job, 4, file)
     expect receipt.status() == 202 and receipt.int_at("points") == 4
     expect is_soon_ready(ann, job)
-    expect ann.get("{job}/breaklines").int_at("breaklines.size") == 1
+    expect breaklines_of(ann, job) == ["TOB1 1 4"]
     expect ann.get("{job}/problems").body == `{"revision":1,"problems":[]}`
   })
 }
@@ -103,9 +97,7 @@ test "an inch mark in another column is ignored" with scenarios {
 test "a quoted code may hold a comma and a doubled quote" with scenarios {
   with_server(() => {
     ann = sign_up("ann")
-    job = new_job(ann)
-    expect upload(ann, job, 4, ridge_with_code(`"TREE 12"", oak"`)).status() == 202
-    expect is_soon_ready(ann, job)
+    job = ready_job(ann, ridge_with_code(`"TREE 12"", oak"`))
     problems = ann.get("{job}/problems")
     expect problems.int_at("problems.size") == 1
     expect problems.text_at("problems.0.code") == `TREE 12", oak`
@@ -121,7 +113,7 @@ test "quotes that close on their own line are accepted, and so is an empty line"
       + `2,50,4,10,TREE 12",""""`
       + "\n"
       + `3,100,0,12,"TOB1 END",`
-    receipt = ann.put("{job}/days/2027-01-04", with_notes(rows), :text)
+    receipt = upload_file(ann, job, 4, with_notes(rows))
     expect receipt.status() == 202 and receipt.int_at("points") == 3
     expect is_soon_ready(ann, job)
     expect ann.get("{job}/breaklines").body
@@ -157,11 +149,8 @@ test "a file is refused if it's a guess where a cell ends, and the old day stays
 test "ditto marks refuse a file, and the job stays as it was" with scenarios {
   with_server(() => {
     ann = sign_up("ann")
-    job = new_job(ann)
-    _ = upload(ann, job, 4, ridge)
-    expect is_soon_ready(ann, job)
-    paths = ["", "/days", "/days/2027-01-04", "/contours", "/breaklines", "/problems"]
-    before = paths[..].map(path => ann.get("{job}{path}").body)
+    job = ready_job(ann, ridge)
+    before = answers(ann, job, job_paths)
 
     rows = """
       1,0,0,12,TOB1 ST,grass
@@ -171,10 +160,10 @@ test "ditto marks refuse a file, and the job stays as it was" with scenarios {
       5,100,0,12,TOB1 END,
       """
     file = with_notes(rows).replace("\n", each("\n", "\r\n"))
-    refusal = ann.put("{job}/days/2027-01-04", file, :text)
+    refusal = upload_file(ann, job, 4, file)
     expect refusal.status() == 400 and refusal.text_at("error") == "bad_file"
     expect refusal.text_at("message") == "line 3: a quote isn't closed on that line"
-    expect paths[..].map(path => ann.get("{job}{path}").body) == before
+    expect answers(ann, job, job_paths) == before
   })
 }
 
@@ -191,7 +180,7 @@ test "a quoted cell can't run on to another line, in any column or in the header
     ]
 
     for (line, file) in files {
-      refusal = ann.put("{job}/days/2027-01-04", file, :text)
+      refusal = upload_file(ann, job, 4, file)
       expect refusal.status() == 400 and refusal.text_at("error") == "bad_file"
       expect refusal.text_at("message") == "line {line}: a quote isn't closed on that line"
     }

@@ -1,8 +1,13 @@
 // What happens when an owner's files reach QUOTA or MAX_FILES.
-import server/scenarios { becomes_true }
+import server/scenarios { TestClient, becomes_true }
 import ../samples { ridge, road }
 import ./helpers {
   is_soon_ready, new_job, put_codes, road_codes, sign_up, standard_codes, upload, with_settings,
+}
+
+fn expect_over_quota(client: TestClient, job: Str) {
+  expect becomes_true(20s, () => client.get(job).text_at("status") == "failed")
+  expect client.get(job).text_at("failure") == "over_quota"
 }
 
 test "results that don't fit the quota fail the job, until it's changed" with scenarios {
@@ -11,8 +16,7 @@ test "results that don't fit the quota fail the job, until it's changed" with sc
     job = new_job(ann)
     _ = ann.patch(job, `{"interval":0.01}`)
     expect upload(ann, job, 4, ridge).status() == 202
-    expect becomes_true(20s, () => ann.get(job).text_at("status") == "failed")
-    expect ann.get(job).text_at("failure") == "over_quota"
+    expect_over_quota(ann, job)
     expect ann.get("{job}/contours").text_at("error") == "failed"
 
     _ = ann.patch(job, `{"interval":1}`)
@@ -25,8 +29,7 @@ test "results that would be too many files fail the job, until it's changed" wit
     ann = sign_up("ann")
     job = new_job(ann)
     for date in [4, 5] { expect upload(ann, job, date, ridge).status() == 202 }
-    expect becomes_true(20s, () => ann.get(job).text_at("status") == "failed")
-    expect ann.get(job).text_at("failure") == "over_quota"
+    expect_over_quota(ann, job)
 
     expect ann.delete("{job}/days/2027-01-05").status() == 204
     expect is_soon_ready(ann, job)
@@ -39,8 +42,7 @@ test "only a job with something off the ground needs a fourth file for its resul
     job = new_job(ann)
     _ = put_codes(ann, job, road_codes)
     _ = upload(ann, job, 4, road)
-    expect becomes_true(20s, () => ann.get(job).text_at("status") == "failed")
-    expect ann.get(job).text_at("failure") == "over_quota"
+    expect_over_quota(ann, job)
     expect ann.get("{job}/off-ground").text_at("error") == "failed"
 
     _ = put_codes(ann, job, standard_codes)

@@ -10,8 +10,8 @@ import ../report
 import ../samples { ridge, ridge_on }
 import ../shots { Interval }
 import ./helpers {
-  Stop, is_soon_ready, new_job, put_codes, road_codes, sign_up, standard_codes, stop, upload,
-  with_server,
+  Stop, is_soon_ready, new_job, put_codes, ready_job, result_paths, road_codes, sign_up,
+  standard_codes, stop, upload, with_server,
 }
 
 test "a corrected day regenerates its job" with scenarios {
@@ -75,13 +75,10 @@ fn begin_slow_regeneration(client: TestClient, job: Str, line: Int) {
 test "old results aren't given out while a job is being regenerated" with scenarios {
   with_server(() => {
     ann = sign_up("ann")
-    job = new_job(ann)
-    _ = upload(ann, job, 4, ridge_on(1))
-    expect is_soon_ready(ann, job)
-
+    job = ready_job(ann, ridge_on(1))
     begin_slow_regeneration(ann, job, 2)
-    for document in ["contours", "breaklines", "problems", "off-ground"] {
-      reply = ann.get("{job}/{document}")
+    for path in result_paths {
+      reply = ann.get("{job}{path}")
       expect reply.status() == 409 and reply.text_at("error") == "pending"
     }
 
