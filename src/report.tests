@@ -28,6 +28,49 @@ test "too many contours are a problem, and the breaklines are still given" {
   expect report.contours.is_empty() and report.breaklines.size == 1
 }
 
+fn describe(problem: Problem) -> Text {
+  match problem {
+    :bad_code(bad) => "{bad.point} {bad.error}"
+    :unclosed_string(string) => "{string.line} {string.points.join("-")} lacks {string.missing}"
+    :conflicting_elevation(conflict) => "{conflict.point} conflicts with {conflict.used.point}"
+    :crossing_breaklines(it) => "{it.line} {it.from.point}-{it.to.point} crosses {it.crosses.line}"
+    :step_in_breakline(step) => "{step.line} has a step at {step.at.point}"
+    :no_triangles | :too_many_contours(_) => json.encode(problem)
+  }
+}
+
+fn problems_in(rows: Str) -> List<Text> {
+  generate([day_of(4, rows)], standard, 1).problems.map(describe)
+}
+
+test "a day's problems are in order of kind, whatever the order of its rows" {
+  rows = """
+    1,0,0,12,TOB1 ST
+    2,100,0,12,TOB1 END
+    3,20,0,10,GS
+    4,50,-10,10,TOE1 ST
+    5,50,10,10,TOE1 END
+    6,0,0,13,GS
+    7,80,30,10,CL1 ST
+    8,10,30,10,TBO1
+    """
+  expect problems_in(rows) == [
+    "8 unknown_feature",
+    "CL1 7 lacks end",
+    "6 conflicts with 1",
+    "TOE1 4-5 crosses TOB1",
+    "TOB1 has a step at 3",
+  ]
+}
+
+test "a segment that crosses two breaklines is reported once, with the first that it meets" {
+  farther = "1,0,0,10,TOB1 ST\n2,100,0,10,TOB1 END"
+  nearer = "3,0,10,10,TOB2 ST\n4,100,10,10,TOB2 END"
+  rest = "5,50,20,10,CL1 ST\n6,50,-10,10,CL1 END\n7,200,5,10,GS"
+  expect problems_in("{farther}\n{nearer}\n{rest}") == ["CL1 5-6 crosses TOB2"]
+  expect problems_in("{farther}\n{rest}") == ["CL1 5-6 crosses TOB1"]
+}
+
 // Describes the breaklines and problems of a day of codes, such as "TOB1 ST,TOB1 END". Its points
 // are named from 1, and no three of them are in a straight line.
 fn outcome_of(codes: Str) -> List<Text> {
@@ -39,11 +82,7 @@ fn outcome_of(codes: Str) -> List<Text> {
 
   report = generate([day_of(4, rows.join("\n"))], standard, 1)
   report.breaklines.map(it => "{it.line} {it.points.map(point => point.point).join("-")}")
-    + report.problems.map(problem => match problem {
-      :bad_code(bad) => "{bad.point} {bad.error}"
-      :unclosed_string(string) => "{string.line} {string.points.join("-")} lacks {string.missing}"
-      else => json.encode(problem)
-    })
+    + report.problems.map(describe)
 }
 
 test "a mistyped start doesn't join two strings" {

@@ -1,7 +1,7 @@
-// Making a job, and deleting it.
+// Making, listing and deleting jobs.
 import server/scenarios { kill, start }
 import ../samples { ridge }
-import ./helpers { ready_job, sign_up, upload, with_server }
+import ./helpers { new_job, ready_job, sign_up, upload, with_server }
 
 test "a job is made once for each idempotency key, even across a crash" with scenarios {
   with_server(() => {
@@ -18,6 +18,23 @@ test "a job needs an interval of at least a thousandth" with scenarios {
     ann = sign_up("ann")
     for interval in ["0", "-1", "0.0001", "0.3048", "10001"] {
       expect ann.post("/jobs", "\{\"name\":\"Levee\",\"interval\":{interval}}").status() == 400
+    }
+  })
+}
+
+test "a member's jobs come a page at a time, of 1 to 200" with scenarios {
+  with_server(() => {
+    ann = sign_up("ann")
+    ids = List.filled_by(3, _ => Text(new_job(ann).trim_prefix("/jobs/")))
+    first = ann.get("/jobs?limit=2")
+    second = ann.get("/jobs?limit=2&from={first.text_at("next").percent_encode()}")
+    expect first.int_at("jobs.size") == 2
+    expect second.int_at("jobs.size") == 1 and second.json_at("next") == "null"
+
+    listed = [first.text_at("jobs.0.id"), first.text_at("jobs.1.id"), second.text_at("jobs.0.id")]
+    expect listed[..].sorted() == ids.sorted()
+    for (limit, status) in [(0, 400), (1, 200), (200, 200), (201, 400)] {
+      expect ann.get("/jobs?limit={limit}").status() == status
     }
   })
 }

@@ -2,8 +2,8 @@
 import server/scenarios
 import ../samples { ridge, ridge_with_code, wall }
 import ./helpers {
-  answers, breaklines_of, is_soon_ready, job_paths, new_job, ready_job, result_paths, sign_up,
-  upload, upload_file, with_server,
+  answers, breaklines_of, column, is_soon_ready, job_paths, new_job, ready_job, result_paths,
+  sign_up, upload, upload_file, with_server,
 }
 
 fn with_notes(rows: Str) -> Text { "point,easting,northing,elevation,code,note\n{rows}\n" }
@@ -184,5 +184,34 @@ test "a quoted cell can't run on to another line, in any column or in the header
       expect refusal.status() == 400 and refusal.text_at("error") == "bad_file"
       expect refusal.text_at("message") == "line {line}: a quote isn't closed on that line"
     }
+  })
+}
+
+test "a number may have an exponent or a decimal point, but not both" with scenarios {
+  with_server(() => {
+    ann = sign_up("ann")
+    rows = "1,0,0,5e-03,TOB1 ST\n2,1e2,0,0.00005,TOB1 END"
+    job = ready_job(ann, rows)
+    reply = ann.get("{job}/breaklines")
+    expect column(reply, "breaklines.0.points", "easting") == "0.000 100.000"
+    expect column(reply, "breaklines.0.points", "elevation") == "0.005 0.000"
+
+    refusal = upload(ann, job, 4, rows.replace("1e2", "1.0e2"))
+    expect refusal.status() == 400 and refusal.text_at("message").starts_with("line 3: easting")
+  })
+}
+
+fn with_empty_notes(count: Size) -> Text {
+  "point,easting,northing,elevation,code{",note".repeat(count)}\n1,0,0,0,GS{",".repeat(count)}\n"
+}
+
+test "a file may have 100 columns, and no more" with scenarios {
+  with_server(() => {
+    ann = sign_up("ann")
+    job = new_job(ann)
+    expect upload_file(ann, job, 4, with_empty_notes(95)).status() == 202
+    refusal = upload_file(ann, job, 4, with_empty_notes(96))
+    expect refusal.status() == 400 and refusal.text_at("message").starts_with("line 1: ")
+    expect ann.get("{job}/days/2027-01-04").body == with_empty_notes(95)
   })
 }

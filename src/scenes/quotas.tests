@@ -2,7 +2,27 @@
 import server/scenarios { TestClient, becomes_true }
 import ../samples { ridge, road }
 import ./helpers {
-  is_soon_ready, new_job, put_codes, road_codes, sign_up, standard_codes, upload, with_settings,
+  column, is_soon_ready, new_job, put_codes, road_codes, sign_up, standard_codes, upload,
+  with_settings,
+}
+
+test "an upload that doesn't fit the quota gets 403, and its job stays empty" with scenarios {
+  with_settings(["QUOTA=50"], () => {
+    ann = sign_up("ann")
+    job = new_job(ann)
+    expect upload(ann, job, 4, ridge).status() == 403
+    expect ann.get(job).text_at("status") == "empty"
+  })
+}
+
+test "an upload that would be one file too many gets 507, and isn't listed" with scenarios {
+  with_settings(["MAX_FILES=1"], () => {
+    ann = sign_up("ann")
+    job = new_job(ann)
+    expect upload(ann, job, 4, ridge).status() == 202
+    expect upload(ann, job, 5, ridge).status() == 507
+    expect column(ann.get("{job}/days"), "days", "date") == "2027-01-04"
+  })
 }
 
 fn expect_over_quota(client: TestClient, job: Str) {
