@@ -1,16 +1,10 @@
 import ./code_list { standard }
-import ./shots { Length }
-import ./samples
+import ./samples { day_of_codes }
 
-const monday = Date.of(2027, 1, 4) else panic("that's a date")
+const monday = samples.january(4)
 
 fn linework_of(day: Str) -> Linework {
-  var shots = List<Shot>()
-  for at, code in day.split(',').list() {
-    shots.push(Shot { name: "P{at}", easting: Length.units(at), northing: 0, elevation: 0, code })
-  }
-
-  Day { date: monday, shots }.linework(standard)
+  day_of_codes(4, day.split(',').list(), at => "P{at}").linework(standard)
 }
 
 test "an unclosed string is reported with all of its points, and isn't a breakline" {
@@ -89,28 +83,13 @@ test "no string runs past a bad code that names its line, whatever follows the d
   code = "tob{"0".repeat(zeros)}{number}{rest}"
   if rest.get(0) is some('0'..='9') or codes.parse(code, list) is :on_line(_, _) { return }
 
-  shots = ["TOB{number} ST", code, "TOB{number} END"][..].map(text => Shot {
-    name: "P",
-    easting: 0,
-    northing: 0,
-    elevation: 0,
-    code: text,
-  })
-
-  expect Day { date: monday, shots }.linework(list).unclosed.map(string => string.missing)
-    == [:end, :start]
+  day = day_of_codes(4, ["TOB{number} ST", code, "TOB{number} END"], _ => "P")
+  expect day.linework(list).unclosed.map(string => string.missing) == [:end, :start]
 }
 
 test "unclosed strings each get a report, even if their points have the same name" {
-  shots = ["TOB1 ST", "TOE1 END", "TOB1 ST", "TOB1 ST", "TOB1 END"][..].map(code => Shot {
-    name: "P",
-    easting: 0,
-    northing: 0,
-    elevation: 0,
-    code,
-  })
-
-  expect Day { date: monday, shots }.linework(standard).unclosed == [
+  day = day_of_codes(4, ["TOB1 ST", "TOE1 END", "TOB1 ST", "TOB1 ST", "TOB1 END"], _ => "P")
+  expect day.linework(standard).unclosed == [
     UnclosedString { day: monday, line: "TOB1", missing: :end, points: ["P"] },
     UnclosedString { day: monday, line: "TOB1", missing: :end, points: ["P"] },
     UnclosedString { day: monday, line: "TOE1", missing: :start, points: ["P"] },

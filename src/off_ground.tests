@@ -1,13 +1,13 @@
 import ./report
-import ./samples { RoadShot, day_of, road_day, road_list }
+import ./samples { RoadShot, day_of, day_of_codes, road_day, road_list }
 
 // Describes the lines and then the points of two days of codes, such as "WIRE1 ST,TREE". The first
 // day's points are named from a0, and the second's from b0.
 fn gathered(monday: Str, tuesday: Str) -> List<Text> {
-  days = [(4, "a", monday), (5, "b", tuesday)][..].map(((date, prefix, text)) => {
-    typed = text.split(',').list()
-    day_of(date, List.filled_by(typed.size, at => "{prefix}{at},0,0,0,{typed[at]}").join("\n"))
-  })
+  days = [
+    day_of_codes(4, monday.split(',').list(), at => "a{at}"),
+    day_of_codes(5, tuesday.split(',').list(), at => "b{at}"),
+  ]
 
   found = gather(days, road_list())
   found.lines.map(it => "{it.line} {it.points.map(point => point.point).join("-")}")

@@ -3,7 +3,7 @@ import random
 import sha256
 import ./code_list { standard }
 import ./contours { Node, Triangle }
-import ./samples { RoadShot, day_of, ridge, road_day, road_list }
+import ./samples { RoadShot, day_of, day_of_codes, ridge, road_day, road_list }
 
 test "contours go around a ridge, and don't cut through it" {
   report = generate([day_of(4, ridge)], standard, 1)
@@ -72,15 +72,9 @@ test "a segment that crosses two breaklines is reported once, with the first tha
 }
 
 // Describes the breaklines and problems of a day of codes, such as "TOB1 ST,TOB1 END". Its points
-// are named from 1, and no three of them are in a straight line.
+// are named from 1.
 fn outcome_of(codes: Str) -> List<Text> {
-  var rows = List<Text>()
-  for at, code in codes.split(',').list() {
-    n = at + 1
-    rows.push("{n},{10 * n},{n * n},10,{code}")
-  }
-
-  report = generate([day_of(4, rows.join("\n"))], standard, 1)
+  report = generate([day_of_codes(4, codes.split(',').list(), at => "{at + 1}")], standard, 1)
   report.breaklines.map(it => "{it.line} {it.points.map(point => point.point).join("-")}")
     + report.problems.map(describe)
 }

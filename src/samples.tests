@@ -3,6 +3,7 @@ import time { Date }
 import ./code_list { CodeList, Entry, Kind }
 import ./linework { Day }
 import ./point_file
+import ./shots { Length, Shot }
 
 pub fn file(rows: Str) -> Text { "point,easting,northing,elevation,code\n{rows}\n" }
 
@@ -10,6 +11,20 @@ pub fn january(day: Int) -> Date { Date.of(2027, 1, day) else panic("January has
 
 pub fn day_of(day: Int, rows: Str) -> Day {
   Day { date: january(day), shots: point_file.read(file(rows), rows.lines().size) }
+}
+
+// A day with a shot for each code, exactly as it's given. A shot's place in the day gives its name,
+// and is its easting in thousandths. No three shots are in a straight line.
+pub fn day_of_codes(day: Int, codes: [Str], name_at: fn(Size) -> Text) -> Day {
+  shots = List.filled_by(codes.size, at => Shot {
+    name: name_at(at),
+    easting: Length.units(at),
+    northing: Length.units(at * at),
+    elevation: 10,
+    code: codes[at],
+  })
+
+  Day { date: january(day), shots }
 }
 
 // A ridge at 12 that runs between two ground shots at 10. They're close together, so they would be
