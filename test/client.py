@@ -1,4 +1,4 @@
-"""What the scripts here share: starting the built server, and calling it."""
+"""What the scripts here share: writing point files, starting the built server, and calling it."""
 import json
 import os
 import subprocess
@@ -15,6 +15,16 @@ ROAD_CODES = [
     {"code": "Tree", "kind": "off_ground_point"},
     {"code": "NG", "kind": "ground"},
 ]
+
+
+def point_file(rows):
+    return HEADER + "\n".join(rows)
+
+
+def string_code(line, at, count, last="END"):
+    """The code of a string's shot, which is number `at` of `count`. With no `last`, it's left unclosed."""
+    marker = {0: "ST", count - 1: last}.get(at)
+    return f"{line} {marker}" if marker else line
 
 
 def start(**settings):
@@ -52,6 +62,16 @@ class Member:
         """Returns the job's path."""
         reply = self.call("POST", "/jobs", {"name": "Levee", "interval": interval})[1]
         return "/jobs/" + json.loads(reply)["id"]
+
+    def upload(self, job, file, date="2027-01-04"):
+        """Sends a day that has to be accepted, and returns its receipt."""
+        status, body = self.call("PUT", f"{job}/days/{date}", file)
+        assert status == 202, (date, status, body)
+        return json.loads(body)
+
+    def upload_and_wait(self, job, file, status="ready"):
+        self.upload(job, file)
+        self.wait_for(job, status)
 
     def wait_for(self, job, status, seconds=180):
         deadline = time.monotonic() + seconds

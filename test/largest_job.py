@@ -3,7 +3,7 @@
 import random
 from collections import Counter
 
-from client import HEADER, MAX_FILE_BYTES, MAX_POINTS, Member, start
+from client import HEADER, MAX_FILE_BYTES, MAX_POINTS, Member, point_file, start, string_code
 
 ROWS, COLUMNS = 400, 500
 EAST, NORTH = 500_000, 6_200_000
@@ -18,22 +18,21 @@ def largest_file():
     """Rows of scattered points. Every other row is a string, and the last string has no end."""
     rng, lines = random.Random(1), []
     for row in range(ROWS):
+        last = "END" if row < ROWS - 1 else None
         for column in range(COLUMNS):
             easting = EAST + column + rng.randrange(90) / 100
             northing = NORTH + row + rng.randrange(90) / 100
-            marker = {0: " ST", COLUMNS - 1: " END" if row < ROWS - 1 else ""}.get(column, "")
-            code = f"TOB{row}{marker}" if row % 2 else "GS"
+            code = string_code(f"TOB{row}", column, COLUMNS, last) if row % 2 else "GS"
             height = elevation(easting, northing)
             lines.append(f"{row}-{column},{easting:.2f},{northing:.2f},{height:.3f},{code}")
-    text = HEADER + "\n".join(lines)
     assert len(lines) == MAX_POINTS
-    return text.ljust(MAX_FILE_BYTES)
+    return point_file(lines).ljust(MAX_FILE_BYTES)
 
 
 def overlapping_file():
     """Each of 50,000 strings runs through 100,000 points, which is too much for any memory."""
     spots = [f"1,{easting},0,0,GS" for easting in range(100_000)]
-    return HEADER + "\n".join(spots + ["2,0,0,0,TOB1 ST", "3,99999,0,0,TOB1 END"] * 50_000)
+    return point_file(spots + ["2,0,0,0,TOB1 ST", "3,99999,0,0,TOB1 END"] * 50_000)
 
 
 def cut_file():
@@ -58,7 +57,7 @@ try:
     ann = Member("ann")
     job = ann.new_job(0.08)
     file = largest_file()
-    assert ann.call("PUT", f"{job}/days/2027-01-04", file)[0] == 202
+    ann.upload(job, file)
 
     assert ann.get(job)["status"] == "pending"
     server.terminate()
@@ -85,9 +84,7 @@ try:
     for points in [1, MAX_POINTS]:
         for byte in [b'"', b"\xb0", b"\x01"]:
             file, code = file_filled_with_codes(points, byte)
-            status, reply = ann.call("PUT", f"{job}/days/2027-01-04", file)
-            assert status == 202, (points, byte, status, reply)
-            ann.wait_for(job, "ready")
+            ann.upload_and_wait(job, file)
             problems = ann.get(f"{job}/problems")["problems"]
             codes = [problem["code"] for problem in problems if problem["kind"] == "bad_code"]
             assert codes == [code.decode(errors="replace")] * points, (points, byte)
@@ -95,11 +92,9 @@ try:
     # The most blank lines, and the longest.
     for blank in ["\n", ",\n", ","]:
         file = (HEADER + "1,0,0,0,GS\n" + blank * MAX_FILE_BYTES)[:MAX_FILE_BYTES]
-        status, reply = ann.call("PUT", f"{job}/days/2027-01-04", file)
-        assert status == 202 and b'"points":1,' in reply, (blank, status, reply)
+        assert ann.upload(job, file)["points"] == 1, blank
 
-    assert ann.call("PUT", f"{job}/days/2027-01-04", cut_file())[0] == 202
-    ann.wait_for(job, "ready")
+    ann.upload_and_wait(job, cut_file())
     assert ann.get(f"{job}/breaklines")["breaklines"] == []
     found = Counter(problem.get("error") or problem["missing"] for problem in ann.get(f"{job}/problems")["problems"])
     assert found == dict.fromkeys(["unknown_marker", "text_after_marker", "start", "end"], MAX_POINTS // 4)
@@ -108,8 +103,7 @@ try:
     status, reply = ann.call("PUT", f"{job}/days/2027-01-04", left_open)
     assert status == 400 and f"line {MAX_POINTS + 1}: a quote isn't closed".encode() in reply, reply
 
-    assert ann.call("PUT", f"{job}/days/2027-01-04", overlapping_file())[0] == 202
-    ann.wait_for(job, "failed")
+    ann.upload_and_wait(job, overlapping_file(), "failed")
     assert ann.get(job)["failure"] == "too_complex"
     assert ann.call("DELETE", job)[0] == 204
 finally:

@@ -1,6 +1,6 @@
 #!/usr/bin/env python3
 """Runs the most loops that a job can hold, and the longest loop, through the built server."""
-from client import HEADER, MAX_POINTS, ROAD_CODES, Member, start
+from client import MAX_POINTS, ROAD_CODES, Member, point_file, start, string_code
 
 
 def ponds(last_code, copies_first):
@@ -21,13 +21,12 @@ def pairs(feature):
 
 def comb():
     """One loop, which zigzags away from its first shot and closes by one long side."""
-    markers = {0: " ST", MAX_POINTS - 1: " CLS"}
-    return [f"{at},{at},{0 if at in markers else 1 + at % 2},0,EP1{markers.get(at, '')}" for at in range(MAX_POINTS)]
+    northings = [0] + [1 + at % 2 for at in range(1, MAX_POINTS - 1)] + [0]
+    return [f"{at},{at},{y},0,{string_code('EP1', at, MAX_POINTS, 'CLS')}" for at, y in enumerate(northings)]
 
 
 def results(rows, *documents):
-    assert ann.call("PUT", f"{job}/days/2027-01-04", HEADER + "\n".join(rows))[0] == 202
-    ann.wait_for(job, "ready")
+    ann.upload_and_wait(job, point_file(rows))
     assert ann.get(f"{job}/problems")["problems"] == []
     return [ann.get(f"{job}/{name}")[field] for name, field in documents]
 

@@ -2,12 +2,14 @@
 """Runs large jobs that each have one very long side through the built server."""
 import math
 
-from client import HEADER, Member, start
+from client import Member, point_file, start, string_code
 
 
 def string(line, shots, last="END"):
-    markers = {0: " ST", len(shots) - 1: f" {last}"}
-    return [f"{line}-{at},{x:.3f},{y:.3f},{z:.3f},{line}{markers.get(at, '')}" for at, (x, y, z) in enumerate(shots)]
+    return [
+        f"{line}-{at},{x:.3f},{y:.3f},{z:.3f},{string_code(line, at, len(shots), last)}"
+        for at, (x, y, z) in enumerate(shots)
+    ]
 
 
 def ground(shots):
@@ -32,8 +34,7 @@ def wall_between_curves():
 
 
 def breaklines(rows):
-    assert ann.call("PUT", f"{job}/days/2027-01-04", HEADER + "\n".join(rows))[0] == 202
-    ann.wait_for(job, "ready")
+    ann.upload_and_wait(job, point_file(rows))
     assert ann.get(f"{job}/problems")["problems"] == []
     return [(line["line"], len(line["points"]), "loop" in line) for line in ann.get(f"{job}/breaklines")["breaklines"]]
 

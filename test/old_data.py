@@ -4,26 +4,16 @@
 The archive is the data folder that commit 94b1446 wrote, without its files of reserved space. In it,
 Ann's one job is ready at revision 1, from a day of an edge of pavement, a ground shot and a tree.
 """
-import hashlib
-import pathlib
-import tarfile
-
 from client import ROAD_CODES, Member, start
+from stored_job import unchanged_job, unpack
 
-with tarfile.open(pathlib.Path(__file__).parent / "stored/before_code_lists.tar.xz") as archive:
-    archive.extractall()
-
-# What that version answered, by the start of its SHA-256.
 OLD_RESULTS = {"contours": "73780b6e93f0d51e", "breaklines": "f4a357152cc34500", "problems": "3749a38171beebbe"}
 
+unpack("before_code_lists.tar.xz")
 server = start()
 try:
     ann = Member("ann", by="/login")
-    [summary] = ann.get("/jobs")["jobs"]
-    assert (summary["status"], summary["revision"]) == ("ready", 1), summary
-    job = "/jobs/" + summary["id"]
-    for name, digest in OLD_RESULTS.items():
-        assert hashlib.sha256(ann.call("GET", f"{job}/{name}")[1]).hexdigest()[:16] == digest, name
+    job = unchanged_job(ann, OLD_RESULTS)
 
     assert ann.get(f"{job}/off-ground") == {"revision": 1, "lines": [], "points": []}
     assert ann.get(f"{job}/codes")["codes"] == [

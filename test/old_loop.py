@@ -4,26 +4,16 @@
 The archive is the data folder that commit 8635c26 wrote, without its files of reserved space. In it,
 Ann's one job is ready at revision 1, from a day of a pond whose third shot is coded TOB1 CLS.
 """
-import hashlib
-import pathlib
-import tarfile
-
 from client import Member, start
+from stored_job import unchanged_job, unpack
 
-with tarfile.open(pathlib.Path(__file__).parent / "stored/before_loops.tar.xz") as archive:
-    archive.extractall()
-
-# What that version answered, by the start of its SHA-256.
 OLD_RESULTS = {"contours": "70b6822b1815fa0a", "breaklines": "f4a357152cc34500", "problems": "489ba952b02f3358"}
 
+unpack("before_loops.tar.xz")
 server = start()
 try:
     ann = Member("ann", by="/login")
-    [summary] = ann.get("/jobs")["jobs"]
-    assert (summary["status"], summary["revision"]) == ("ready", 1), summary
-    job = "/jobs/" + summary["id"]
-    for name, digest in OLD_RESULTS.items():
-        assert hashlib.sha256(ann.call("GET", f"{job}/{name}")[1]).hexdigest()[:16] == digest, name
+    job = unchanged_job(ann, OLD_RESULTS)
 
     assert ann.call("PATCH", job, {"interval": 0.5})[0] == 200
     ann.wait_for(job, "ready")

@@ -14,9 +14,7 @@ try:
     ann = Member("ann")
     job = ann.new_job()
     for day in range(DAYS):
-        date = datetime.date(2027, 1, 1) + datetime.timedelta(day)
-        reply = ann.call("PUT", f"{job}/days/{date}", file)
-        assert reply[0] == 202, (date, reply)
+        ann.upload(job, file, datetime.date(2027, 1, 1) + datetime.timedelta(day))
 
     ann.wait_for(job, "failed", seconds=90)
     assert ann.get(job)["failure"] == "too_complex"

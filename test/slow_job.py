@@ -11,7 +11,7 @@ SLOW = HEADER + "".join(f"1,{at},0,0,TOB1 ST\n2,{at + 50_000},50000,0,TOB1 END\n
 
 
 def upload(member, job, file):
-    assert member.call("PUT", f"{job}/days/2027-01-04", file)[0] == 202
+    member.upload(job, file)
     time.sleep(0.5)  # so that a worker has begun on it
 
 

@@ -21,10 +21,10 @@ try:
     ann, bob = Member("ann"), Member("bob")
     anns, bobs = [ann.new_job() for _ in range(12)], bob.new_job()
     for job in anns:
-        assert ann.call("PUT", f"{job}/days/2027-01-04", SLOW)[0] == 202
+        ann.upload(job, SLOW)
 
     for stop in ["terminate", "kill"]:
-        assert bob.call("PUT", f"{bobs}/days/2027-01-04", WALL)[0] == 202
+        bob.upload(bobs, WALL)
         getattr(server, stop)()
         server.wait(30)
         server = start()
