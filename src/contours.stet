@@ -3,9 +3,9 @@ part joining
 
 import ./geometry { Ordinate, Position, Segment }
 
-// An elevation, and the step between contours, in thousandths.
+// An elevation, and the interval between contours, in thousandths.
 pub type Height = Int where -100_000_000 <= it <= 100_000_000
-pub type Step = Int where 1 <= it <= 10_000_000
+pub type Spacing = Int where 1 <= it <= 10_000_000
 
 pub data Node { position: Position, height: Height }
 
@@ -114,18 +114,18 @@ fn part_way(from: Ordinate, to: Ordinate, part: Int, whole: Int) -> Ordinate {
   from + Int((2 * i128(to - from) * part + whole).floor_div(2 * i128(whole)))
 }
 
-// The levels that pass through the triangle are `step` times each number from the first of these
+// The levels that pass through the triangle are `spacing` times each number from the first of these
 // through the second.
-fn Triangle.level_range(self, step: Step) -> (Int, Int) {
-  claim every n: Int { (result.0 <= n <= result.1) == @straddles(n * step) }
+fn Triangle.level_range(self, spacing: Spacing) -> (Int, Int) {
+  claim every n: Int { (result.0 <= n <= result.1) == @straddles(n * spacing) }
 
-  (@lowest().floor_div(step) + 1, @highest().floor_div(step))
+  (@lowest().floor_div(spacing) + 1, @highest().floor_div(spacing))
 }
 
 // How many segments `draw` would work through.
-pub fn segment_count(triangles: [Triangle], step: Step) -> Int {
+pub fn segment_count(triangles: [Triangle], spacing: Spacing) -> Int {
   triangles.sum(triangle => {
-    (first, last) = triangle.level_range(step)
+    (first, last) = triangle.level_range(spacing)
     last - first + 1
   })
 }
@@ -151,21 +151,24 @@ pub spec fn Triangle.is_drawn(self, level: Int, contours: [Contour]) -> Bool {
   }
 }
 
-// Returns the contours at each multiple of `step`, from the lowest up.
-pub fn draw(triangles: [Triangle], step: Step) -> List<Contour> {
+// Returns the contours at each multiple of `spacing`, from the lowest up.
+pub fn draw(triangles: [Triangle], spacing: Spacing) -> List<Contour> {
   // They're made of the triangles' segments, and of all of them.
-  claim every contour in result { contour.level % step == 0 and contour.lies_in(triangles) }
+  claim every contour in result { contour.level % spacing == 0 and contour.lies_in(triangles) }
   claim every triangle in triangles {
     every n: Int {
-      if triangle.straddles(n * step) { triangle.is_drawn(n * step, result) }
+      if triangle.straddles(n * spacing) { triangle.is_drawn(n * spacing, result) }
     }
   }
 
-  by_level = triangles_by_level(triangles, step)
+  by_level = triangles_by_level(triangles, spacing)
   levels = by_level.keys().sorted()
   var contours = List<Contour>()
   for done, level in levels {
-    invariant every contour in contours { contour.level % step == 0 and contour.lies_in(triangles) }
+    invariant every contour in contours {
+      contour.level % spacing == 0 and contour.lies_in(triangles)
+    }
+
     invariant every earlier in levels[..done] {
       by_level.get(earlier) is some(straddling) and every at in straddling {
         at < triangles.size and triangles[at].is_drawn(earlier, contours)
@@ -178,45 +181,45 @@ pub fn draw(triangles: [Triangle], step: Step) -> List<Contour> {
   contours
 }
 
-// For each multiple of `step`, the indexes of the triangles that straddle it.
-fn triangles_by_level(triangles: [Triangle], step: Step) -> Map<Height, List<Size>> {
+// For each multiple of `spacing`, the indexes of the triangles that straddle it.
+fn triangles_by_level(triangles: [Triangle], spacing: Spacing) -> Map<Height, List<Size>> {
   claim every level, straddling in result {
-    level % step == 0 and every at in straddling { at < triangles.size }
+    level % spacing == 0 and every at in straddling { at < triangles.size }
   }
 
   claim every at, triangle in triangles {
     every n: Int {
-      if triangle.straddles(n * step) { is_listed(result, n * step, at) }
+      if triangle.straddles(n * spacing) { is_listed(result, n * spacing, at) }
     }
   }
 
   var by_level = Map<Height, List<Size>>()
   for at, triangle in triangles {
     invariant every level, straddling in by_level {
-      level % step == 0 and every each in straddling { each < triangles.size }
+      level % spacing == 0 and every each in straddling { each < triangles.size }
     }
 
     invariant every done in 0..at {
       every n: Int {
-        if triangles[done].straddles(n * step) { is_listed(by_level, n * step, done) }
+        if triangles[done].straddles(n * spacing) { is_listed(by_level, n * spacing, done) }
       }
     }
 
-    (first, last) = triangle.level_range(step)
+    (first, last) = triangle.level_range(spacing)
     for n in first..last + 1 {
       invariant every level, straddling in by_level {
-        level % step == 0 and every each in straddling { each < triangles.size }
+        level % spacing == 0 and every each in straddling { each < triangles.size }
       }
 
       invariant every done in 0..at {
         every m: Int {
-          if triangles[done].straddles(m * step) { is_listed(by_level, m * step, done) }
+          if triangles[done].straddles(m * spacing) { is_listed(by_level, m * spacing, done) }
         }
       }
 
-      invariant every m in first..n { is_listed(by_level, m * step, at) }
+      invariant every m in first..n { is_listed(by_level, m * spacing, at) }
 
-      list_under(edit by_level, n * step, at)
+      list_under(edit by_level, n * spacing, at)
     }
   }
 

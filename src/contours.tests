@@ -8,8 +8,8 @@ fn pyramid(top: Height) -> List<Triangle> {
   List.filled_by(4, i => Triangle { a: base[i], b: base[(i + 1) % 4], c: node(50, 50, top) })
 }
 
-fn drawn(triangles: [Triangle], step: Step) -> List<Text> {
-  draw(triangles, step)
+fn drawn(triangles: [Triangle], spacing: Spacing) -> List<Text> {
+  draw(triangles, spacing)
     .map(contour => "{contour.level}: {contour.path.map(at => "{at.x},{at.y}").join(" ")}")
 }
 

@@ -9,9 +9,12 @@ import ./strings { CodeString, LinePoint }
 
 pub data Day { date: Date, shots: List<Shot> }
 
-// An off-ground line's string is reported like any other if it's unclosed, but is never in
-// `closed`.
-pub data Linework { closed: List<Course>, unclosed: List<UnclosedString>, bad_codes: List<BadCode> }
+// An off-ground line's string is reported like any other if it's unclosed, but it has no course.
+pub data Linework {
+  courses: List<Course>,
+  unclosed: List<UnclosedString>,
+  bad_codes: List<BadCode>,
+}
 
 pub fn Linework.problems(self) -> List<Problem> {
   claim unclosed_among(result) == @unclosed and bad_codes_among(result) == @bad_codes
@@ -21,18 +24,19 @@ pub fn Linework.problems(self) -> List<Problem> {
 }
 
 // Whether the string is closed, and its feature is of that kind.
-pub fn is_closed(string: CodeString, kind: Kind, list: CodeList) -> Bool {
+pub fn is_closed_of_kind(string: CodeString, kind: Kind, list: CodeList) -> Bool {
   string.missing() is none and list.kind_of(string.line().feature) == kind
 }
 
 pub fn Day.linework(self, list: CodeList) -> Linework {
   // Each closed string of a breakline is kept, and each unclosed one has a report of its own.
-  claim result.closed == @strings(list)
-    .filter(string => is_closed(string, :breakline, list))
-    .map(string => @course(string))
+  claim result.courses
+    == @strings(list)
+      .filter(string => is_closed_of_kind(string, :breakline, list))
+      .map(string => @course(string))
   claim result.unclosed == @strings(list).filter_map(string => @report(string))
 
-  claim loops_go_right_round(result.closed)
+  claim loops_go_right_round(result.courses)
 
   // Each code that doesn't parse is reported as it was typed.
   claim every shot in @shots {
@@ -43,8 +47,8 @@ pub fn Day.linework(self, list: CodeList) -> Linework {
 
   all = @strings(list)
   Linework {
-    closed: all
-      .filter(string => is_closed(string, :breakline, list))
+    courses: all
+      .filter(string => is_closed_of_kind(string, :breakline, list))
       .map(string => @course(string)),
     unclosed: all.filter_map(string => @report(string)),
     bad_codes: @bad_codes(list),
@@ -70,7 +74,7 @@ pub fn Day.strings(self, list: CodeList) -> List<CodeString> {
   // Each comes once, in the order that it was shot, and a line is only cut at a marker or at a bad
   // code that names it.
   claim every line: Line { is_in_shot_order(strings.points_on(line, result)) }
-  claim strings.are_cut_at_markers(result)
+  claim strings.have_no_needless_cuts(result)
 
   // No string runs past a bad code that names its line.
   claim every string in result {
@@ -153,8 +157,8 @@ pub fn Day.report(self, string: CodeString) -> UnclosedString? {
   }
 }
 
-// The way that a string goes, straight from each of its shots to the next. A loop has its first
-// stop again at the end.
+// The way that a breakline has to go, straight from each stop to the next. Its stops are its
+// string's shots, and a loop has the first again at the end.
 pub data Course { id: LineId, stops: List<Position>, is_loop: Bool }
 
 pub spec fn loops_go_right_round(courses: [Course]) -> Bool {

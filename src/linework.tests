@@ -9,7 +9,7 @@ fn linework_of(day: Str) -> Linework {
 
 test "an unclosed string is reported with all of its points, and isn't a breakline" {
   found = linework_of("TOB1 ST,TOE1 ST,TOB1,TOE1 END")
-  expect found.closed.map(course => course.id.line) == ["TOE1"]
+  expect found.courses.map(course => course.id.line) == ["TOE1"]
   expect found.unclosed
     == [UnclosedString { day: monday, line: "TOB1", missing: :end, points: ["P0", "P2"] }]
   expect found.bad_codes.is_empty()
@@ -20,7 +20,7 @@ test "a mistyped end is a bad code, and leaves its string apart from the next" {
   expect found.bad_codes
     == [BadCode { day: monday, point: "P1", code: "TOB1 EDN", error: :unknown_marker }]
   expect found.unclosed.map(string => string.points) == [["P0"]]
-  expect found.closed.map(course => course.stops.map(stop => stop.x)) == [[2, 3]]
+  expect found.courses.map(course => course.stops.map(stop => stop.x)) == [[2, 3]]
 }
 
 test "a code with a line break, as an earlier version could store, is still reported" {
@@ -69,7 +69,7 @@ test "a day's strings and reports agree with a plain model" (day: List<(Bool, En
   }
 
   found = linework_of(typed.join(","))
-  expect found.closed.map(course => course.stops.map(stop => Int(stop.x))).sorted() == closed
+  expect found.courses.map(course => course.stops.map(stop => Int(stop.x))).sorted() == closed
   expect found.unclosed.map(string => string.points).sorted() == unclosed.sorted()
 }
 

@@ -5,10 +5,10 @@ import json { Json }
 import time { Date }
 import ./code_list { CodeList }
 import ./codes { Line }
-import ./linework { Day, is_closed, is_in_shot_order }
+import ./linework { Day, is_closed_of_kind, is_in_shot_order }
+import ./polylines { Point, Polyline }
 import ./shots { Coordinate, Elevation, Shot }
 import ./strings { CodeString, LinePoint }
-import ./surface { Breakline, Point }
 
 // A point that's in no line, with its code as it was typed.
 pub data CodedPoint is Json {
@@ -31,9 +31,8 @@ fn CodedPoint.of_shot(day: Date, shot: Shot) -> CodedPoint {
   }
 }
 
-// Its lines have the form of breaklines, but the surface doesn't follow them. Each point comes back
-// once, so a loop doesn't repeat its first.
-pub data OffGround { lines: List<Breakline>, points: List<CodedPoint> }
+// Each point comes back once, so a loop doesn't repeat its first.
+pub data OffGround { lines: List<Polyline>, points: List<CodedPoint> }
 
 pub fn OffGround.is_empty(self) -> Bool { @lines.is_empty() and @points.is_empty() }
 
@@ -82,7 +81,7 @@ fn of_day(day: Day, list: CodeList) -> OffGround {
 
   Places { lines, points } = places(day, list)
   OffGround {
-    lines: lines.map(string => Breakline {
+    lines: lines.map(string => Polyline {
       day: day.date,
       line: string.line().name(),
       points: string.points.map(point => Point.of_shot(day.date, day.shots[point.shot])),
@@ -107,12 +106,14 @@ fn places(day: Day, list: CodeList) -> Places {
   }
 
   claim result.lines
-    == day.strings(list).filter(string => is_closed(string, :off_ground_line, list))
+    == day.strings(list).filter(string => is_closed_of_kind(string, :off_ground_line, list))
   claim result.points.is_sorted()
 
   // This saves stringing the day again, when that would find nothing.
   if not day.shots.any(shot => codes.is_off_ground(shot.code, list)) {
-    prove every string in day.strings(list) { not is_closed(string, :off_ground_line, list) } by {
+    prove every string in day.strings(list) {
+      not is_closed_of_kind(string, :off_ground_line, list)
+    } by {
       prove day.has_coded(list, string.points[0])
     }
 
@@ -120,7 +121,7 @@ fn places(day: Day, list: CodeList) -> Places {
   }
 
   all = day.strings(list)
-  lines = all.filter(string => is_closed(string, :off_ground_line, list))
+  lines = all.filter(string => is_closed_of_kind(string, :off_ground_line, list))
   strung = Set.of(lines.flat_map(string => string.points).map(point => point.shot))
   prove every at in 0..day.shots.size {
     times_among(at, points_of(lines)) == Int(strung.has(at))

@@ -16,10 +16,10 @@ import server/store
 import server/work_queue
 import ./linework { Day }
 import ./off_ground { CodedPoint }
+import ./polylines { Polyline }
 import ./problems { Problem }
 import ./report { Contour }
 import ./state { database, Documents, Failure, Job, State }
-import ./surface { Breakline }
 
 // It holds jobs' ids.
 pub locked port Regenerations = work_queue.Queue<Text, ()>
@@ -190,12 +190,12 @@ fn lasting_failure(stop: tasks.StopReport) -> Failure? {
 }
 
 data ContoursDocument is Json { revision: Int, contours: List<Contour> }
-data BreaklinesDocument is Json { revision: Int, breaklines: List<Breakline> }
+data BreaklinesDocument is Json { revision: Int, breaklines: List<Polyline> }
 data ProblemsDocument is Json { revision: Int, problems: List<Problem> }
 
 pub data OffGroundDocument is Json {
   revision: Int,
-  lines: List<Breakline>,
+  lines: List<Polyline>,
   points: List<CodedPoint>,
 }
 

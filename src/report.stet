@@ -4,10 +4,11 @@ import ./code_list { CodeList }
 import ./contours
 import ./linework { Day }
 import ./off_ground { OffGround }
+import ./polylines { Polyline }
 import ./problems { Problem, TooManyContours, bad_codes_among, unclosed_among }
 import ./shots { Interval, Length }
 import ./steps
-import ./surface { Breakline }
+import ./surface
 
 // Its points are pairs of an easting and a northing.
 pub data Contour is Json { elevation: Length, points: List<[Length; 2]> }
@@ -26,7 +27,7 @@ fn Contour.of(line: contours.Contour) -> Contour {
 
 pub data Report {
   contours: List<Contour>,
-  breaklines: List<Breakline>,
+  breaklines: List<Polyline>,
   problems: List<Problem>,
   off_ground: OffGround,
 }
@@ -44,16 +45,16 @@ pub fn generate(
   // Each closed string of that kind is a breakline, and nothing else is.
   claim surface.are_breaklines_of(
     result.breaklines,
-    days.flat_map(day => day.linework(list).closed),
+    days.flat_map(day => day.linework(list).courses),
   )
 
   // The breaklines are those that the triangles were checked against. The contours are all that
   // are drawn through those triangles, unless it's reported that there would be too many.
   spec checked = surface.build(days, list)
-  spec step = interval.units
+  spec spacing = interval.units
   claim result.breaklines == checked.breaklines
-  claim if contours.segment_count(checked.triangles, step) <= max_segments {
-    result.contours == contours.draw(checked.triangles, step).map(line => Contour.of(line))
+  claim if contours.segment_count(checked.triangles, spacing) <= max_segments {
+    result.contours == contours.draw(checked.triangles, spacing).map(line => Contour.of(line))
   } else {
     result.contours.is_empty() and result.problems.any(problem => problem is :too_many_contours(_))
   }
@@ -67,8 +68,8 @@ pub fn generate(
   claim result.off_ground == off_ground.gather(days, list)
 
   built = surface.build(days, list)
-  stepped = steps.find(built, interval).map(found => Problem.step_in_breakline(found))
-  prove unclosed_among(stepped) == [] and bad_codes_among(stepped) == []
+  step_problems = steps.find(built, interval).map(found => Problem.step_in_breakline(found))
+  prove unclosed_among(step_problems) == [] and bad_codes_among(step_problems) == []
   var report = Report {
     contours: [],
     breaklines: built.breaklines,
@@ -76,7 +77,7 @@ pub fn generate(
     off_ground: off_ground.gather(days, list),
   }
 
-  report.problems.append(stepped)
+  report.problems.append(step_problems)
   if built.triangles.is_empty() { report.problems.push(:no_triangles) }
   segments = contours.segment_count(built.triangles, interval.units)
   if segments > max_segments {

@@ -221,7 +221,7 @@ test "a loop has the points and contours that I'd get by ending it on a copy of 
 
   found = generate([day_of(4, with_cls.join("\n"))], standard, 0.5)
   expected = generate([day_of(4, by_hand.join("\n"))], standard, 0.5)
-  expect found.breaklines.map(it => Breakline { ..it, is_loop: false }) == expected.breaklines
+  expect found.breaklines.map(it => Polyline { ..it, is_loop: false }) == expected.breaklines
   expect found.breaklines.map(it => it.is_loop) == drawn.map(string => string.is_loop)
   expect found.contours == expected.contours
   expect found.problems.filter(is_crossing) == expected.problems.filter(is_crossing)

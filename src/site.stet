@@ -18,7 +18,7 @@ type Site {
 fn Site.add_day(edit self, day: Day, list: CodeList) {
   claim unclosed_among(@problems) == unclosed_among(old @problems) + day.linework(list).unclosed
   claim bad_codes_among(@problems) == bad_codes_among(old @problems) + day.linework(list).bad_codes
-  claim @courses == old @courses + day.linework(list).closed
+  claim @courses == old @courses + day.linework(list).courses
   claim @shots == old @shots + ground_shots(day.shots, list)
 
   found = day.linework(list)
@@ -27,7 +27,7 @@ fn Site.add_day(edit self, day: Day, list: CodeList) {
     if not codes.is_off_ground(shot.code, list) { @add_shot(day.date, shot) }
   }
 
-  @courses.append(found.closed)
+  @courses.append(found.courses)
 }
 
 fn Site.add_shot(edit self, day: Date, shot: Shot) {
@@ -61,7 +61,7 @@ fn Site.triangulate(take self) -> Surface {
 
   positions = @points.map(point => point.position())
   var triangulation = Mesh(positions)
-  var breaklines = List<Breakline>(), shots_at = List<List<Size>>()
+  var breaklines = List<Polyline>(), shots_at = List<List<Size>>()
   var crossed = List<CrossingBreaklines>()
   for number in 0..@courses.size {
     (breakline, places) = @lay_breakline(number, edit triangulation, edit crossed)
@@ -125,7 +125,7 @@ fn Site.lay_breakline(
   number: Size,
   edit triangulation: Mesh,
   edit crossed: List<CrossingBreaklines>,
-) -> (Breakline, List<Size>) {
+) -> (Polyline, List<Size>) {
   require number < @courses.size
   claim result.0.day == @courses[number].id.day and result.0.line == @courses[number].id.line
   claim result.0.is_loop == @courses[number].is_loop
@@ -155,7 +155,7 @@ fn Site.lay_breakline(
     }
   }
 
-  (Breakline { day: id.day, line: id.line, points, is_loop }, places)
+  (Polyline { day: id.day, line: id.line, points, is_loop }, places)
 }
 
 // The point at the end of each piece. The mesh isn't proved, so this checks that they're on the

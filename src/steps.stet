@@ -1,8 +1,9 @@
 // Finds the points that join a breakline, and pull it off the straight side between two shots.
 import ./geometry { dot }
+import ./polylines { Point }
 import ./problems { StepInBreakline }
 import ./shots { Interval }
-import ./surface { Point, Surface }
+import ./surface { Surface }
 
 pub fn find(surface: Surface, interval: Interval) -> List<StepInBreakline> {
   // No point pulls a breakline off the side between two successive shots without being reported.
@@ -43,14 +44,14 @@ fn pulling_points(points: [Point], shots_at: [Size], interval: Interval) -> Set<
   found
 }
 
-// Whether a point that's on the side in plan is over half the interval above or below it. Its
-// distance along the side is `along / length`, and it's compared without dividing.
+// Whether a point that's on the side in plan is over half the interval above or below it. It's
+// `along / length_squared` of the way along the side, which is compared without dividing.
 fn is_off_side(point: Point, start: Point, end: Point, interval: Interval) -> Bool {
   along = dot(start.position(), end.position(), point.position())
-  length = dot(start.position(), end.position(), end.position())
-  point_rise = length * (point.elevation.units - start.elevation.units)
+  length_squared = dot(start.position(), end.position(), end.position())
+  point_rise = length_squared * (point.elevation.units - start.elevation.units)
   side_rise = along * (end.elevation.units - start.elevation.units)
-  2 * (point_rise - side_rise).abs() > length * interval.units
+  2 * (point_rise - side_rise).abs() > length_squared * interval.units
 }
 
 // If the point is `part / whole` of the way along, that's the straight side's elevation there.
@@ -72,14 +73,14 @@ pub proof fn is_off_side_is_exact(
   claim is_off_side(point, start, end, interval)
     == (2 * (point.elevation.units * whole - side).abs() > interval.units * whole)
 
-  // `along / length` is the same fraction, so the two tests differ only in their scale.
-  spec (along, length) = (Int(dot(from, to, at)), Int(dot(from, to, to)))
-  prove length > 0 and along * whole == length * part
+  // `along / length_squared` is the same fraction, so the two tests differ only in their scale.
+  spec (along, length_squared) = (Int(dot(from, to, at)), Int(dot(from, to, to)))
+  prove length_squared > 0 and along * whole == length_squared * part
   spec (point_rise, rise) =
     (point.elevation.units - start.elevation.units, end.elevation.units - start.elevation.units)
-  spec (found, off) = (length * point_rise - along * rise, whole * point_rise - part * rise)
-  prove found * whole == off * length
-  scaling_keeps_order(found, off, length, whole, interval.units)
+  spec (found, off) = (length_squared * point_rise - along * rise, whole * point_rise - part * rise)
+  prove found * whole == off * length_squared
+  scaling_keeps_order(found, off, length_squared, whole, interval.units)
 }
 
 proof fn scaling_keeps_order(a: Int, b: Int, a_scale: Int, b_scale: Int, limit: Int) {

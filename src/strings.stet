@@ -58,8 +58,9 @@ pub spec fn points_on(line: Line, strings: [CodeString]) -> [LinePoint] {
   strings.flat_map(string => string.points).filter(point => point.line == line)
 }
 
-// Whether one string of a line only gives way to another at a marker or a cut.
-pub spec fn are_cut_at_markers(strings: [CodeString]) -> Bool {
+// Whether one string of a line only gives way to another at a marker, or at a bad code that names
+// the line.
+pub spec fn have_no_needless_cuts(strings: [CodeString]) -> Bool {
   every j in 0..strings.size {
     every i in 0..j {
       if strings[i].line() == strings[j].line() { is_cut_between(strings[j - 1], strings[j]) }
@@ -90,7 +91,7 @@ pub fn gather(points: [LinePoint]) -> List<CodeString> {
     points_on(line, result) == points.filter(point => point.line == line)
   }
 
-  claim are_cut_at_markers(result)
+  claim have_no_needless_cuts(result)
 
   lines = points.group_by(point => point.line).values()
 
@@ -119,7 +120,7 @@ pub fn gather(points: [LinePoint]) -> List<CodeString> {
         }
     }
 
-    invariant are_cut_at_markers(strings)
+    invariant have_no_needless_cuts(strings)
 
     next = split(on_line)
     prove every point in on_line {
@@ -156,10 +157,10 @@ proof fn another_line_adds_its_points(
 }
 
 proof fn another_line_keeps_cuts(strings: [CodeString], next: [CodeString], line: Line) {
-  require are_cut_at_markers(strings), every string in strings { string.line() != line }
+  require have_no_needless_cuts(strings), every string in strings { string.line() != line }
   require every string in next { string.line() == line }
   require every i in 1..next.size { is_cut_between(next[i - 1], next[i]) }
-  claim are_cut_at_markers(strings + next)
+  claim have_no_needless_cuts(strings + next)
 }
 
 // Cuts one line's points into strings.

@@ -1,7 +1,6 @@
 // Makes one surface from all of a job's days: its triangles, its breaklines and its problems.
 part site
 
-import json { Json }
 import time { Date }
 import ./code_list { CodeList }
 import ./codes
@@ -12,53 +11,11 @@ import ./geometry { Position, Segment }
 import ./hull
 import ./linework { Course, Day, loops_go_right_round }
 import ./mesh { Faces, Mesh, Piece, Vertex }
+import ./polylines { Point, Polyline }
 import ./problems {
-  ConflictingElevation, CrossingBreaklines, PointId, Problem, bad_codes_among, unclosed_among,
+  ConflictingElevation, CrossingBreaklines, Problem, bad_codes_among, unclosed_among,
 }
-import ./shots { Coordinate, Elevation, Shot }
-
-// A shot that the surface or a line goes through.
-pub data Point {
-  day: Date,
-  point: Text,
-  easting: Coordinate,
-  northing: Coordinate,
-  elevation: Elevation,
-}
-
-pub fn Point.of_shot(day: Date, shot: Shot) -> Point {
-  Point {
-    day,
-    point: shot.name,
-    easting: shot.easting,
-    northing: shot.northing,
-    elevation: shot.elevation,
-  }
-}
-
-pub fn Point.id(self) -> PointId { PointId { day: @day, point: @point } }
-pub fn Point.position(self) -> Position { Position { x: @easting.units, y: @northing.units } }
-fn Point.node(self) -> Node { Node { position: @position(), height: @elevation.units } }
-
-// It's only a loop if its string ends in CLS, and not just because it ends where it began.
-pub data Breakline { day: Date, line: Text, points: List<Point>, is_loop: Bool = false }
-
-pub Breakline is Json {
-  is_loop as "loop"
-  omits_defaults = true
-}
-
-fn Breakline.segments(self) -> List<Segment> {
-  claim result.size == max(@points.size - 1, 0)
-  claim every i, segment in result {
-    segment.start == @points[i].position() and segment.end == @points[i + 1].position()
-  }
-
-  List.filled_by(max(@points.size - 1, 0), i => Segment {
-    start: @points[i].position(),
-    end: @points[i + 1].position(),
-  })
-}
+import ./shots { Shot }
 
 spec fn path_of(points: [Point]) -> [Position] { points.map(point => point.position()) }
 
@@ -82,7 +39,7 @@ spec fn goes_straight_to(end: Position, path: [Position]) -> Bool {
     and every i in 1..path.size { Segment { start: path[i - 1], end }.has(path[i]) }
 }
 
-pub spec fn go_through_only(breaklines: [Breakline], shots: [Shot]) -> Bool {
+pub spec fn go_through_only(breaklines: [Polyline], shots: [Shot]) -> Bool {
   every breakline in breaklines {
     every point in breakline.points { is_shot(point.node(), shots) }
   }
@@ -90,7 +47,7 @@ pub spec fn go_through_only(breaklines: [Breakline], shots: [Shot]) -> Bool {
 
 // Whether there's one breakline for each course, which has its name, is a loop if it is, and
 // follows it.
-pub spec fn are_breaklines_of(breaklines: [Breakline], courses: [Course]) -> Bool {
+pub spec fn are_breaklines_of(breaklines: [Polyline], courses: [Course]) -> Bool {
   breaklines.size == courses.size and every i, course in courses {
     breaklines[i].day == course.id.day
       and breaklines[i].line == course.id.line
@@ -99,30 +56,17 @@ pub spec fn are_breaklines_of(breaklines: [Breakline], courses: [Course]) -> Boo
   }
 }
 
-// Whether the breakline is at each stop in turn at those places, from its first point to its last.
-spec fn Breakline.has_stops_at(self, places: [Size], stops: [Position]) -> Bool {
-  places.size == stops.size
-    and places.first() == 0
-    and places.last() == @points.size - 1
-    and places.is_sorted()
-    and every i, at in places { at < @points.size and @points[at].position() == stops[i] }
-}
-
 pub spec fn Surface.knows_shots_of(self, courses: [Course]) -> Bool {
   @breaklines.size == courses.size
     and @shots_at.size == courses.size
     and every i, course in courses { @breaklines[i].has_stops_at(@shots_at[i], course.stops) }
 }
 
-spec fn Breakline.ends_where_it_began(self) -> Bool {
-  @points.size > 0 and @points[@points.size - 1].position() == @points[0].position()
-}
-
 pub data Surface {
   outline: List<Position>,
   triangles: List<Triangle>,
   gap: List<Spanning>,
-  breaklines: List<Breakline>,
+  breaklines: List<Polyline>,
   shots_at: List<List<Size>>,  // For each breakline, which of its points are its string's shots.
   problems: List<Problem>,
 }
@@ -195,8 +139,8 @@ pub fn build(days: [Day], list: CodeList) -> Surface {
   claim bad_codes_among(result.problems) == days.flat_map(day => day.linework(list).bad_codes)
 
   // The breaklines are just the closed strings of that kind.
-  claim are_breaklines_of(result.breaklines, days.flat_map(day => day.linework(list).closed))
-  claim result.knows_shots_of(days.flat_map(day => day.linework(list).closed))
+  claim are_breaklines_of(result.breaklines, days.flat_map(day => day.linework(list).courses))
+  claim result.knows_shots_of(days.flat_map(day => day.linework(list).courses))
 
   // No loop lacks its last side.
   claim every breakline in result.breaklines {
@@ -213,7 +157,7 @@ pub fn build(days: [Day], list: CodeList) -> Surface {
     invariant bad_codes_among(site.problems)
       == days[..at].flat_map(done => done.linework(list).bad_codes)
 
-    invariant site.courses == days[..at].flat_map(done => done.linework(list).closed)
+    invariant site.courses == days[..at].flat_map(done => done.linework(list).courses)
     invariant loops_go_right_round(site.courses)
 
     invariant site.shots == shots_of(days[..at], list)

@@ -1,6 +1,6 @@
 import tasks
 import ./code_list { standard }
-import ./problems { LineId, UnclosedString }
+import ./problems { LineId, PointId, UnclosedString }
 import ./samples { day_of, january, ridge }
 
 fn has_edge(surface: Surface, start: Position, end: Position) -> Bool {
@@ -11,7 +11,7 @@ fn is_ridge_spanned(surface: Surface) -> Bool {
   has_edge(surface, Position { x: 50_000, y: -4_000 }, Position { x: 50_000, y: 4_000 })
 }
 
-fn names(breakline: Breakline) -> Text { breakline.points.map(point => point.point).join(" ") }
+fn names(breakline: Polyline) -> Text { breakline.points.map(point => point.point).join(" ") }
 
 test "a closed string is a breakline, which the triangles follow" {
   surface = build([day_of(4, ridge)], standard)

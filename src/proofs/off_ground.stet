@@ -1,7 +1,7 @@
 part of off_ground
 
 spec fn closed_off_ground(all: [CodeString], list: CodeList) -> [CodeString] {
-  all.filter(string => is_closed(string, :off_ground_line, list))
+  all.filter(string => is_closed_of_kind(string, :off_ground_line, list))
 }
 
 spec fn are_coded(all: [CodeString], day: Day, list: CodeList) -> Bool {
@@ -21,8 +21,8 @@ proof fn strung_is_off_ground(at: Int, day: Day, list: CodeList, all: [CodeStrin
     strung_is_off_ground(at, day, list, earlier)
     prove points_of(closed_off_ground(all, list))
       == points_of(closed_off_ground(earlier, list))
-        + if is_closed(last, :off_ground_line, list) { last.points[..] } else { [] }
-    if is_closed(last, :off_ground_line, list) and times_among(at, last.points) > 0 {
+        + if is_closed_of_kind(last, :off_ground_line, list) { last.points[..] } else { [] }
+    if is_closed_of_kind(last, :off_ground_line, list) and times_among(at, last.points) > 0 {
       prove codes.parse(day.shots[at].code, list) is :on_line(line, _) and line == last.line()
       prove codes.is_off_ground(day.shots[at].code, list)
     }
