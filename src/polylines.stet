@@ -50,15 +50,6 @@ pub fn Polyline.segments(self) -> List<Segment> {
   })
 }
 
-// Whether the breakline is at each stop in turn at those places, from its first point to its last.
-pub spec fn Polyline.has_stops_at(self, places: [Size], stops: [Position]) -> Bool {
-  places.size == stops.size
-    and places.first() == 0
-    and places.last() == @points.size - 1
-    and places.is_sorted()
-    and every i, at in places { at < @points.size and @points[at].position() == stops[i] }
-}
-
 pub spec fn Polyline.ends_where_it_began(self) -> Bool {
   @points.size > 0 and @points[@points.size - 1].position() == @points[0].position()
 }

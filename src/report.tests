@@ -178,7 +178,7 @@ test "the contours have exactly one segment for each triangle that straddles eac
     taken.map(shot => "P,{shot.x},{shot.y},{shot.z - 3},{codes[shot.code]}").join("\n"),
   )
   var expected = List<(Int, List<(Int, Int)>)>(), found = List<(Int, List<(Int, Int)>)>()
-  for triangle in surface.build([day], standard).triangles {
+  for triangle in surface.build([day], standard).tiling.triangles {
     for level in -3_000..=3_000 by 500 {
       ends = model_segment(triangle, level)
       if ends.size == 2 { expected.push((level, ends)) }

@@ -56,29 +56,24 @@ fn Site.add_shot(edit self, day: Date, shot: Shot) {
 fn Site.triangulate(take self) -> Surface {
   claim unclosed_among(result.problems) == unclosed_among(old @problems)
   claim bad_codes_among(result.problems) == bad_codes_among(old @problems)
-  claim are_breaklines_of(result.breaklines, old @courses) and result.knows_shots_of(old @courses)
-  claim result.covers(old @shots) and go_through_only(result.breaklines, old @shots)
+  claim are_lines_of(polylines_of(result.breaklines), old @courses)
+  claim have_stop_indexes_for(result.breaklines, old @courses)
+  claim result.tiling.covers(old @shots) and go_through_only(result.breaklines, old @shots)
 
   positions = @points.map(point => point.position())
   var triangulation = Mesh(positions)
-  var breaklines = List<Polyline>(), shots_at = List<List<Size>>()
-  var crossed = List<CrossingBreaklines>()
+  var breaklines = List<Breakline>(), crossed = List<CrossingBreaklines>()
   for number in 0..@courses.size {
-    (breakline, places) = @lay_breakline(number, edit triangulation, edit crossed)
-    breaklines.push(breakline)
-    shots_at.push(places)
+    breaklines.push(@lay_breakline(number, edit triangulation, edit crossed))
   }
 
-  var surface = @cover_with(triangulation.faces(), positions)
-  surface.breaklines = breaklines
-  surface.shots_at = shots_at
-  surface.problems = take @problems
-  surface.problems.append(crossed.map(crossing => Problem.crossing_breaklines(crossing)))
-  surface
+  tiling = @cover_with(triangulation.faces(), positions)
+  @problems.append(crossed.map(crossing => Problem.crossing_breaklines(crossing)))
+  Surface { tiling, breaklines, problems: take @problems }
 }
 
-// Makes a surface of the faces. The mesh isn't proved, so this checks that they leave nothing out.
-fn Site.cover_with(self, faces: Faces, positions: [Position]) -> Surface {
+// The mesh isn't proved, so this checks that its faces leave nothing out.
+fn Site.cover_with(self, faces: Faces, positions: [Position]) -> Tiling {
   proved require positions == @points.map(point => point.position())
   claim result.covers(@shots)
 
@@ -98,19 +93,19 @@ fn Site.cover_with(self, faces: Faces, positions: [Position]) -> Surface {
     panic("a point is in no triangle")
   }
 
-  surface = Surface { outline, triangles, gap, breaklines: [], shots_at: [], problems: [] }
-  prove surface.faces() == all.map(corners => @triangle(corners))
+  tiling = Tiling { outline, triangles, gap }
+  prove tiling.faces() == all.map(corners => @triangle(corners))
   prove every shot in @shots { positions.has(shot.position()) }
-  prove hull.encloses(surface.outline, @shots.map(shot => shot.position()))
-  prove every face in surface.faces() {
+  prove hull.encloses(tiling.outline, @shots.map(shot => shot.position()))
+  prove every face in tiling.faces() {
     is_shot(face.a, @shots) and is_shot(face.b, @shots) and is_shot(face.c, @shots)
   }
 
   prove all.size == 0 or every position in positions {
-    any face in surface.faces() { has_corner_at(face, position) }
+    any face in tiling.faces() { has_corner_at(face, position) }
   }
 
-  surface
+  tiling
 }
 
 fn Site.triangle(self, corners: [Vertex; 3]) -> Triangle {
@@ -119,29 +114,29 @@ fn Site.triangle(self, corners: [Vertex; 3]) -> Triangle {
 }
 
 // Has the mesh follow the course with that number, and notes each piece that crosses a breakline.
-// Returns its breakline, and where each stop is among that breakline's points.
 fn Site.lay_breakline(
   self,
   number: Size,
   edit triangulation: Mesh,
   edit crossed: List<CrossingBreaklines>,
-) -> (Polyline, List<Size>) {
+) -> Breakline {
   require number < @courses.size
-  claim result.0.day == @courses[number].id.day and result.0.line == @courses[number].id.line
-  claim result.0.is_loop == @courses[number].is_loop
-  claim follows(path_of(result.0.points), @courses[number].stops)
-  claim result.0.has_stops_at(result.1, @courses[number].stops)
-  claim every point in result.0.points { is_shot(point.node(), @shots) }
+  claim result.polyline.day == @courses[number].id.day
+    and result.polyline.line == @courses[number].id.line
+  claim result.polyline.is_loop == @courses[number].is_loop
+  claim follows(path_of(result.polyline.points), @courses[number].stops)
+  claim result.has_stop_indexes_for(@courses[number].stops)
+  claim every point in result.polyline.points { is_shot(point.node(), @shots) }
 
   Course { id, stops, is_loop } = @courses[number]
-  var points: List<Point> = [@points[@vertex_at[stops[0]]]], places: List<Size> = [0]
+  var points: List<Point> = [@points[@vertex_at[stops[0]]]], stop_indexes: List<Size> = [0]
   for i in 1..stops.size {
     invariant points.size > 0 and points[points.size - 1].position() == stops[i - 1]
 
     pieces = triangulation.follow(@vertex_at[stops[i - 1]], @vertex_at[stops[i]], number)
     spec before = path_of(points)
     points.append(@points_along(pieces, stops[i - 1], stops[i]))
-    places.push(points.size - 1)
+    stop_indexes.push(points.size - 1)
     proof one_more_stop(path_of(points), before.size - 1, stops[..i + 1])
     for piece in pieces {
       other = piece.blocked_by else continue
@@ -155,7 +150,7 @@ fn Site.lay_breakline(
     }
   }
 
-  (Polyline { day: id.day, line: id.line, points, is_loop }, places)
+  Breakline { polyline: Polyline { day: id.day, line: id.line, points, is_loop }, stop_indexes }
 }
 
 // The point at the end of each piece. The mesh isn't proved, so this checks that they're on the

@@ -1,22 +1,27 @@
 // Finds the points that join a breakline, and pull it off the straight side between two shots.
 import ./geometry { dot }
-import ./polylines { Point }
+import ./polylines { Point, Polyline }
 import ./problems { StepInBreakline }
 import ./shots { Interval }
-import ./surface { Surface }
+import ./surface { Breakline }
 
-pub fn find(surface: Surface, interval: Interval) -> List<StepInBreakline> {
+pub fn find(breaklines: [Breakline], interval: Interval) -> List<StepInBreakline> {
   // No point pulls a breakline off the side between two successive shots without being reported.
-  claim every number, breakline in surface.breaklines {
-    every point in pulling_points(breakline.points, surface.shots_at[number], interval) {
-      result.has(StepInBreakline { day: breakline.day, line: breakline.line, at: point.id() })
+  claim every breakline in breaklines {
+    every point in pulling_points(breakline, interval) {
+      result.has(StepInBreakline {
+        day: breakline.polyline.day,
+        line: breakline.polyline.line,
+        at: point.id(),
+      })
     }
   }
 
   var steps = List<StepInBreakline>()
-  for number, breakline in surface.breaklines {
-    for point in pulling_points(breakline.points, surface.shots_at[number], interval) {
-      steps.push(StepInBreakline { day: breakline.day, line: breakline.line, at: point.id() })
+  for breakline in breaklines {
+    Polyline { day, line, .. } = breakline.polyline
+    for point in pulling_points(breakline, interval) {
+      steps.push(StepInBreakline { day, line, at: point.id() })
     }
   }
 
@@ -24,19 +29,20 @@ pub fn find(surface: Surface, interval: Interval) -> List<StepInBreakline> {
 }
 
 // It's a set because a breakline may go through a point twice, as a loop of two shots does.
-fn pulling_points(points: [Point], shots_at: [Size], interval: Interval) -> Set<Point> {
-  claim every side in 1..shots_at.size {
-    every at in shots_at[side - 1] + 1..shots_at[side] {
-      if is_off_side(points[at], points[shots_at[side - 1]], points[shots_at[side]], interval) {
-        result.has(points[at])
-      }
+fn pulling_points(breakline: Breakline, interval: Interval) -> Set<Point> {
+  spec path = breakline.polyline.points
+  claim every side in 1..breakline.stop_indexes.size {
+    (start, end) = (breakline.stop_indexes[side - 1], breakline.stop_indexes[side])
+    every at in start + 1..end {
+      if is_off_side(path[at], path[start], path[end], interval) { result.has(path[at]) }
     }
   }
 
+  (points, stop_indexes) = (breakline.polyline.points[..], breakline.stop_indexes[..])
   var found = Set<Point>()
-  for side in 1..shots_at.size {
-    (start, end) = (points[shots_at[side - 1]], points[shots_at[side]])
-    for at in shots_at[side - 1] + 1..shots_at[side] {
+  for side in 1..stop_indexes.size {
+    (start, end) = (points[stop_indexes[side - 1]], points[stop_indexes[side]])
+    for at in stop_indexes[side - 1] + 1..stop_indexes[side] {
       if is_off_side(points[at], start, end, interval) { found.add(points[at]) }
     }
   }

@@ -17,6 +17,18 @@ import ./problems {
 }
 import ./shots { Shot }
 
+pub data Surface { tiling: Tiling, breaklines: List<Breakline>, problems: List<Problem> }
+
+// The triangles inside an outline. Those in the gap are left out, since they'd span a breakline.
+pub data Tiling { outline: List<Position>, triangles: List<Triangle>, gap: List<Spanning> }
+
+// `stop_indexes` says which of its points are its course's stops. The others joined it on the way.
+pub data Breakline { polyline: Polyline, stop_indexes: List<Size> }
+
+pub spec fn polylines_of(breaklines: [Breakline]) -> [Polyline] {
+  breaklines.map(breakline => breakline.polyline)
+}
+
 spec fn path_of(points: [Point]) -> [Position] { points.map(point => point.position()) }
 
 // Whether the path goes straight from each stop to the next, and nowhere else.
@@ -39,40 +51,40 @@ spec fn goes_straight_to(end: Position, path: [Position]) -> Bool {
     and every i in 1..path.size { Segment { start: path[i - 1], end }.has(path[i]) }
 }
 
-pub spec fn go_through_only(breaklines: [Polyline], shots: [Shot]) -> Bool {
+pub spec fn go_through_only(breaklines: [Breakline], shots: [Shot]) -> Bool {
   every breakline in breaklines {
-    every point in breakline.points { is_shot(point.node(), shots) }
+    every point in breakline.polyline.points { is_shot(point.node(), shots) }
   }
 }
 
-// Whether there's one breakline for each course, which has its name, is a loop if it is, and
-// follows it.
-pub spec fn are_breaklines_of(breaklines: [Polyline], courses: [Course]) -> Bool {
-  breaklines.size == courses.size and every i, course in courses {
-    breaklines[i].day == course.id.day
-      and breaklines[i].line == course.id.line
-      and breaklines[i].is_loop == course.is_loop
-      and follows(path_of(breaklines[i].points), course.stops)
+// Whether there's one line for each course, which has its name, is a loop if it is, and follows it.
+pub spec fn are_lines_of(lines: [Polyline], courses: [Course]) -> Bool {
+  lines.size == courses.size and every i, course in courses {
+    lines[i].day == course.id.day
+      and lines[i].line == course.id.line
+      and lines[i].is_loop == course.is_loop
+      and follows(path_of(lines[i].points), course.stops)
   }
 }
 
-pub spec fn Surface.knows_shots_of(self, courses: [Course]) -> Bool {
-  @breaklines.size == courses.size
-    and @shots_at.size == courses.size
-    and every i, course in courses { @breaklines[i].has_stops_at(@shots_at[i], course.stops) }
+// Whether its stop indexes give each of those stops in turn, from its first point to its last.
+spec fn Breakline.has_stop_indexes_for(self, stops: [Position]) -> Bool {
+  @stop_indexes.size == stops.size
+    and @stop_indexes.first() == 0
+    and @stop_indexes.last() == @polyline.points.size - 1
+    and @stop_indexes.is_sorted()
+    and every i, at in @stop_indexes {
+      at < @polyline.points.size and @polyline.points[at].position() == stops[i]
+    }
 }
 
-pub data Surface {
-  outline: List<Position>,
-  triangles: List<Triangle>,
-  gap: List<Spanning>,
-  breaklines: List<Polyline>,
-  shots_at: List<List<Size>>,  // For each breakline, which of its points are its string's shots.
-  problems: List<Problem>,
+spec fn have_stop_indexes_for(breaklines: [Breakline], courses: [Course]) -> Bool {
+  breaklines.size == courses.size
+    and every i, course in courses { breaklines[i].has_stop_indexes_for(course.stops) }
 }
 
 // Its triangles, and those that are left out.
-pub spec fn Surface.faces(self) -> [Triangle] { @triangles + @gap.map(each => each.triangle) }
+pub spec fn Tiling.faces(self) -> [Triangle] { @triangles + @gap.map(each => each.triangle) }
 
 spec fn ground_shots(taken: [Shot], list: CodeList) -> [Shot] {
   taken.filter(shot => not codes.is_off_ground(shot.code, list))
@@ -95,8 +107,8 @@ spec fn has_corner_at(triangle: Triangle, position: Position) -> Bool {
     or triangle.c.position == position
 }
 
-// Whether the surface's faces go through all of the shots and nothing else, and fill their hull.
-pub spec fn Surface.covers(self, shots: [Shot]) -> Bool {
+// Whether its faces go through all of the shots and nothing else, and fill their hull.
+pub spec fn Tiling.covers(self, shots: [Shot]) -> Bool {
   hull.encloses(@outline, shots.map(shot => shot.position()))
     and (every corner in @outline {
       any shot in shots { shot.position() == corner }
@@ -111,18 +123,18 @@ pub spec fn Surface.covers(self, shots: [Shot]) -> Bool {
 }
 
 pub spec fn Surface.spans_no_breakline(self) -> Bool {
-  every triangle in @triangles {
+  every triangle in @tiling.triangles {
     every breakline in @breaklines {
       every edge in triangle.edges() {
-        every segment in breakline.segments() { not crossings.crosses(edge, segment) }
+        every segment in breakline.polyline.segments() { not crossings.crosses(edge, segment) }
       }
     }
   }
 }
 
 pub spec fn Surface.has_no_needless_gap(self) -> Bool {
-  every each in @gap {
-    (any breakline in @breaklines { breakline.segments().has(each.segment) })
+  every each in @tiling.gap {
+    (any breakline in @breaklines { breakline.polyline.segments().has(each.segment) })
       and any edge in each.triangle.edges() { crossings.crosses(edge, each.segment) }
   }
 }
@@ -132,19 +144,22 @@ pub fn build(days: [Day], list: CodeList) -> Surface {
   claim result.spans_no_breakline()
 
   // No ground is left out, but for triangles that would span one, and nothing else is let in.
-  claim result.covers(shots_of(days, list)) and result.has_no_needless_gap()
+  claim result.tiling.covers(shots_of(days, list)) and result.has_no_needless_gap()
 
   // The days' reports are all passed on, once each.
   claim unclosed_among(result.problems) == days.flat_map(day => day.linework(list).unclosed)
   claim bad_codes_among(result.problems) == days.flat_map(day => day.linework(list).bad_codes)
 
   // The breaklines are just the closed strings of that kind.
-  claim are_breaklines_of(result.breaklines, days.flat_map(day => day.linework(list).courses))
-  claim result.knows_shots_of(days.flat_map(day => day.linework(list).courses))
+  claim are_lines_of(
+    polylines_of(result.breaklines),
+    days.flat_map(day => day.linework(list).courses),
+  )
+  claim have_stop_indexes_for(result.breaklines, days.flat_map(day => day.linework(list).courses))
 
   // No loop lacks its last side.
   claim every breakline in result.breaklines {
-    if breakline.is_loop { breakline.ends_where_it_began() }
+    if breakline.polyline.is_loop { breakline.polyline.ends_where_it_began() }
   }
 
   // Nothing that's off the ground joins one.
@@ -174,8 +189,10 @@ pub fn build(days: [Day], list: CodeList) -> Surface {
 fn Surface.check_breaklines(self) {
   claim @spans_no_breakline() and @has_no_needless_gap()
 
-  edges = @triangles.flat_map(triangle => triangle.edges())
-  segments = @breaklines.flat_map(breakline => breakline.segments())
+  edges = @tiling.triangles.flat_map(triangle => triangle.edges())
+  segments = @breaklines.flat_map(breakline => breakline.polyline.segments())
   if not crossings.are_clear(edges, segments) { panic("a triangle spans a breakline") }
-  if not coverage.are_spanning(@gap, segments) { panic("a triangle is left out for no reason") }
+  if not coverage.are_spanning(@tiling.gap, segments) {
+    panic("a triangle is left out for no reason")
+  }
 }

@@ -4,26 +4,28 @@ import ./problems { LineId, PointId, UnclosedString }
 import ./samples { day_of, january, ridge }
 
 fn has_edge(surface: Surface, start: Position, end: Position) -> Bool {
-  surface.triangles.any(triangle => triangle.edges().has(Segment { start, end }))
+  surface.tiling.triangles.any(triangle => triangle.edges().has(Segment { start, end }))
 }
 
 fn is_ridge_spanned(surface: Surface) -> Bool {
   has_edge(surface, Position { x: 50_000, y: -4_000 }, Position { x: 50_000, y: 4_000 })
 }
 
-fn names(breakline: Polyline) -> Text { breakline.points.map(point => point.point).join(" ") }
+fn names(breakline: Breakline) -> Text {
+  breakline.polyline.points.map(point => point.point).join(" ")
+}
 
 test "a closed string is a breakline, which the triangles follow" {
   surface = build([day_of(4, ridge)], standard)
   expect surface.breaklines.map(breakline => names(breakline)) == ["1 4"]
-  expect surface.triangles.size == 2 and not is_ridge_spanned(surface)
+  expect surface.tiling.triangles.size == 2 and not is_ridge_spanned(surface)
   expect surface.problems.is_empty()
 }
 
 test "the points of a bad code and an unclosed string are still spot heights" {
   surface = build([day_of(4, ridge.replace("END", "EDN"))], standard)
   expect surface.breaklines.is_empty()
-  expect surface.triangles.size == 2 and is_ridge_spanned(surface)
+  expect surface.tiling.triangles.size == 2 and is_ridge_spanned(surface)
   expect surface.problems is [:bad_code(_), :unclosed_string(_)]
 }
 
@@ -56,7 +58,7 @@ test "a position that's shot twice is only reported if the elevations differ" {
   used = PointId { day: january(4), point: "3" }
   expect surface.problems
     == [:conflicting_elevation(ConflictingElevation { day: january(5), point: "6", used })]
-  expect surface.triangles == build([day_of(4, ridge)], standard).triangles
+  expect surface.tiling.triangles == build([day_of(4, ridge)], standard).tiling.triangles
 }
 
 test "a string may end where it started" {
@@ -67,7 +69,7 @@ test "a string may end where it started" {
 
 test "a loop whose shots are all at one position has one point" {
   surface = build([day_of(4, "1,0,0,1,BRK1 ST\n2,0,0,1,BRK1 CLS")], standard)
-  expect names(surface.breaklines[0]) == "1" and surface.breaklines[0].is_loop
+  expect names(surface.breaklines[0]) == "1" and surface.breaklines[0].polyline.is_loop
 }
 
 test "a loop's closing side is reported if it crosses the loop itself" {
@@ -91,7 +93,7 @@ fn crossed_in(surface: Surface) -> List<Text> {
 
 test "breaklines that cross are both kept, and are reported" {
   surface = build([day_of(4, ridge), day_of(5, "5,50,-4,10,TOE2 ST\n6,50,4,10,TOE2 END")], standard)
-  expect surface.breaklines.size == 2 and surface.triangles.is_empty()
+  expect surface.breaklines.size == 2 and surface.tiling.triangles.is_empty()
   expect surface.problems == [
     :crossing_breaklines(CrossingBreaklines {
       day: january(5),
@@ -120,7 +122,7 @@ test "no job fails the checks on its surface, and only a reported crossing leave
   })
 
   surface = build([day_of(4, rows.join("\n")), day_of(5, rows.reversed().join("\n"))], standard)
-  expect surface.gap.is_empty()
+  expect surface.tiling.gap.is_empty()
     != surface.problems.any(problem => problem is :crossing_breaklines(_))
 }
 
