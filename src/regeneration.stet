@@ -2,7 +2,6 @@
 // pending, so a sweep can queue whatever a restart, a full queue or a failed save has left undone.
 import cores
 import error
-import json { Json }
 import logging
 import runtime
 import sha256
@@ -14,11 +13,8 @@ import server/rules
 import server/slots
 import server/store
 import server/work_queue
+import ./documents { Rendered, render }
 import ./linework { Day }
-import ./off_ground { CodedPoint }
-import ./polylines { Polyline }
-import ./problems { Problem }
-import ./report { Contour }
 import ./state { database, Documents, Failure, Job, State }
 
 // It holds jobs' ids.
@@ -153,7 +149,9 @@ fn regenerate(id: Str, job: Job) {
         and asked == id
         and saved_id == id
         and saved_job.revision == snapshot.job.revision
-        and any render(given) returned made { given == snapshot and made == rendered }
+        and any render(given_job, given_days) returned made {
+          given_job == snapshot.job and given_days == snapshot.days and made == rendered
+        }
     }
   }
 
@@ -161,7 +159,7 @@ fn regenerate(id: Str, job: Job) {
     snapshot = try store.read_state(database.state(), state => pending_snapshot(state, id))
     if snapshot.job.revision != job.revision { return none }
     tasks.race(
-      () => cores.compute(() => render(snapshot)),
+      () => cores.compute(() => render(snapshot.job, snapshot.days)),
       () => wait_until_stale(id, job.revision),
     ).0
   }) catch tasks.StopReport(stop) {
@@ -189,54 +187,6 @@ fn lasting_failure(stop: tasks.StopReport) -> Failure? {
   }
 }
 
-data ContoursDocument is Json { revision: Int, contours: List<Contour> }
-data BreaklinesDocument is Json { revision: Int, breaklines: List<Polyline> }
-data ProblemsDocument is Json { revision: Int, problems: List<Problem> }
-
-pub data OffGroundDocument is Json {
-  revision: Int,
-  lines: List<Polyline>,
-  points: List<CodedPoint>,
-}
-
-data Rendered { contours: Text, breaklines: Text, problems: Text, off_ground: Text? }
-
-fn render(snapshot: Snapshot) -> Rendered {
-  // Each document reads back as its part of the job's report.
-  spec whole = report.generate(snapshot.days, snapshot.job.codes, snapshot.job.interval)
-  claim json.try_decode<ContoursDocument>(result.contours)
-    == ContoursDocument { revision: snapshot.job.revision, contours: whole.contours }
-  claim json.try_decode<BreaklinesDocument>(result.breaklines)
-    == BreaklinesDocument { revision: snapshot.job.revision, breaklines: whole.breaklines }
-  claim json.try_decode<ProblemsDocument>(result.problems)
-    == ProblemsDocument { revision: snapshot.job.revision, problems: whole.problems }
-  claim (result.off_ground is none) == whole.off_ground.is_empty()
-  claim if result.off_ground is some(text) {
-    json.try_decode<OffGroundDocument>(text) == OffGroundDocument {
-      revision: snapshot.job.revision,
-      lines: whole.off_ground.lines,
-      points: whole.off_ground.points,
-    }
-  }
-
-  generated = report.generate(snapshot.days, snapshot.job.codes, snapshot.job.interval)
-  revision = snapshot.job.revision
-  Rendered {
-    contours: json.encode(ContoursDocument { revision, contours: generated.contours }),
-    breaklines: json.encode(BreaklinesDocument { revision, breaklines: generated.breaklines }),
-    problems: json.encode(ProblemsDocument { revision, problems: generated.problems }),
-    off_ground: if generated.off_ground.is_empty() {
-      none
-    } else {
-      json.encode(OffGroundDocument {
-        revision,
-        lines: generated.off_ground.lines,
-        points: generated.off_ground.points,
-      })
-    },
-  }
-}
-
 fn save(id: Str, job: Job, rendered: Rendered) {
   claim before State.finish(_, finished, revision, _) {
     finished == id and revision == job.revision
@@ -255,14 +205,14 @@ fn save(id: Str, job: Job, rendered: Rendered) {
     contents,
     database,
     (state, _, files) => {
-      documents = Documents {
+      saved = Documents {
         contours: files[0],
         breaklines: files[1],
         problems: files[2],
         off_ground: files.get(3),
       }
 
-      state.finish(id, job.revision, :ready(documents))
+      state.finish(id, job.revision, :ready(saved))
     },
   )
 }

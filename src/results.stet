@@ -4,7 +4,7 @@ import server/attachments
 import server/http { Request, SignedIn }
 import server/verbs { Verbs }
 import ./access { Member }
-import ./regeneration { OffGroundDocument }
+import ./documents { OffGroundDocument }
 import ./state { database, Documents }
 
 pub fn add_routes(edit router: http.Router<Text>) {
