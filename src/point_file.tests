@@ -1,3 +1,5 @@
+import ./csv_rows { Piece, text_of }
+
 const header = "point,easting,northing,elevation,code\n"
 const bad_header = "the first row must name point, easting, northing, elevation and code, once each"
 
@@ -49,26 +51,11 @@ test "a row that's cut short fails the file" {
   expect read("{header}1,0,0", 10) fails :not_csv(csv.ParseError { line: 2, .. })
 }
 
-// What a cell is made of: everything that means something in CSV, and some things that don't.
-table Piece | text: Str {
-  quote     | "\""
-  comma     | ","
-  line_feed | "\n"
-  cr        | "\r"
-  space     | " "
-  tab       | "\t"
-  backslash | "\\"
-  letter    | "a"
-  accent    | "é"
-  bom       | "\u{feff}"
-}
-
 fn Piece.is_line_break(self) -> Bool { self is :line_feed | :cr }
 
 type Pieces = List<Piece> where it.size <= 8
 data TypedCell { pieces: Pieces, is_quoted: Bool }
 
-fn text_of(pieces: [Piece]) -> Text { pieces.map(piece => piece.text).join("") }
 fn in_quotes(text: Str) -> Text { "\"{text.replace("\"", "\"\"")}\"" }
 
 fn TypedCell.text(self) -> Text { text_of(@pieces) }
@@ -251,36 +238,6 @@ test "no short code takes in the next row, and only one with a line break refuse
       }
     }
   }
-}
-
-// What the CSV reader makes of a text: its rows with their lines, up to any that it refuses.
-fn strict_reading(text: Str) -> (List<(Size, List<Text>)>, csv.ParseError?) {
-  var reader = csv.reader(text, ','), rows = List<(Size, List<Text>)>()
-  while (reader.next() catch reason { return (rows, reason) }) {
-    rows.push((reader.line, reader.row))
-  }
-
-  (rows, none)
-}
-
-// The same, for a text that's taken to end at its first line break inside quotes.
-fn one_line_reading(text: Str) -> (List<(Size, List<Text>)>, csv.ParseError?) {
-  for at, byte in text.bytes {
-    if byte is not '\r' | '\n' { continue }
-    so_far = strict_reading(text[..at])
-    if so_far.1?.kind == some(:unclosed_quote) { return so_far }
-  }
-
-  strict_reading(text)
-}
-
-test "a quote in an unquoted cell is never refused, and all else is strict CSV of one-line rows" (
-  pieces: List<Piece>,
-) {
-  text = text_of(pieces)
-  (strict, lenient) = (one_line_reading(text), strict_reading(to_strict_csv(text)))
-  expect lenient.1?.kind != some(:bare_quote)
-  if strict.1?.kind != some(:bare_quote) { expect lenient == strict }
 }
 
 test "a quote after a space is ordinary, and one that begins a cell has to close on its line" {
