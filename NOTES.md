@@ -30,8 +30,9 @@ None.
 ## Other rules
 
 ### Point files and code lists
-- A file's lengths are rounded to a thousandth, with a half going away from zero. An interval isn't
-  rounded, so one that's finer than a thousandth, such as 0.3048, gets 400.
+- A file's lengths are rounded to a thousandth, with a half going away from zero, unless they have
+  an exponent. An interval isn't rounded, so one that's finer than a thousandth, such as 0.3048, gets
+  400.
 - A row with a bad name or number refuses the whole file with 400, and the old day stays. A number
   with an inch mark is bad, and so is one with both a decimal point and an exponent. A row of empty
   quoted cells, such as `"",,,,`, isn't blank, so it refuses the file too.
@@ -75,13 +76,6 @@ None.
 - A job fails as `over_quota` if its results don't fit its owner's `QUOTA` or `MAX_FILES`, and as
   `internal_error` at a bug. A job that has failed in any way is only tried again when a day, its
   interval or its code list changes.
-
-### Limits
-- Coordinates may be up to ±100,000,000, elevations ±100,000, an interval 0.001 to 10,000, and a line
-  number 0 to 999,999.
-- A file may have 16 MiB and 100 columns, and a job 200,000 points on or off the ground, 1,000 days
-  and 100 surveyors besides its owner. A member may own 1,000 jobs.
-- A job fails as `too_complex` if it takes over 2 minutes of CPU time or 1 GiB.
 
 ### Members and their jobs
 - Anyone who can reach the server may sign up. A name can't have an `@` after its first character, so

@@ -1,50 +1,63 @@
 # Field Code Breakline Service
 
-An HTTP service for land surveyors. Upload each day's coded points to a job, and it joins them into
-breaklines, triangulates the surface so that no triangle spans one, and draws contours. You get back
-the contours, the breaklines, a list of problems and whatever you shot off the ground. Upload a
-corrected day or change the job's code list, and the job is regenerated.
+This is an HTTP service that turns a land surveyor's points into contours. You upload each day's
+points to a job, each with the code that you gave it in the field. The service joins the coded
+points into breaklines, which are lines where the slope changes, such as the top of a bank. It
+covers the ground with triangles so that none spans a breakline, and draws contours through them.
 
-## Running it
+You get back the contours, the breaklines, a list of problems and whatever you shot off the ground,
+such as trees and wires. If you upload a corrected day, the job is regenerated.
+
+## A first job
+
+Build the server and start it.
 
     stet build
     tmp/main
 
-It listens on `HOST` (127.0.0.1) and `PORT` (8080), and keeps its data in `DATA` (data/). `QUOTA`
-(1GiB) and `MAX_FILES` (100000) limit what each owner's jobs may store. A day is one file, and a
-job's results are three, or four if it has anything off the ground. Give it about 3 GiB of
-memory.
-
-Two workers regenerate jobs, and members take turns, even after a restart. One member can keep both
-busy with two slow jobs, and then others may wait for minutes.
-
-A slow job can be small: 2,000 long, slanting strings side by side take about 20 s, and twice as many
-fail as `too_complex`. One long side is slow too if it runs close by rows of tens of thousands of
-points that are exactly straight or smoothly curved, as drawn ones can be, and with rows of 100,000
-it can fail. With 2 cm of scatter, the same jobs took a few seconds.
+This day has four points. `TOB1 ST` starts a string of points along top of bank number 1, and
+`TOB1 END` ends it. `GS` is a ground shot, which is on no line. `TOE1 ST` starts the bank's toe, but
+the surveyor forgot to end it. Run this in a second terminal, with curl and Python 3 installed.
 
 ```sh
 url=http://127.0.0.1:8080
 field() { python3 -c "import json, sys; print(json.load(sys.stdin)['$1'])"; }
 token=$(curl -s $url/join --json '{"name": "ann", "password": "a long password"}' | field token)
-api() { curl -s -H "Authorization: Bearer $token" "$@"; }
+api() { curl -s -w '\n' -H "Authorization: Bearer $token" "$@"; }
 
-job=$url/jobs/$(api $url/jobs --json '{"name": "Levee", "interval": 0.5}' | field id)
+job=$url/jobs/$(api $url/jobs --json '{"name": "Levee", "interval": 2}' | field id)
 api -X PUT $job/days/2027-01-04 --data-binary @- <<CSV
 point,easting,northing,elevation,code
-1,0,0,12,TOB1 ST
-2,50,-4,10,GS
-3,50,4,10,TOE1 ST
-4,100,0,12,TOB1 END
+1,0,0,13,TOB1 ST
+2,50,-4,11,GS
+3,50,4,11,TOE1 ST
+4,100,0,13,TOB1 END
 CSV
 
 while [ "$(api $job | field status)" = pending ]; do sleep 1; done
 api $job/contours
 api $job/breaklines
-api $job/problems   # TOE1 was started and never ended.
+api $job/problems
 ```
 
-## Point files and codes
+It prints the upload's receipt and the three results, which are wrapped here to fit.
+
+```json
+{"date":"2027-01-04","points":4,"revision":1}
+{"revision":1,"contours":[
+  {"elevation":12.000,"points":[[75.000,2.000],[25.000,2.000]]},
+  {"elevation":12.000,"points":[[25.000,-2.000],[75.000,-2.000]]}]}
+{"revision":1,"breaklines":[{"day":"2027-01-04","line":"TOB1","points":[
+  {"day":"2027-01-04","point":"1","easting":0.000,"northing":0.000,"elevation":13.000},
+  {"day":"2027-01-04","point":"4","easting":100.000,"northing":0.000,"elevation":13.000}]}]}
+{"revision":1,"problems":[
+  {"kind":"unclosed_string","day":"2027-01-04","line":"TOE1","missing":"end","points":["3"]}]}
+```
+
+Contours are at multiples of the job's interval, so one runs along each side of the bank at 12. The
+top of the bank is a breakline, and the toe is reported as a string that has no end.
+
+## Point files
 
 A day's file is CSV, whose first row names the columns `point`, `easting`, `northing`, `elevation`
 and `code` in any order. Use one unit for every length, including the job's interval.
@@ -62,6 +75,8 @@ in a column that's ignored. A note of two lines refuses the file.
 A bad code doesn't refuse a file, unless it would be a guess where a cell ends. A file gets 400 with
 its line, and the old day stays, if it has an opening quote that isn't closed on that line, text
 after a closing quote, a row with too many or too few cells, or a CR that has no LF after it.
+
+## Codes
 
 A job starts with the standard code list. There a code is `GS` for a ground shot, or else a feature,
 a line number and perhaps a marker: `TOB1 ST` starts a string, `TOB1` continues it, and `TOB1 END`
@@ -90,6 +105,9 @@ past it. So if you forget an `END` and then type one of those, two strings becom
 bad code is reported.
 
 ## Your own code list
+
+A job can have a list of its own in place of the standard one. This example carries on in the same
+terminal as the first.
 
 ```sh
 job=$url/jobs/$(api $url/jobs --json '{"name": "Road", "interval": 1}' | field id)
@@ -160,60 +178,94 @@ that an earlier version made `ready` keeps those results until it's next regener
 | `no_triangles` | There's no surface, as when all the points on the ground are in one line |
 | `too_many_contours` | The contours would have over 2,000,000 segments, so none were drawn |
 
+## Running a server
+
+The server takes its settings from these environment variables. Give it about 3 GiB of memory.
+
+| Setting | Default | What it sets |
+|-|-|-|
+| `HOST`, `PORT` | 127.0.0.1, 8080 | Where it listens |
+| `DATA` | data/ | The folder for its data |
+| `QUOTA` | 1GiB | How much each owner's jobs may store |
+| `MAX_FILES` | 100000 | How many files each owner's jobs may store. A day is one file, and a job's results are three, or four if it has anything off the ground |
+
+Two workers regenerate jobs in the background, and members take turns, even after a restart.
+
+## Known limits
+
+**Size**
+- A file may have 16 MiB and 100 columns. A job may have 200,000 points on or off the ground, 1,000
+  days and 100 surveyors besides its owner. A member may own 1,000 jobs.
+- Coordinates may be up to ±100,000,000, elevations ±100,000, an interval 0.001 to 10,000, and a line
+  number 0 to 999,999.
+- A job fails as `too_complex` if it takes over 2 minutes of CPU time or 1 GiB of memory. It gets no
+  contours if they would have over 2,000,000 segments.
+
+**Slow layouts**
+- A slow job can be small. 2,000 long, slanting strings side by side take about 20 s, and twice as
+  many fail as `too_complex`.
+- One long side is slow if it runs close by rows of tens of thousands of points that are exactly
+  straight or smoothly curved, as drawn ones can be. With rows of 100,000 it can fail. With 2 cm of
+  scatter, the same jobs took a few seconds.
+- One member can keep both workers busy with two slow jobs, and then others may wait for minutes.
+
+**Point files**
+- A number with an exponent isn't rounded. So `5e-05` refuses its day, though `0.00005` and `5e-03`
+  are accepted.
+- A small file that has lost its line breaks, as by `curl -d`, can be read as a header alone, and
+  empty a day. Send a file with `--data-binary`.
+- A shot with no fix, at 0,0,0, is taken as ground.
+
+**The server**
+- A download that races an upload can get 503, and can be asked for again.
+- With 3 GiB of memory, an upload can get 503 too, while a job of many 16 MiB days is being
+  regenerated.
+- An earlier version can't open the data that this one stores.
+
 ## How sure it is
 
-**Proved**
+### Proved
 
-The proofs about results start from a day's points as they were read from its file, and end at the
-JSON that's saved. They cover any code list, and each regeneration that finishes. That it does
-finish is only tested, and so is which feature, number, marker or error a code's text gives.
-- Parsing a code never fails: any text gives a code or a named error.
+These hold for any points and any code list, whenever a regeneration finishes. They start from a
+day's points as they were read from its file, and end at the JSON that's made for the results.
+- Parsing a code never fails. Any text gives a code or a named error.
 - A point is off the ground just when the job's list has its feature as an `off_ground_point` or an
-  `off_ground_line`. That the job's list is the one that you sent is only tested.
+  `off_ground_line`.
 - A day's strings are made of just its points that are coded for a line, each once and in the order
   that they were shot, even if names repeat.
-- A line is cut at each `ST`, `END` and `CLS`, at each bad code that begins with its feature and its
-  number, and nowhere else. Reading the feature from the letters, and the number from the digits, is
-  only tested.
+- A line is cut at each code that's read as its `ST`, `END` or `CLS`, at each bad code that's read as
+  beginning with its feature and its number, and nowhere else.
 - Each unclosed string has one report of its own among the job's problems, with its day, its line,
   what it lacks and its points. Each code that doesn't parse is there too.
 - There's one breakline for each closed string whose kind is `breakline`, with its day and its line,
   and there are no others. Each of its points has the position and elevation of a shot that's on the
   ground.
 - A breakline or an off-ground line is a loop just when its string ends in `CLS`. A breakline that's
-  a loop ends at the position where it began. That only a loop has the field `loop` is only tested.
+  a loop ends at the position where it began.
 - A point that joins a breakline between two successive shots is reported as a step if it's over
   half an interval off the straight side there, with no rounding. The elevations are those that the
-  breakline comes back with. It's only tested that no other point is reported, and that a breakline
-  reports each just once.
+  breakline comes back with.
 - Each off-ground point comes back exactly once, as it was shot, and no other point does. It's in
-  `lines` if it's in a closed string, and otherwise in `points` with its code, in order. That the
-  route gives two empty lists when there are none is only tested.
+  `lines` if it's in a closed string, and otherwise in `points` with its code, in order.
 - A contour's elevation is a multiple of the interval. Each of its segments crosses one triangle
   whose vertices straddle that elevation, between the two sides that pass through it. The segment's
   ends are rounded to the nearest thousandth.
-- No such segment is missing, unless it rounds to a point or `too_many_contours` is reported. It's
-  only tested that this is reported just for a job that's over the limit, that no segment is drawn
-  twice, and that contours are unbroken.
-- A triangle's vertices are shots on the ground, at the elevations that they were shot at. That the
-  earlier of two at one position is used is only tested.
+- No such segment is missing, unless it rounds to a point or `too_many_contours` is reported.
+- A triangle's vertices are shots on the ground, at the elevations that they were shot at.
 
-The proofs about saved data cover every route, and regeneration. They take the word of the server
-library for who is signed in, and for what its tables hold.
+These hold for every route, and for regeneration. They take the word of the server library for who
+is signed in, and for what its tables hold.
 - Only a job's surveyors can change it or its days. Regeneration can only fill in its results.
 - Any change to a job's days, its interval or its code list discards its results. None are given out
-  until the job has been regenerated from what it has now. That each route sends the right one of
-  the results is only tested.
+  until the job has been regenerated from what it has now.
 - No change leaves a day's file without its points, or a day without its job. Points that have no
-  file are marked to be erased. That they then are is only tested.
-- No change alters the points of more than one day, so a job isn't too large to delete. That it's
-  quick enough is only tested.
+  file are marked to be erased.
+- No change alters the points of more than one day, even when it deletes a job.
 - A route can only read a job or its days by a lookup for the real caller, or else it doesn't
   compile. A lookup gives a stranger the same 404 as for a job that doesn't exist, and a list has
-  only the caller's jobs. That nothing else in a reply gives a job away is only tested, and how long
-  a reply takes isn't.
+  only the caller's jobs.
 
-**Checked at run time**
+### Checked at run time
 
 The triangulation isn't proved. So every regeneration makes these checks, and fails rather than give
 a bad surface. It's proved that none is skipped, and that each means what it says here.
@@ -223,38 +275,67 @@ a bad surface. It's proved that none is skipped, and that each means what it say
   shot back to its first.
 - A triangle is only left out if it would span a breakline. With those, the triangles have just the
   area of the convex hull of the shots on the ground, and a vertex at each one's position unless
-  that area is zero. That they don't overlap is only tested.
+  that area is zero.
 
 Every change to the data is checked against the limits on a job's days and points, and on a member's
 jobs.
 
-**Checked by the compiler**
+### Checked by the compiler
 
-Data that an earlier version stored still opens: every build compares its types with those in
-saved/. A stored day keeps its points, even if its file would now be refused, and saved results stay
-until the job is next regenerated. Two tests start the server on a job that was stored before there
-were code lists or before `CLS`, and check its results before and after it's regenerated. No test has
-a stored file that would now be refused.
+Data that an earlier version stored still opens, since every build compares its types with those in
+saved/.
 
-**Only tested**
-- The triangles are Delaunay apart from the breaklines. There's a gap just when a crossing is
-  reported, and one is only reported where breaklines do cross.
-- The contours and breaklines are exactly those that you'd get with the off-ground rows deleted, and
-  no off-ground point is in a conflict or a crossing.
+### Only tested
+
+**Reading files and codes**
+- Every line after the header that isn't blank is one point, with its code as typed. No code refuses
+  a day unless it's unclear where its cell ends.
+- A code's text gives the right feature, number, marker or error.
+- A job's code list is the one that you sent. A bad list, or the same one again, changes nothing. An
+  upload's log follows the job's list.
+
+**The surface and its results**
+- The triangles don't overlap, and are Delaunay apart from the breaklines. There's a gap just when a
+  crossing is reported, and one is only reported where breaklines do cross.
+- The earlier of two shots at one position is used, and conflicting elevations are reported. A
+  breakline's points have the right names and elevations.
+- Only a point that's off its side is reported as a step, and a breakline reports each just once.
+- Contours are unbroken, and no segment is drawn twice. Only a job that's over the limit gets
+  `too_many_contours`.
 - A breakline that ends in `CLS` has exactly the points, and gives exactly the contours, that you'd
-  get by ending it on a copy of its first shot.
-- A bad list, or the same one again, changes nothing. An upload's log follows the job's list.
-- Conflicting elevations are reported, and a breakline's points have the right names and elevations.
-- Point files are read correctly: every line after the header that isn't blank is one point, with
-  its code as typed, and no code refuses a day unless it's unclear where its cell ends.
-- An accepted upload is kept and its job is regenerated, through races, shutdowns, crashes and a
-  failing disk.
-- Three messy jobs with no `CLS` give the same results as they did in an earlier version, apart from
-  reports of steps.
-- The built server handles a job of 200,000 points, which takes it a few seconds. Some layouts take
-  far longer, as "Running it" says. A surface with one long side takes memory in proportion to its
-  points.
+  get by ending it on a copy of its first shot. Only a loop has the field `loop`.
+- The contours and breaklines are exactly those that you'd get with the off-ground rows deleted, and
+  no off-ground point is in a conflict or a crossing. With nothing off the ground, that route gives
+  two empty lists.
+- Each route sends the right one of the results.
+
+**The server**
+- An accepted upload is kept and its job's regeneration finishes, through races, shutdowns, crashes
+  and a failing disk.
+- The built server handles a job of 200,000 points in a few seconds, apart from the slow layouts
+  above. A surface with one long side takes memory in proportion to its points.
 - A job that's too large or over a quota fails, and doesn't stay pending. One slow job doesn't hold
   up another member's, and no revision is worked out twice unless it was interrupted.
 - Members take turns after a stop or a crash, whoever's jobs are older.
+- A very large job can be deleted in time, and a deleted job's points are erased.
+- Nothing in a reply gives a job away to a stranger. How long a reply takes isn't tested.
 - Whoever can sign up can be added to a job.
+
+**Earlier versions**
+- A job that was stored before there were code lists, or before `CLS`, keeps its results until it's
+  regenerated, and then gets the right ones. A stored day also keeps its points if its file would
+  now be refused, but no test has such a file.
+- Three messy jobs with no `CLS` give the same results as they did in an earlier version, apart from
+  reports of steps.
+
+## Working on it
+
+NOTES.md has the rules that must always hold, and the smaller ones that this page leaves out. These
+commands run all of the proofs and tests.
+
+    stet prove --thorough
+    stet test --thorough --scripts
+
+A module's tests are beside it in src/. Those that run the whole server on a simulated machine are in
+src/scenes/, with a file for each subject, and those that try every route are in src/main.tests. The
+scripts in test/ run the built server on the largest jobs and on old data.
