@@ -65,6 +65,7 @@ fn side(positions: [Position], order: [Size], heading: ProofOnly<Heading>) -> Li
     // The path is a side of the hull of the positions so far.
     invariant is_side_of(path.map(at => positions[at]), all[..done], heading)
 
+    // The loop's invariant holds before any corner is dropped.
     proof starts_cutting_back(path.map(at => positions[at]), all[..done], positions[next], heading)
     while path is [.., a, b] and turn(positions[a], positions[b], positions[next]) <= 0 {
       // Dropping a corner that doesn't turn left leaves no position outside.

@@ -79,12 +79,15 @@ pub proof fn is_off_side_is_exact(
   claim is_off_side(point, start, end, interval)
     == (2 * (point.elevation.units * whole - side).abs() > interval.units * whole)
 
-  // `along / length_squared` is the same fraction, so the two tests differ only in their scale.
   spec (along, length_squared) = (Int(dot(from, to, at)), Int(dot(from, to, to)))
+
+  // `along / length_squared` is the same fraction.
   prove length_squared > 0 and along * whole == length_squared * part
   spec (point_rise, rise) =
     (point.elevation.units - start.elevation.units, end.elevation.units - start.elevation.units)
   spec (found, off) = (length_squared * point_rise - along * rise, whole * point_rise - part * rise)
+
+  // So the two tests differ only in their scale.
   prove found * whole == off * length_squared
   scaling_keeps_order(found, off, length_squared, whole, interval.units)
 }
